@@ -1,0 +1,115 @@
+// How a user describes a code, and the checks that turn a description into a Code.
+
+part of pulses
+
+// How bits are carried.
+pub type Scheme = pulse_width(PulseWidths) | gap_width(GapWidths) | mid_bit(Transitions)
+
+// Each bit is a high, whose width gives its value, and then a low. The two lows may be the same.
+pub data PulseWidths { zero: Width, one: Width, after_zero: Width, after_one: Width }
+
+// Each bit is a low, whose width gives its value, between two highs of the width `pulse`.
+pub data GapWidths { pulse: Width, zero: Width, one: Width }
+
+// Each bit has a transition in its middle, as in Manchester code, and `one` says which means 1.
+pub data Transitions { half_bit: Width, one: Edge }
+
+pub type Edge = rising | falling
+
+pub data Description {
+  name: Text,
+  scheme: Scheme,
+
+  // The durations that come before the bits, starting with a high.
+  lead_in: List<Width> = [],
+
+  // How many bits a frame may have. If this is empty, it may have one or more.
+  bit_counts: List<Size> = [],
+
+  // The low that ends a frame. By default it's as long as eight bits.
+  gap: u32? = none,
+}
+
+// Why a description was refused.
+pub type BadCode =
+  // A pulse-width lead-in that ends on a high would run into the first bit.
+  | lead_in_ends_high
+
+  // A pulse-width frame with no lead-in and no bits has no pulses to send.
+  | empty_frame
+
+BadCode is Shown {
+  fn text(self) -> Text {
+    match self {
+      :lead_in_ends_high => "the lead-in of a pulse-width code has to end with a low"
+      :empty_frame => "a pulse-width code needs a lead-in to send a frame of no bits"
+    }
+  }
+}
+
+// A description that has been checked, and can be used to encode and decode.
+pub type Code {
+  pub readonly name: Text,
+
+  // The lead-in, and any pulse that the scheme needs before its first bit.
+  opening: List<Width>,
+  alphabet: Alphabet,
+  bit_counts: List<Size>,
+  gap: u32,
+}
+
+pub fn Code.new(description: Description) -> Code fails BadCode {
+  if description.scheme is :pulse_width(_) and description.lead_in.size % 2 == 1 {
+    fail :lead_in_ends_high
+  }
+
+  alphabet = alphabet_of(description.scheme)
+  opening = opening_of(description)
+  if opening.is_empty() and description.bit_counts.has(0) { fail :empty_frame }
+
+  Code {
+    name: description.name,
+    opening,
+    alphabet,
+    bit_counts: description.bit_counts,
+    gap: description.gap else u32(8 * alphabet.longest_bit()),
+  }
+}
+
+fn Code.allows_bit_count(self, count: Size) -> Bool {
+  if @bit_counts.is_empty() { count > 0 } else { @bit_counts.has(count) }
+}
+
+fn alphabet_of(scheme: Scheme) -> Alphabet {
+  match scheme {
+    :pulse_width(widths) => Alphabet {
+      zero: Symbol { level: :high, first: widths.zero, second: widths.after_zero },
+      one: Symbol { level: :high, first: widths.one, second: widths.after_one },
+    }
+    :gap_width(widths) => Alphabet {
+      zero: Symbol { level: :low, first: widths.zero, second: widths.pulse },
+      one: Symbol { level: :low, first: widths.one, second: widths.pulse },
+    }
+    :mid_bit(transitions) => {
+      rising = Symbol { level: :low, first: transitions.half_bit, second: transitions.half_bit }
+      falling = Symbol { ..rising, level: :high }
+      match transitions.one {
+        :rising => Alphabet { zero: falling, one: rising }
+        :falling => Alphabet { zero: rising, one: falling }
+      }
+    }
+  }
+}
+
+// A first bit that starts low would be lost in the quiet before the frame, or in a lead-in's last
+// low, so a high may have to come before it.
+fn opening_of(description: Description) -> List<Width> {
+  var opening = copy description.lead_in
+  match description.scheme {
+    :pulse_width(_) => {}
+    :gap_width(widths) => if opening.size % 2 == 0 { opening.push(widths.pulse) }
+    :mid_bit(transitions) => if opening.is_empty() { opening.push(transitions.half_bit) }
+  }
+
+  opening
+}

@@ -1,0 +1,46 @@
+// Real codes, in microseconds, and helpers that the tests share.
+
+import pulses { Code, Description, GapWidths, PulseWidths, Transitions }
+
+pub fn nec() -> Description {
+  Description {
+    name: "NEC",
+    lead_in: [9000, 4500],
+    scheme: :gap_width(GapWidths { pulse: 560, zero: 560, one: 1690 }),
+  }
+}
+
+pub fn sony() -> Description {
+  Description {
+    name: "Sony",
+    lead_in: [2400, 600],
+    scheme: :pulse_width(PulseWidths { zero: 600, one: 1200, after_zero: 600, after_one: 600 }),
+  }
+}
+
+pub fn rc5() -> Description {
+  Description { name: "RC-5", scheme: :mid_bit(Transitions { half_bit: 889, one: :rising }) }
+}
+
+// A radio key fob, whose bits all take the same time.
+pub fn fob() -> Description {
+  Description {
+    name: "fob",
+    scheme: :pulse_width(PulseWidths { zero: 350, one: 1050, after_zero: 1050, after_one: 350 }),
+  }
+}
+
+// A tag whose lead-in ends with a low that can run into the first bit.
+pub fn tag() -> Description {
+  Description {
+    name: "tag",
+    lead_in: [2400, 400],
+    scheme: :mid_bit(Transitions { half_bit: 400, one: :falling }),
+  }
+}
+
+pub fn bits(text: Str) -> List<Bool> { pulses.parse_bits(text) else panic("these aren't bits") }
+
+pub fn send(description: Description, text: Str) -> List<u32> {
+  Code(description).encode(bits(text))
+}
