@@ -8,7 +8,9 @@ pub module
 
 part src/code, src/encode, src/text
 
-import ./src/symbols { Alphabet, Symbol, level_at }
+import ./src/clock { Margins }
+import ./src/symbols { Alphabet, Place, Symbol, level_at, meanings }
 
 pub type Level = symbols.Level
+pub type Percent = clock.Percent
 pub type Width = symbols.Width

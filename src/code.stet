@@ -26,7 +26,14 @@ pub data Description {
   // How many bits a frame may have. If this is empty, it may have one or more.
   bit_counts: List<Size> = [],
 
-  // The low that ends a frame. By default it's as long as eight bits.
+  // How far a duration may be from its width, at the sender's current clock.
+  tolerance: Percent = 25,
+
+  // How far the sender's clock may be from the widths given here.
+  drift: Percent = 20,
+
+  // The low that ends a frame. By default it's eight times the longer bit, or eight times a low
+  // that comes just before the bits, if that's longer.
   gap: u32? = none,
 }
 
@@ -38,11 +45,19 @@ pub type BadCode =
   // A pulse-width frame with no lead-in and no bits has no pulses to send.
   | empty_frame
 
+  // Some duration would be within tolerance of both of these widths.
+  | ambiguous(u32, u32)
+
+  // A low of this width, inside a frame, could be taken for the gap.
+  | gap_too_short(u32)
+
 BadCode is Shown {
   fn text(self) -> Text {
     match self {
       :lead_in_ends_high => "the lead-in of a pulse-width code has to end with a low"
       :empty_frame => "a pulse-width code needs a lead-in to send a frame of no bits"
+      :ambiguous(a, b) => "widths of {a} and {b} can't be told apart at this tolerance"
+      :gap_too_short(low) => "the gap can't be told from a low of {low} at this tolerance and drift"
     }
   }
 }
@@ -55,6 +70,7 @@ pub type Code {
   opening: List<Width>,
   alphabet: Alphabet,
   bit_counts: List<Size>,
+  margins: Margins,
   gap: u32,
 }
 
@@ -67,17 +83,48 @@ pub fn Code.new(description: Description) -> Code fails BadCode {
   opening = opening_of(description)
   if opening.is_empty() and description.bit_counts.has(0) { fail :empty_frame }
 
+  margins = Margins { tolerance: description.tolerance, drift: description.drift }
+  first = first_place(opening)
+  lead_in_low = if first.level is :low { first.carried } else { 0 }
+  gap = description.gap else u32(8 * max(alphabet.longest_bit(), lead_in_low))
+  check_place(alphabet, margins, gap, first)
+  for place in alphabet.places() { check_place(alphabet, margins, gap, place) }
+
   Code {
     name: description.name,
     opening,
     alphabet,
     bit_counts: description.bit_counts,
-    gap: description.gap else u32(8 * alphabet.longest_bit()),
+    margins,
+    gap,
   }
 }
 
 fn Code.allows_bit_count(self, count: Size) -> Bool {
   if @bit_counts.is_empty() { count > 0 } else { @bit_counts.has(count) }
+}
+
+// Fails if a duration at this place could have two meanings.
+fn check_place(alphabet: Alphabet, margins: Margins, gap: u32, place: Place) fails BadCode {
+  moves = alphabet.moves(place)
+  for position, move in moves {
+    for earlier in moves[..position] {
+      if not margins.separates(earlier.width, move.width) {
+        fail :ambiguous(earlier.width, move.width)
+      }
+    }
+
+    longest = margins.widest_window(move.width).longest
+    if place.level is :low and longest >= margins.widest_window(gap).shortest {
+      fail :gap_too_short(move.width)
+    }
+  }
+}
+
+// The first bit may lengthen the opening's last pulse, so bits are read from that pulse on.
+fn first_place(opening: [Width]) -> Place {
+  carried = opening.last() else return Place { level: :high, carried: 0 }
+  Place { level: level_at(opening.size - 1), carried }
 }
 
 fn alphabet_of(scheme: Scheme) -> Alphabet {
