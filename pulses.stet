@@ -6,11 +6,12 @@
 
 pub module
 
-part src/code, src/encode, src/text
+part src/code, src/encode, src/readings, src/reader, src/decode, src/text
 
-import ./src/clock { Margins }
-import ./src/symbols { Alphabet, Place, Symbol, level_at, meanings }
+import ./src/clock { Margins, SenderClock }
+import ./src/symbols { Alphabet, Move, Place, Symbol, level_at, meanings }
 
 pub type Level = symbols.Level
 pub type Percent = clock.Percent
 pub type Width = symbols.Width
+pub type Window = clock.Window

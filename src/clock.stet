@@ -40,3 +40,13 @@ fn Margins.window(self, width: u32, stretch: Stretch) -> Window {
 fn Margins.fastest(self) -> Stretch { (100 - @drift) * (nominal / 100) }
 
 fn Margins.slowest(self) -> Stretch { (100 + @drift) * (nominal / 100) }
+
+// What a reader knows of the sender's clock.
+pub type SenderClock { margins: Margins, stretch: Stretch }
+
+pub fn SenderClock.new(margins: Margins) -> SenderClock {
+  SenderClock { margins, stretch: nominal }
+}
+
+// Returns the durations that are within tolerance of a width at this clock.
+pub fn SenderClock.window(self, width: u32) -> Window { @margins.window(width, @stretch) }

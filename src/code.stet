@@ -68,6 +68,7 @@ pub type Code {
 
   // The lead-in, and any pulse that the scheme needs before its first bit.
   opening: List<Width>,
+  lead_in_size: Size,
   alphabet: Alphabet,
   bit_counts: List<Size>,
   margins: Margins,
@@ -93,6 +94,7 @@ pub fn Code.new(description: Description) -> Code fails BadCode {
   Code {
     name: description.name,
     opening,
+    lead_in_size: description.lead_in.size,
     alphabet,
     bit_counts: description.bit_counts,
     margins,
@@ -103,6 +105,12 @@ pub fn Code.new(description: Description) -> Code fails BadCode {
 fn Code.allows_bit_count(self, count: Size) -> Bool {
   if @bit_counts.is_empty() { count > 0 } else { @bit_counts.has(count) }
 }
+
+// Returns true if a low of this duration ends a frame.
+fn Code.is_gap(self, low: u32) -> Bool { low >= @margins.widest_window(@gap).shortest }
+
+// Returns true if a frame's pulse at this offset is all opening, so that no bit can start in it.
+fn Code.is_before_bits(self, offset: Int) -> Bool { offset < @opening.size - 1 }
 
 // Fails if a duration at this place could have two meanings.
 fn check_place(alphabet: Alphabet, margins: Margins, gap: u32, place: Place) fails BadCode {

@@ -1,6 +1,6 @@
 // Real codes, in microseconds, and helpers that the tests share.
 
-import pulses { Code, Description, GapWidths, PulseWidths, Transitions }
+import pulses { Code, Description, GapWidths, PulseWidths, Reading, Transitions }
 
 pub fn nec() -> Description {
   Description {
@@ -43,4 +43,23 @@ pub fn bits(text: Str) -> List<Bool> { pulses.parse_bits(text) else panic("these
 
 pub fn send(description: Description, text: Str) -> List<u32> {
   Code(description).encode(bits(text))
+}
+
+pub fn samples() -> List<Description> { [nec(), sony(), rc5(), fob(), tag()] }
+
+// Decodes a capture, and writes each frame as its bits and each fault as its kind and index.
+pub fn receive(description: Description, capture: [u32]) -> Text {
+  Code(description).decode(capture).map(summary).join(", ")
+}
+
+fn summary(reading: Reading) -> Text {
+  match reading {
+    :frame(frame) => pulses.format_bits(frame.bits)
+    :fault(fault) => match fault.reason {
+      :no_lead_in(_) => "no lead-in at {fault.index}"
+      :out_of_tolerance(_) => "misfit at {fault.index}"
+      :cut_off => "cut off at {fault.index}"
+      :wrong_bit_count => "wrong count at {fault.index}"
+    }
+  }
 }

@@ -1,0 +1,72 @@
+// Reads one frame, a pulse at a time.
+
+part of pulses
+
+// `start` and `at` are positions among the pulses. When reading stops, `at` is where it stopped:
+// at the frame's gap, at the pulse that didn't fit, or at the end of the pulses.
+type Reader { start: Size, at: Size, place: Place, clock: SenderClock, bits: List<Bool> }
+
+fn Reader.new(code: Code, start: Size) -> Reader {
+  Reader {
+    start,
+    at: start,
+    place: Place { level: :high, carried: code.opening.first() else 0 },
+    clock: SenderClock(code.margins),
+    bits: [],
+  }
+}
+
+// Reads the frame, and returns why it's broken if it is.
+fn Reader.read_frame(edit self, code: Code, pulses: [u32]) -> Reason? {
+  while not @is_at_end_of_frame(code, pulses) {
+    if @read_pulse(code, pulses) is some(reason) { return reason }
+  }
+
+  if code.allows_bit_count(@bits.size) { none } else { :wrong_bit_count }
+}
+
+// A capture that ends on a high is taken to be followed by a gap.
+fn Reader.is_at_end_of_frame(self, code: Code, pulses: [u32]) -> Bool {
+  @place.level is :low
+    and not code.is_before_bits(@at - @start)
+    and (@at == pulses.size or code.is_gap(pulses[@at]))
+}
+
+// Reads one pulse, or returns why it can't be read.
+fn Reader.read_pulse(edit self, code: Code, pulses: [u32]) -> Reason? {
+  // A low at the very end has no edge to end it, so its width isn't known.
+  if @at == pulses.size or (@at == pulses.size - 1 and @place.level is :low) { return :cut_off }
+
+  duration = pulses[@at]
+  move = @move_for(code, duration) else return @misfit(code, duration)
+  if move.bit is some(bit) { @bits.push(bit) }
+  @place = move.next
+  @at += 1
+  none
+}
+
+// At most one move fits, since a code whose windows overlap is refused.
+fn Reader.move_for(self, code: Code, duration: u32) -> Move? {
+  for meaning in meanings {
+    if @move(code, meaning) is some(move) and @clock.window(move.width).has(duration) {
+      return move
+    }
+  }
+
+  none
+}
+
+fn Reader.move(self, code: Code, meaning: Bool?) -> Move? {
+  offset = @at - @start
+  if not code.is_before_bits(offset) { return code.alphabet.move(@place, meaning) }
+  if meaning is not none { return none }
+  next = Place { level: @place.level.other(), carried: code.opening[offset + 1] }
+  Move { width: u32(@place.carried), bit: none, next }
+}
+
+fn Reader.misfit(self, code: Code, duration: u32) -> Reason {
+  widths = meanings.filter_map(meaning => @move(code, meaning)?.width).sorted()
+  expected = widths.map(width => @clock.window(width))
+  misfit = Misfit { level: @place.level, duration, expected }
+  if @at - @start < code.lead_in_size { :no_lead_in(misfit) } else { :out_of_tolerance(misfit) }
+}

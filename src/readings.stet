@@ -1,0 +1,60 @@
+// What decoding finds in a capture. Every position is an index into the capture as it was passed.
+
+part of pulses
+
+pub type Reading = frame(Frame) | fault(Fault)
+
+pub data Frame {
+  bits: List<Bool>,
+
+  // The frame is `capture[start..end]`, which includes its gap.
+  start: Size,
+  end: Size,
+}
+
+// A frame, or something in place of one, that couldn't be read.
+pub data Fault {
+  reason: Reason,
+
+  // Where the frame began.
+  start: Size,
+
+  // The duration that ended it. This is the capture's size if the capture ran out.
+  index: Size,
+
+  // What had been read by then. This is for finding the trouble, and isn't a message.
+  bits_so_far: List<Bool>,
+}
+
+pub type Reason =
+  // The pulses after a gap don't begin with the code's lead-in.
+  | no_lead_in(Misfit)
+  | out_of_tolerance(Misfit)
+
+  // The capture ends before the frame does.
+  | cut_off
+
+  // The frame ended with a number of bits that the code doesn't allow.
+  | wrong_bit_count
+
+// A pulse that is in none of the windows that were expected at its place in the frame.
+pub data Misfit { level: Level, duration: u32, expected: List<Window> }
+
+Misfit is Shown {
+  fn text(self) -> Text {
+    windows = @expected.map(window => "{window.shortest} to {window.longest}")
+    "a {@level.name} of {@duration}, expected {windows.join(" or ")}"
+  }
+}
+
+Fault is Shown {
+  fn text(self) -> Text {
+    so_far = @bits_so_far.size.with_noun("bit", "bits")
+    match @reason {
+      :no_lead_in(misfit) => "duration {@index} isn't part of a lead-in: {misfit}"
+      :out_of_tolerance(misfit) => "duration {@index} is out of tolerance, after {so_far}: {misfit}"
+      :cut_off => "the capture is cut off at duration {@index}, after {so_far}"
+      :wrong_bit_count => "the code has no frame of {so_far}, but one ends at duration {@index}"
+    }
+  }
+}
