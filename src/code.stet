@@ -32,8 +32,8 @@ pub data Description {
   // How far the sender's clock may be from the widths given here.
   drift: Percent = 20,
 
-  // The low that ends a frame. By default it's eight times the longer bit, or eight times a low
-  // that comes just before the bits, if that's longer.
+  // The low that ends a frame. By default it's eight times the longer bit, or four times the
+  // lead-in's longest low if that's more.
   gap: u32? = none,
 }
 
@@ -85,10 +85,9 @@ pub fn Code.new(description: Description) -> Code fails BadCode {
   if opening.is_empty() and description.bit_counts.has(0) { fail :empty_frame }
 
   margins = Margins { tolerance: description.tolerance, drift: description.drift }
-  first = first_place(opening)
-  lead_in_low = if first.level is :low { first.carried } else { 0 }
-  gap = description.gap else u32(8 * max(alphabet.longest_bit(), lead_in_low))
-  check_place(alphabet, margins, gap, first)
+  gap = description.gap else default_gap(alphabet, opening)
+  for at in 1..opening.size by 2 { check_low(margins, gap, u32(opening[at])) }
+  check_place(alphabet, margins, gap, first_place(opening))
   for place in alphabet.places() { check_place(alphabet, margins, gap, place) }
 
   Code {
@@ -122,11 +121,22 @@ fn check_place(alphabet: Alphabet, margins: Margins, gap: u32, place: Place) fai
       }
     }
 
-    longest = margins.widest_window(move.width).longest
-    if place.level is :low and longest >= margins.widest_window(gap).shortest {
-      fail :gap_too_short(move.width)
-    }
+    if place.level is :low { check_low(margins, gap, move.width) }
   }
+}
+
+// No low inside a frame may pass for a gap, even in the lead-in. If one could, a stray pulse and
+// the quiet after it could be read as a lead-in, and swallow the start of the next frame.
+fn check_low(margins: Margins, gap: u32, low: u32) fails BadCode {
+  if margins.widest_window(low).longest >= margins.widest_window(gap).shortest {
+    fail :gap_too_short(low)
+  }
+}
+
+fn default_gap(alphabet: Alphabet, opening: [Width]) -> u32 {
+  var gap = u32(8 * alphabet.longest_bit())
+  for at in 1..opening.size by 2 { gap = max(gap, u32(4 * opening[at])) }
+  gap
 }
 
 // The first bit may lengthen the opening's last pulse, so bits are read from that pulse on.

@@ -10,7 +10,7 @@ pub fn Code.decode(self, capture: [u32]) -> List<Reading> {
     var reader = Reader(self, start)
     if reader.read_frame(self, capture) is some(reason) {
       readings.push(:fault(Fault { reason, start, index: reader.at, bits_so_far: reader.bits }))
-      start = @next_start(capture, reader.at)
+      start = @next_start(capture, start, reader.at)
     } else {
       end = min(reader.at + 1, capture.size)
       readings.push(:frame(Frame { bits: reader.bits, start, end }))
@@ -21,11 +21,37 @@ pub fn Code.decode(self, capture: [u32]) -> List<Reading> {
   readings
 }
 
-// Returns where to pick up after a frame that broke at `broken`, which is after the next gap.
-fn Code.next_start(self, pulses: [u32], broken: Size) -> Size {
-  for at in broken + 1..pulses.size {
-    if level_at(at) is :high and @is_gap(pulses[at - 1]) { return at }
+// Returns where to pick up after the frame that began at `start` broke at `broken`: at the next
+// valid lead-in, or else after the next gap.
+fn Code.next_start(self, pulses: [u32], start: Size, broken: Size) -> Size {
+  // The pulse that broke the frame may be any part of the next one's lead-in.
+  for at in max(start, broken - @lead_in_size) + 1..pulses.size {
+    if level_at(at) is :low { continue }
+    is_after_gap = at > broken and @is_gap(pulses[at - 1])
+    if is_after_gap or @has_lead_in_at(pulses, at) { return at }
   }
 
   pulses.size
+}
+
+// With no gap before it, a lead-in counts only if it has a pulse that can't be part of a frame's
+// bits. Otherwise the rest of a broken frame could be read as a frame of its own.
+fn Code.has_lead_in_at(self, pulses: [u32], start: Size) -> Bool {
+  if @lead_in_size > pulses.size - start { return false }
+
+  var reader = Reader(self, start), stands_out = false
+  for at in start..start + @lead_in_size {
+    if reader.read_pulse(self, pulses) is not none { return false }
+    stands_out = stands_out or not @could_be_in_bits(level_at(at), pulses[at])
+  }
+
+  stands_out
+}
+
+// Returns true if a pulse could be among a frame's bits, at any allowed clock.
+fn Code.could_be_in_bits(self, level: Level, duration: u32) -> Bool {
+  @alphabet.places().any(place => {
+    place.level == level
+      and @alphabet.moves(place).any(move => @margins.widest_window(move.width).has(duration))
+  })
 }

@@ -34,10 +34,13 @@ fn Reader.is_at_end_of_frame(self, code: Code, pulses: [u32]) -> Bool {
 
 // Reads one pulse, or returns why it can't be read.
 fn Reader.read_pulse(edit self, code: Code, pulses: [u32]) -> Reason? {
-  // A low at the very end has no edge to end it, so its width isn't known.
-  if @at == pulses.size or (@at == pulses.size - 1 and @place.level is :low) { return :cut_off }
+  duration = pulses.get(@at) else return :cut_off
 
-  duration = pulses[@at]
+  // A low at the very end has no edge to end it, so only a gap is known to be long enough.
+  if @at == pulses.size - 1 and @place.level is :low and not code.is_gap(duration) {
+    return :cut_off
+  }
+
   move = @move_for(code, duration) else return @misfit(code, duration)
   if move.bit is some(bit) { @bits.push(bit) }
   @place = move.next

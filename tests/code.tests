@@ -37,11 +37,19 @@ test "the fastest gap has to be longer than the slowest low" {
   expect Code(Description { ..sony(), gap: 0 }) fails :gap_too_short(600)
 }
 
+test "a low in the lead-in can't pass for a gap" {
+  expect Code(Description {
+    ..sony(),
+    lead_in: [600, 20_000, 600, 600],
+    gap: 15_000,
+  }) fails :gap_too_short(20_000)
+}
+
 test "a refusal says what's wrong" {
   expect "{BadCode.ambiguous(6, 7)}" == "widths of 6 and 7 can't be told apart at this tolerance"
 }
 
-test "the default gap allows for a long low at the end of the lead-in" {
+test "the default gap allows for a long low in the lead-in" {
   expect Code(Description { ..fob(), lead_in: [350, 10_850] }).encode([true])
-    == [350, 10_850, 1050, 86_800]
+    == [350, 10_850, 1050, 43_400]
 }
