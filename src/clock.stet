@@ -7,6 +7,11 @@ type Stretch = Int where 0 < it < 2 * nominal
 
 const nominal = 1_000_000
 
+type BitTime = Int where 2 <= it <= 1 << 28
+
+// More would smooth out more jitter, and fewer would keep up with a faster drift.
+const remembered_bits = 8
+
 // The durations that are accepted for a width. Both ends are included.
 pub data Window { shortest: Int, longest: Int }
 
@@ -29,6 +34,11 @@ pub fn Margins.separates(self, a: u32, b: u32) -> Bool {
   Int(min(a, b)) * (100 + @tolerance) < Int(max(a, b)) * (100 - @tolerance)
 }
 
+// Returns a width whose widest window starts just past the end of this one's.
+pub fn Margins.first_width_clear_of(self, width: u32) -> Int {
+  ((@widest_window(width).longest + 1) * 10_000).ceil_div((100 - @drift) * (100 - @tolerance))
+}
+
 fn Margins.window(self, width: u32, stretch: Stretch) -> Window {
   center = Int(width) * stretch
   Window {
@@ -41,12 +51,39 @@ fn Margins.fastest(self) -> Stretch { (100 - @drift) * (nominal / 100) }
 
 fn Margins.slowest(self) -> Stretch { (100 + @drift) * (nominal / 100) }
 
-// What a reader knows of the sender's clock.
-pub type SenderClock { margins: Margins, stretch: Stretch }
+// What a reader knows of the sender's clock. The estimate is an average of the pulses so far,
+// weighted by their widths, so a receiver that lengthens highs at the cost of lows doesn't move it.
+pub type SenderClock {
+  margins: Margins,
+  stretch: Stretch,
 
-pub fn SenderClock.new(margins: Margins) -> SenderClock {
-  SenderClock { margins, stretch: nominal }
+  // How much time the estimate stands for, and the most that it may.
+  weight: u32,
+  memory: u32,
+}
+
+// Starts at the code's own widths, with so little weight that the first pulses soon take over.
+pub fn SenderClock.new(margins: Margins, bit_time: BitTime) -> SenderClock {
+  SenderClock {
+    margins,
+    stretch: nominal,
+    weight: u32(bit_time / 2),
+    memory: u32(remembered_bits * bit_time),
+  }
 }
 
 // Returns the durations that are within tolerance of a width at this clock.
 pub fn SenderClock.window(self, width: u32) -> Window { @margins.window(width, @stretch) }
+
+// Moves the estimate toward a pulse that was accepted, but never past the drift that's allowed.
+pub fn SenderClock.follow(edit self, width: u32, duration: u32) {
+  require width > 0
+
+  total = Int(@weight) + width
+  average = (@stretch * @weight + nominal * Int(duration) + total / 2) / total
+  @stretch = average.clamp(@margins.fastest(), @margins.slowest())
+  @weight = u32(min(total, @memory))
+}
+
+// Returns how long the sender's durations are, as a multiple of the code's widths.
+pub fn SenderClock.ratio(self) -> F64 { F64(@stretch) / F64(nominal) }

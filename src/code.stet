@@ -32,8 +32,8 @@ pub data Description {
   // How far the sender's clock may be from the widths given here.
   drift: Percent = 20,
 
-  // The low that ends a frame. By default it's eight times the longer bit, or four times the
-  // lead-in's longest low if that's more.
+  // The low that ends a frame. By default it's eight times the longer bit, or more if it takes
+  // more to tell it from the frame's other lows.
   gap: u32? = none,
 }
 
@@ -85,7 +85,7 @@ pub fn Code.new(description: Description) -> Code fails BadCode {
   if opening.is_empty() and description.bit_counts.has(0) { fail :empty_frame }
 
   margins = Margins { tolerance: description.tolerance, drift: description.drift }
-  gap = description.gap else default_gap(alphabet, opening)
+  gap = description.gap else default_gap(alphabet, opening, margins)
   for at in 1..opening.size by 2 { check_low(margins, gap, u32(opening[at])) }
   check_place(alphabet, margins, gap, first_place(opening))
   for place in alphabet.places() { check_place(alphabet, margins, gap, place) }
@@ -133,10 +133,14 @@ fn check_low(margins: Margins, gap: u32, low: u32) fails BadCode {
   }
 }
 
-fn default_gap(alphabet: Alphabet, opening: [Width]) -> u32 {
-  var gap = u32(8 * alphabet.longest_bit())
-  for at in 1..opening.size by 2 { gap = max(gap, u32(4 * opening[at])) }
-  gap
+fn default_gap(alphabet: Alphabet, opening: [Width], margins: Margins) -> u32 fails BadCode {
+  var opening_low = 0
+  for at in 1..opening.size by 2 { opening_low = max(opening_low, opening[at]) }
+
+  // No low in a frame is longer than this, even where the first bit adds to the opening.
+  low = u32(opening_low + alphabet.longest_bit())
+  gap = max(8 * alphabet.longest_bit(), margins.first_width_clear_of(low))
+  u32.of(gap) else fail :gap_too_short(low)
 }
 
 // The first bit may lengthen the opening's last pulse, so bits are read from that pulse on.

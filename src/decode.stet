@@ -13,7 +13,7 @@ pub fn Code.decode(self, capture: [u32]) -> List<Reading> {
       start = @next_start(capture, start, reader.at)
     } else {
       end = min(reader.at + 1, capture.size)
-      readings.push(:frame(Frame { bits: reader.bits, start, end }))
+      readings.push(:frame(Frame { bits: reader.bits, start, end, clock: reader.clock.ratio() }))
       start = end
     }
   }

@@ -11,7 +11,7 @@ fn Reader.new(code: Code, start: Size) -> Reader {
     start,
     at: start,
     place: Place { level: :high, carried: code.opening.first() else 0 },
-    clock: SenderClock(code.margins),
+    clock: SenderClock(code.margins, code.alphabet.longest_bit()),
     bits: [],
   }
 }
@@ -43,6 +43,7 @@ fn Reader.read_pulse(edit self, code: Code, pulses: [u32]) -> Reason? {
 
   move = @move_for(code, duration) else return @misfit(code, duration)
   if move.bit is some(bit) { @bits.push(bit) }
+  @clock.follow(move.width, duration)
   @place = move.next
   @at += 1
   none
@@ -56,7 +57,16 @@ fn Reader.move_for(self, code: Code, duration: u32) -> Move? {
     }
   }
 
-  none
+  if @at > @start { return none }
+
+  // Nothing is known of the clock yet, so a frame's first pulse may be at any that's allowed. If
+  // two widths could then explain it, picking one would be a guess.
+  fitting = @moves(code).filter(move => code.margins.widest_window(move.width).has(duration))
+  if fitting is [only] { only } else { none }
+}
+
+fn Reader.moves(self, code: Code) -> List<Move> {
+  meanings.filter_map(meaning => @move(code, meaning))
 }
 
 fn Reader.move(self, code: Code, meaning: Bool?) -> Move? {
@@ -68,7 +78,7 @@ fn Reader.move(self, code: Code, meaning: Bool?) -> Move? {
 }
 
 fn Reader.misfit(self, code: Code, duration: u32) -> Reason {
-  widths = meanings.filter_map(meaning => @move(code, meaning)?.width).sorted()
+  widths = @moves(code).map(move => move.width).sorted()
   expected = widths.map(width => @clock.window(width))
   misfit = Misfit { level: @place.level, duration, expected }
   if @at - @start < code.lead_in_size { :no_lead_in(misfit) } else { :out_of_tolerance(misfit) }

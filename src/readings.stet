@@ -10,6 +10,9 @@ pub data Frame {
   // The frame is `capture[start..end]`, which includes its gap.
   start: Size,
   end: Size,
+
+  // The sender's clock at the end of the frame. At 1.1, its durations are a tenth too long.
+  clock: F64,
 }
 
 // A frame, or something in place of one, that couldn't be read.

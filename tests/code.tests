@@ -37,6 +37,10 @@ test "the fastest gap has to be longer than the slowest low" {
   expect Code(Description { ..sony(), gap: 0 }) fails :gap_too_short(600)
 }
 
+test "the default gap allows for a wide drift" {
+  expect Code(Description { ..nec(), drift: each(50, 90, 99) }) succeeds
+}
+
 test "a low in the lead-in can't pass for a gap" {
   expect Code(Description {
     ..sony(),
@@ -51,5 +55,5 @@ test "a refusal says what's wrong" {
 
 test "the default gap allows for a long low in the lead-in" {
   expect Code(Description { ..fob(), lead_in: [350, 10_850] }).encode([true])
-    == [350, 10_850, 1050, 43_400]
+    == [350, 10_850, 1050, 30_627]
 }
