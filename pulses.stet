@@ -9,6 +9,7 @@ pub module
 part src/code, src/encode, src/readings, src/reader, src/decode, src/text
 
 import ./src/clock { Margins, SenderClock }
+import ./src/glitches { GlitchFilter, Pulses }
 import ./src/symbols { Alphabet, Move, Place, Symbol, level_at, meanings }
 
 pub type Level = symbols.Level

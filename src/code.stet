@@ -35,6 +35,10 @@ pub data Description {
   // The low that ends a frame. By default it's eight times the longer bit, or more if it takes
   // more to tell it from the frame's other lows.
   gap: u32? = none,
+
+  // The longest duration that's merged into its neighbors. By default it's a third of the shortest
+  // pulse that could be accepted.
+  glitch: u32? = none,
 }
 
 // Why a description was refused.
@@ -51,6 +55,9 @@ pub type BadCode =
   // A low of this width, inside a frame, could be taken for the gap.
   | gap_too_short(u32)
 
+  // A pulse this short could be accepted, but would be merged away as a glitch.
+  | glitch_too_long(Int)
+
 BadCode is Shown {
   fn text(self) -> Text {
     match self {
@@ -58,6 +65,7 @@ BadCode is Shown {
       :empty_frame => "a pulse-width code needs a lead-in to send a frame of no bits"
       :ambiguous(a, b) => "widths of {a} and {b} can't be told apart at this tolerance"
       :gap_too_short(low) => "the gap can't be told from a low of {low} at this tolerance and drift"
+      :glitch_too_long(pulse) => "a glitch has to be shorter than {pulse}, which could be a pulse"
     }
   }
 }
@@ -73,6 +81,7 @@ pub type Code {
   bit_counts: List<Size>,
   margins: Margins,
   gap: u32,
+  filter: GlitchFilter,
 }
 
 pub fn Code.new(description: Description) -> Code fails BadCode {
@@ -90,6 +99,11 @@ pub fn Code.new(description: Description) -> Code fails BadCode {
   check_place(alphabet, margins, gap, first_place(opening))
   for place in alphabet.places() { check_place(alphabet, margins, gap, place) }
 
+  shortest_width = min(alphabet.shortest_half(), opening.min() else alphabet.shortest_half())
+  shortest_pulse = margins.widest_window(u32(shortest_width)).shortest
+  glitch = description.glitch else u32(shortest_pulse / 3)
+  if glitch >= shortest_pulse { fail :glitch_too_long(shortest_pulse) }
+
   Code {
     name: description.name,
     opening,
@@ -98,6 +112,7 @@ pub fn Code.new(description: Description) -> Code fails BadCode {
     bit_counts: description.bit_counts,
     margins,
     gap,
+    filter: GlitchFilter { glitch, shortest_pulse },
   }
 }
 

@@ -5,20 +5,33 @@ part of pulses
 // Returns the capture's frames, and a fault for each one that couldn't be read, in order. The line
 // is taken to be quiet before the capture.
 pub fn Code.decode(self, capture: [u32]) -> List<Reading> {
+  pulses = @filter.apply(capture)
   var readings = List<Reading>(), start = 0
-  while start < capture.size {
+  while start < pulses.durations.size {
     var reader = Reader(self, start)
-    if reader.read_frame(self, capture) is some(reason) {
-      readings.push(:fault(Fault { reason, start, index: reader.at, bits_so_far: reader.bits }))
-      start = @next_start(capture, start, reader.at)
+    if reader.read_frame(self, pulses.durations) is some(reason) {
+      start = @next_start(pulses.durations, start, reader.at)
+      readings.push(:fault(reader.into_fault(reason, pulses)))
     } else {
-      end = min(reader.at + 1, capture.size)
-      readings.push(:frame(Frame { bits: reader.bits, start, end, clock: reader.clock.ratio() }))
-      start = end
+      start = reader.at + 1
+      readings.push(:frame(reader.into_frame(pulses)))
     }
   }
 
   readings
+}
+
+fn Reader.into_frame(take self, pulses: Pulses) -> Frame {
+  Frame {
+    start: pulses.index_of(@start),
+    end: pulses.index_of(@at + 1),
+    clock: @clock.ratio(),
+    bits: @bits,
+  }
+}
+
+fn Reader.into_fault(take self, take reason: Reason, pulses: Pulses) -> Fault {
+  Fault { reason, start: pulses.index_of(@start), index: pulses.index_of(@at), bits_so_far: @bits }
 }
 
 // Returns where to pick up after the frame that began at `start` broke at `broken`: at the next

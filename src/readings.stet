@@ -22,7 +22,8 @@ pub data Fault {
   // Where the frame began.
   start: Size,
 
-  // The duration that ended it. This is the capture's size if the capture ran out.
+  // The duration that ended it, or the first of them if glitches were merged. This is the capture's
+  // size if the capture ran out.
   index: Size,
 
   // What had been read by then. This is for finding the trouble, and isn't a message.

@@ -39,6 +39,10 @@ pub fn Alphabet.longest_bit(self) -> Int {
   max(@zero.first + @zero.second, @one.first + @one.second)
 }
 
+pub fn Alphabet.shortest_half(self) -> Width {
+  min(min(@zero.first, @zero.second), min(@one.first, @one.second))
+}
+
 // Returns the move that gives the pulse at this place this meaning, if it can have it.
 pub fn Alphabet.move(self, place: Place, meaning: Bool?) -> Move? {
   if meaning is some(bit) {

@@ -1,0 +1,52 @@
+const filter = GlitchFilter { glitch: 100, shortest_pulse: 300 }
+
+fn merged(capture: [u32]) -> List<u32> { filter.apply(capture).durations }
+
+test "a glitch inside a pulse becomes part of it" {
+  expect merged([200, 100, 200, 900]) == [500, 900]
+  expect merged([500, 400, 20, 30, 20, 430, 500]) == [500, 900, 500]
+  expect merged([200, 101, 200, 900]) == [200, 101, 200, 900]
+}
+
+test "a bouncing edge is shared out by level" {
+  expect merged([500, 90, 5, 805, 500]) == [505, 895, 500]
+  expect merged([500, 10, 20, 30, 40, 800]) == [560, 840]
+}
+
+test "a duration of zero joins its neighbors" { expect merged([200, 0, 300, 900]) == [500, 900] }
+
+test "noise as long as a pulse is left alone" {
+  expect merged([500, 100, 99, 100, 500]) == [1299]
+  expect merged([500, 100, 100, 100, 500]) == [500, 100, 100, 100, 500]
+}
+
+test "glitches and quiet before the first pulse are dropped" {
+  expect merged([0, 9000, 50, 9000, 500]) == [500]
+  expect merged([50, 10, 450]) == [500]
+  expect merged([50]).is_empty()
+}
+
+test "glitches at the end don't start a pulse" {
+  expect merged([500, 10]) == [500]
+  expect merged([500, 10, 20]) == [520]
+  expect merged([500, 9000, 10, 20]) == [500, 9020]
+}
+
+test "a pulse too long to count stays at the limit" {
+  expect merged([500, 0xffff_fff0, 1, 0xffff_fff0]) == [500, 0xffff_ffff]
+}
+
+test "each pulse knows where it began" {
+  pulses = filter.apply([0, 9000, 200, 10, 290, 20, 20, 900, 500])
+  expect pulses.durations == [520, 920, 500]
+  expect [0, 1, 2, 3].map(position => pulses.index_of(position)) == [2, 5, 8, 9]
+}
+
+test "no time is gained or lost between the first pulse and the last" (middle: List<u8>) {
+  capture: List<u32> = [500] + middle.map(duration => u32(duration)) + [500]
+  pulses = filter.apply(capture)
+  expect pulses.durations.sum() == capture.sum()
+  expect pulses.durations.size % 2 == capture.size % 2
+  expect pulses.indexes.is_sorted()
+  for position, index in pulses.indexes { expect level_at(position) == level_at(index) }
+}
