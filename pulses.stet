@@ -6,7 +6,7 @@
 
 pub module
 
-part src/code, src/encode, src/readings, src/reader, src/decode, src/text
+part src/code, src/encode, src/readings, src/reader, src/decode, src/rank, src/text
 
 import ./src/clock { Margins, SenderClock }
 import ./src/glitches { GlitchFilter, Pulses }

@@ -4,8 +4,9 @@ part of pulses
 
 // Returns the capture's frames, and a fault for each one that couldn't be read, in order. The line
 // is taken to be quiet before the capture.
-pub fn Code.decode(self, capture: [u32]) -> List<Reading> {
-  pulses = @filter.apply(capture)
+pub fn Code.decode(self, capture: [u32]) -> List<Reading> { @read_all(@filter.apply(capture)) }
+
+fn Code.read_all(self, pulses: Pulses) -> List<Reading> {
   var readings = List<Reading>(), start = 0
   while start < pulses.durations.size {
     var reader = Reader(self, start)
@@ -26,12 +27,19 @@ fn Reader.into_frame(take self, pulses: Pulses) -> Frame {
     start: pulses.index_of(@start),
     end: pulses.index_of(@at + 1),
     clock: @clock.ratio(),
+    deviation: @mean_deviation(),
     bits: @bits,
   }
 }
 
 fn Reader.into_fault(take self, take reason: Reason, pulses: Pulses) -> Fault {
-  Fault { reason, start: pulses.index_of(@start), index: pulses.index_of(@at), bits_so_far: @bits }
+  Fault {
+    reason,
+    start: pulses.index_of(@start),
+    index: pulses.index_of(@at),
+    deviation: @mean_deviation(),
+    bits_so_far: @bits,
+  }
 }
 
 // Returns where to pick up after the frame that began at `start` broke at `broken`: at the next

@@ -39,6 +39,11 @@ pub fn Pulses.index_of(self, position: Size) -> Size {
   if position < @indexes.size { @indexes[position] } else { @capture_size }
 }
 
+// Returns how many pulses begin before this index in the capture.
+pub fn Pulses.count_before(self, index: Size) -> Size {
+  @indexes.partition_point(start => start < index)
+}
+
 // A burst inside a pulse becomes part of it. A burst on the edge between two pulses is shared out
 // by level, which moves the edge by no more than the time that the line was wrong.
 fn Pulses.add_burst(edit self, burst: [u32], start: Size) {

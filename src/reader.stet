@@ -4,7 +4,14 @@ part of pulses
 
 // `start` and `at` are positions among the pulses. When reading stops, `at` is where it stopped:
 // at the frame's gap, at the pulse that didn't fit, or at the end of the pulses.
-type Reader { start: Size, at: Size, place: Place, clock: SenderClock, bits: List<Bool> }
+type Reader {
+  start: Size,
+  at: Size,
+  place: Place,
+  clock: SenderClock,
+  bits: List<Bool>,
+  total_deviation: F64 = 0.0,
+}
 
 fn Reader.new(code: Code, start: Size) -> Reader {
   Reader {
@@ -44,6 +51,7 @@ fn Reader.read_pulse(edit self, code: Code, pulses: [u32]) -> Reason? {
   move = @move_for(code, duration) else return @misfit(code, duration)
   if move.bit is some(bit) { @bits.push(bit) }
   @clock.follow(move.width, duration)
+  @total_deviation += (F64(duration) / F64(move.width) - 1.0).abs()
   @place = move.next
   @at += 1
   none
@@ -82,4 +90,8 @@ fn Reader.misfit(self, code: Code, duration: u32) -> Reason {
   expected = widths.map(width => @clock.window(width))
   misfit = Misfit { level: @place.level, duration, expected }
   if @at - @start < code.lead_in_size { :no_lead_in(misfit) } else { :out_of_tolerance(misfit) }
+}
+
+fn Reader.mean_deviation(self) -> F64 {
+  if @at == @start { 0.0 } else { @total_deviation / F64(@at - @start) }
 }

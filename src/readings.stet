@@ -13,6 +13,9 @@ pub data Frame {
 
   // The sender's clock at the end of the frame. At 1.1, its durations are a tenth too long.
   clock: F64,
+
+  // How far its pulses are from the code's widths, on average, by jitter and drift together.
+  deviation: F64,
 }
 
 // A frame, or something in place of one, that couldn't be read.
@@ -28,6 +31,9 @@ pub data Fault {
 
   // What had been read by then. This is for finding the trouble, and isn't a message.
   bits_so_far: List<Bool>,
+
+  // As in a Frame, for the pulses before the fault.
+  deviation: F64,
 }
 
 pub type Reason =
