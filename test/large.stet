@@ -1,0 +1,47 @@
+// Runs captures of millions of durations through the package. Work that grew faster than the
+// capture would keep this from finishing.
+
+import pulses { Code, Description, GapWidths }
+import random
+
+const size = 4_000_000
+
+fn timed(name: Str, is_right: fn() -> Bool) {
+  started = Clock.monotonic()
+  if not is_right() { panic("a large capture was misread") }
+  Console.print("{name}: {Clock.monotonic() - started}")
+}
+
+fn repeated(durations: [u32]) -> List<u32> {
+  List.filled_by(size, index => durations[index % durations.size])
+}
+
+fn main() {
+  code = Code(Description {
+    name: "NEC",
+    lead_in: [9000, 4500],
+    scheme: :gap_width(GapWidths { pulse: 560, zero: 560, one: 1690 }),
+  })
+
+  var rng = random.new(1)
+  bits = List.filled_by(size / 2, _ => rng.below(2) == 1)
+  jittered = code.encode(bits).map(width => u32(Int(width) * (90 + rng.below(21)) / 100))
+  timed("one long frame", () => code.decode(jittered) is [:frame(frame)] and frame.bits == bits)
+
+  frames = repeated(code.encode(bits[..38]))
+  timed("many frames", () => code.decode(frames).count(each => each is :frame(_)) == size / 80)
+  timed("ranking", () => pulses.rank([code, code], frames)[0].matched == size)
+
+  // Each lead-in breaks the frame before it. The final pulse ends the last one's low.
+  lead_ins = repeated([9000, 4500]) + [100_000]
+  timed("only lead-ins", () => code.decode(lead_ins).size == size / 2)
+
+  glitches = repeated([10])
+  timed("only glitches", () => code.decode(glitches) is [:fault(_)])
+
+  longest = repeated([0xffff_ffff, 1])
+  timed("one endless pulse", () => code.decode(longest) is [:fault(_)])
+
+  noise = List.filled_by(size, _ => u32(rng.below(3000)))
+  timed("noise", () => code.decode(noise).all(each => each is :fault(_)))
+}
