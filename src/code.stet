@@ -83,8 +83,13 @@ pub type Code {
   gap: u32,
   filter: GlitchFilter,
 }
+  // With no opening, every frame still starts on a high.
+  claim if @opening.is_empty() { not @alphabet.can_start_at(:low) and not @bit_counts.has(0) }
 
 pub fn Code.new(description: Description) -> Code fails BadCode {
+  claim never panics
+  claim terminates
+
   if description.scheme is :pulse_width(_) and description.lead_in.size % 2 == 1 {
     fail :lead_in_ends_high
   }
@@ -125,6 +130,14 @@ fn Code.is_gap(self, low: u32) -> Bool { low >= @margins.widest_window(@gap).sho
 
 // Returns true if a frame's pulse at this offset is all opening, so that no bit can start in it.
 fn Code.is_before_bits(self, offset: Int) -> Bool { offset < @opening.size - 1 }
+
+// Returns the move that gives a frame's pulse at this offset this meaning, if it can have it.
+fn Code.move(self, offset: Size, place: Place, meaning: Bool?) -> Move? {
+  if not @is_before_bits(offset) { return @alphabet.move(place, meaning) }
+  if meaning is not none { return none }
+  next = Place { level: place.level.other(), carried: @opening[offset + 1] }
+  Move { width: u32(@opening[offset]), bit: none, next }
+}
 
 // Fails if a duration at this place could have two meanings.
 fn check_place(alphabet: Alphabet, margins: Margins, gap: u32, place: Place) fails BadCode {

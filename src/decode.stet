@@ -4,7 +4,12 @@ part of pulses
 
 // Returns the capture's frames, and a fault for each one that couldn't be read, in order. The line
 // is taken to be quiet before the capture.
-pub fn Code.decode(self, capture: [u32]) -> List<Reading> { @read_all(@filter.apply(capture)) }
+pub fn Code.decode(self, capture: [u32]) -> List<Reading> {
+  claim never panics
+  claim terminates
+
+  @read_all(@filter.apply(capture))
+}
 
 fn Code.read_all(self, pulses: Pulses) -> List<Reading> {
   var readings = List<Reading>(), start = 0

@@ -11,6 +11,9 @@ WrongBitCount is Shown {
 
 // Returns the durations of one frame. The last is the code's gap, so frames can be joined with `+`.
 pub fn Code.encode(self, bits: [Bool]) -> List<u32> fails WrongBitCount {
+  claim never panics
+  claim terminates
+
   if not @allows_bit_count(bits.size) { fail WrongBitCount { count: bits.size } }
 
   var durations = @opening.map(width => u32(width))

@@ -35,7 +35,9 @@ pub fn GlitchFilter.apply(self, capture: [u32]) -> Pulses {
 }
 
 // Returns where a pulse begins in the capture. Past the last pulse, that's the capture's size.
-pub fn Pulses.index_of(self, position: Size) -> Size {
+pub fn Pulses.index_of(self, position: Int) -> Size {
+  require position >= 0
+
   if position < @indexes.size { @indexes[position] } else { @capture_size }
 }
 

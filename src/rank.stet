@@ -10,7 +10,7 @@ pub data Fit {
 
   // How many pulses are in a frame, or were read before a fault. A merged glitch doesn't count, or
   // a slow code would get credit for all of a fast one's frames.
-  matched: Int,
+  matched: Size,
   frames: Size,
   faults: Size,
 
@@ -23,6 +23,9 @@ pub data Fit {
 //
 // Some code comes first even if none fits, so look at its `frames` before you rely on it.
 pub fn rank(codes: [Code], capture: [u32]) -> List<Fit> {
+  claim never panics
+  claim terminates
+
   var fits = List.filled_by(codes.size, index => codes[index].fit(index, capture))
   fits.sort_by(fit => (-fit.matched, fit.faults, fit.deviation))
   fits

@@ -11,7 +11,7 @@ type Reader {
   clock: SenderClock,
   bits: List<Bool>,
   total_deviation: F64 = 0.0,
-}
+} where start <= at
 
 fn Reader.new(code: Code, start: Size) -> Reader {
   Reader {
@@ -34,6 +34,8 @@ fn Reader.read_frame(edit self, code: Code, pulses: [u32]) -> Reason? {
 
 // A capture that ends on a high is taken to be followed by a gap.
 fn Reader.is_at_end_of_frame(self, code: Code, pulses: [u32]) -> Bool {
+  require @at <= pulses.size
+
   @place.level is :low
     and not code.is_before_bits(@at - @start)
     and (@at == pulses.size or code.is_gap(pulses[@at]))
@@ -78,11 +80,7 @@ fn Reader.moves(self, code: Code) -> List<Move> {
 }
 
 fn Reader.move(self, code: Code, meaning: Bool?) -> Move? {
-  offset = @at - @start
-  if not code.is_before_bits(offset) { return code.alphabet.move(@place, meaning) }
-  if meaning is not none { return none }
-  next = Place { level: @place.level.other(), carried: code.opening[offset + 1] }
-  Move { width: u32(@place.carried), bit: none, next }
+  code.move(@at - @start, @place, meaning)
 }
 
 fn Reader.misfit(self, code: Code, duration: u32) -> Reason {

@@ -17,7 +17,7 @@ pub data Place { level: Level, carried: Int } where 0 <= carried <= 1 << 27
 
 // One way to read a pulse: the width that it would have, the bit that it would start, if any, and
 // where that leaves the reader.
-pub data Move { width: u32, bit: Bool?, next: Place }
+pub data Move { width: u32, bit: Bool?, next: Place } where width > 0
 
 // A pulse starts a zero, starts a one, or only finishes what came before.
 pub const meanings: [Bool?; 3] = [false, true, none]
@@ -71,6 +71,8 @@ pub fn Alphabet.places(self) -> [Place; 4] {
   ]
 }
 
-fn Alphabet.can_start_at(self, level: Level) -> Bool { @zero.level == level or @one.level == level }
+pub fn Alphabet.can_start_at(self, level: Level) -> Bool {
+  @zero.level == level or @one.level == level
+}
 
 fn Symbol.middle(self) -> Place { Place { level: @level.other(), carried: @second } }
