@@ -21,8 +21,17 @@ pub fn Window.has(self, duration: Int) -> Bool { @shortest <= duration <= @longe
 // be from the code's widths.
 pub data Margins { tolerance: Percent, drift: Percent }
 
-// Returns the durations that are within tolerance of a width at some clock that's allowed.
+// Whether a duration is within tolerance of a width at some clock that's allowed.
+pub spec fn Margins.is_near(self, width: Int, duration: Int) -> Bool {
+  width * (100 - @drift) * (100 - @tolerance)
+    <= duration * 10_000
+    <= width * (100 + @drift) * (100 + @tolerance)
+}
+
 pub fn Margins.widest_window(self, width: u32) -> Window {
+  claim every duration: u32 { result.has(duration) == @is_near(width, duration) }
+  claim result.has(width)
+
   Window {
     shortest: @window(width, @fastest()).shortest,
     longest: @window(width, @slowest()).longest,
@@ -54,13 +63,14 @@ fn Margins.slowest(self) -> Stretch { (100 + @drift) * (nominal / 100) }
 // What a reader knows of the sender's clock. The estimate is an average of the pulses so far,
 // weighted by their widths, so a receiver that lengthens highs at the cost of lows doesn't move it.
 pub type SenderClock {
-  margins: Margins,
+  pub readonly margins: Margins,
   stretch: Stretch,
 
   // How much time the estimate stands for, and the most that it may.
   weight: u32,
   memory: u32,
 }
+  claim @margins.fastest() <= @stretch <= @margins.slowest()
 
 // Starts at the code's own widths, with so little weight that the first pulses soon take over.
 pub fn SenderClock.new(margins: Margins, bit_time: BitTime) -> SenderClock {
@@ -73,7 +83,18 @@ pub fn SenderClock.new(margins: Margins, bit_time: BitTime) -> SenderClock {
 }
 
 // Returns the durations that are within tolerance of a width at this clock.
-pub fn SenderClock.window(self, width: u32) -> Window { @margins.window(width, @stretch) }
+pub fn SenderClock.window(self, width: u32) -> Window {
+  claim every duration: u32 {
+    if result.has(duration) { @margins.is_near(width, duration) }
+  }
+
+  @margins.window(width, @stretch)
+}
+
+pub proof fn windows_are_apart(clock: SenderClock, a: u32, b: u32, duration: u32) {
+  require clock.margins.separates(a, b)
+  claim not (clock.window(a).has(duration) and clock.window(b).has(duration))
+}
 
 // Moves the estimate toward a pulse that was accepted, but never past the drift that's allowed.
 pub fn SenderClock.follow(edit self, width: u32, duration: u32) {

@@ -86,6 +86,25 @@ pub type Code {
   // With no opening, every frame still starts on a high.
   claim if @opening.is_empty() { not @alphabet.can_start_at(:low) and not @bit_counts.has(0) }
 
+  // No duration can mean two things, wherever a reader is.
+  claim is_clear(@alphabet, @margins, @gap, first_place(@opening))
+  claim every place in @alphabet.places() { is_clear(@alphabet, @margins, @gap, place) }
+
+// Whether the widths that a pulse could have at this place can be told from each other, and from
+// the gap.
+spec fn is_clear(alphabet: Alphabet, margins: Margins, gap: u32, place: Place) -> Bool {
+  every meaning in meanings {
+    if alphabet.move(place, meaning) is some(move) {
+      (place.level is :high or is_short_of_gap(margins, gap, move.width))
+        and every other in meanings {
+          if other != meaning and alphabet.move(place, other) is some(rival) {
+            margins.separates(move.width, rival.width)
+          }
+        }
+    }
+  }
+}
+
 pub fn Code.new(description: Description) -> Code fails BadCode {
   claim never panics
   claim terminates
@@ -141,6 +160,8 @@ fn Code.move(self, offset: Size, place: Place, meaning: Bool?) -> Move? {
 
 // Fails if a duration at this place could have two meanings.
 fn check_place(alphabet: Alphabet, margins: Margins, gap: u32, place: Place) fails BadCode {
+  claim fails == not is_clear(alphabet, margins, gap, place)
+
   moves = alphabet.moves(place)
   for position, move in moves {
     for earlier in moves[..position] {
@@ -156,9 +177,11 @@ fn check_place(alphabet: Alphabet, margins: Margins, gap: u32, place: Place) fai
 // No low inside a frame may pass for a gap, even in the lead-in. If one could, a stray pulse and
 // the quiet after it could be read as a lead-in, and swallow the start of the next frame.
 fn check_low(margins: Margins, gap: u32, low: u32) fails BadCode {
-  if margins.widest_window(low).longest >= margins.widest_window(gap).shortest {
-    fail :gap_too_short(low)
-  }
+  if not is_short_of_gap(margins, gap, low) { fail :gap_too_short(low) }
+}
+
+fn is_short_of_gap(margins: Margins, gap: u32, low: u32) -> Bool {
+  margins.widest_window(low).longest < margins.widest_window(gap).shortest
 }
 
 fn default_gap(alphabet: Alphabet, opening: [Width], margins: Margins) -> u32 fails BadCode {
