@@ -5,6 +5,7 @@ part of pulses
 // Returns the capture's frames, and a fault for each one that couldn't be read, in order. The line
 // is taken to be quiet before the capture.
 pub fn Code.decode(self, capture: [u32]) -> List<Reading> {
+  claim every reading in result { @is_true_to(@filter.apply(capture), reading) }
   claim never panics
   claim terminates
 
@@ -12,8 +13,12 @@ pub fn Code.decode(self, capture: [u32]) -> List<Reading> {
 }
 
 fn Code.read_all(self, pulses: Pulses) -> List<Reading> {
+  claim every reading in result { @is_true_to(pulses, reading) }
+
   var readings = List<Reading>(), start = 0
   while start < pulses.durations.size {
+    invariant every reading in readings { @is_true_to(pulses, reading) }
+
     var reader = Reader(self, start)
     if reader.read_frame(self, pulses.durations) is some(reason) {
       start = @next_start(pulses.durations, start, reader.at)

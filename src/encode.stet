@@ -11,13 +11,20 @@ WrongBitCount is Shown {
 
 // Returns the durations of one frame. The last is the code's gap, so frames can be joined with `+`.
 pub fn Code.encode(self, bits: [Bool]) -> List<u32> fails WrongBitCount {
+  claim fails == not @allows_bit_count(bits.size)
+  claim if succeeds {
+    result.size == @waveform(bits).size and @is_clean_at(result, 0, bits)
+  }
+
   claim never panics
   claim terminates
 
   if not @allows_bit_count(bits.size) { fail WrongBitCount { count: bits.size } }
 
   var durations = @opening.map(width => u32(width))
-  for bit in bits {
+  for done, bit in bits {
+    invariant durations.map(duration => Int(duration)) == @written(bits[..done])
+
     symbol = @alphabet.symbol(bit)
     if level_at(durations.size) == symbol.level {
       durations.push(u32(symbol.first))

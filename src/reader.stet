@@ -14,6 +14,9 @@ type Reader {
 } where start <= at
 
 fn Reader.new(code: Code, start: Size) -> Reader {
+  claim result.start == start and result.at == start and result.clock.margins == code.margins
+  claim code.is_progress(result.bits, 0, result.place)
+
   Reader {
     start,
     at: start,
@@ -25,7 +28,19 @@ fn Reader.new(code: Code, start: Size) -> Reader {
 
 // Reads the frame, and returns why it's broken if it is.
 fn Reader.read_frame(edit self, code: Code, pulses: [u32]) -> Reason? {
+  proved require @has_read(code, pulses)
+  claim @start == old @start and @at <= pulses.size
+  claim if result is some(:no_lead_in(misfit) | :out_of_tolerance(misfit)) {
+    @at < pulses.size and is_misfit(pulses[@at], misfit)
+  }
+
+  claim if result is none {
+    code.is_near_at(pulses, @start, @bits) and code.allows_bit_count(@bits.size)
+  }
+
   while not @is_at_end_of_frame(code, pulses) {
+    invariant @has_read(code, pulses) and @start == old @start
+
     if @read_pulse(code, pulses) is some(reason) { return reason }
   }
 
@@ -43,6 +58,14 @@ fn Reader.is_at_end_of_frame(self, code: Code, pulses: [u32]) -> Bool {
 
 // Reads one pulse, or returns why it can't be read.
 fn Reader.read_pulse(edit self, code: Code, pulses: [u32]) -> Reason? {
+  claim @start == old @start
+  claim if result is none { @at == old @at + 1 } else { identical(self, old self) }
+  claim if result is some(:no_lead_in(misfit) | :out_of_tolerance(misfit)) {
+    @at < pulses.size and is_misfit(pulses[@at], misfit)
+  }
+
+  claim if (old self).has_read(code, pulses) { @has_read(code, pulses) }
+
   duration = pulses.get(@at) else return :cut_off
 
   // A low at the very end has no edge to end it, so only a gap is known to be long enough.
@@ -51,6 +74,10 @@ fn Reader.read_pulse(edit self, code: Code, pulses: [u32]) -> Reason? {
   }
 
   move = @move_for(code, duration) else return @misfit(code, duration)
+  proof if @has_read(code, pulses) {
+    move_makes_progress(code, @bits, @at - @start, @place, move.bit, move)
+  }
+
   if move.bit is some(bit) { @bits.push(bit) }
   @clock.follow(move.width, duration)
   @total_deviation += (F64(duration) / F64(move.width) - 1.0).abs()
@@ -61,6 +88,11 @@ fn Reader.read_pulse(edit self, code: Code, pulses: [u32]) -> Reason? {
 
 // At most one move fits, since a code whose windows overlap is refused.
 fn Reader.move_for(self, code: Code, duration: u32) -> Move? {
+  claim if result is some(move) { @move(code, move.bit) == result }
+  claim if result is some(move) and @clock.margins == code.margins {
+    code.margins.is_near(move.width, duration)
+  }
+
   for meaning in meanings {
     if @move(code, meaning) is some(move) and @clock.window(move.width).has(duration) {
       return move

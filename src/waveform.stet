@@ -1,0 +1,68 @@
+// The terms that the claims about encoding and decoding are written in. None of this is compiled.
+
+part of pulses
+
+// The widths of the opening and these bits, with stretches of the same level joined.
+pub spec fn Code.written(self, bits: [Bool]) -> [Int] {
+  claim result.size >= @opening.size
+  claim if bits.last() is some(bit) {
+    result.size >= 2
+      and result[result.size - 1] == @alphabet.symbol(bit).second
+      and (result.size % 2 == 0) == (@alphabet.symbol(bit).level is :high)
+  }
+
+  bit = bits.last() else return @opening.map(width => Int(width))
+  before = @written(bits[..bits.size - 1])
+  symbol = @alphabet.symbol(bit)
+  if (before.size % 2 == 0) == (symbol.level is :high) or before.size == 0 {
+    before + [symbol.first, symbol.second]
+  } else {
+    before[..before.size - 1] + [before[before.size - 1] + symbol.first, symbol.second]
+  }
+}
+
+// The widths of a whole frame, which ends with the gap in place of any last low.
+pub spec fn Code.waveform(self, bits: [Bool]) -> [Int] {
+  written = @written(bits)
+  written[..if written.size % 2 == 0 { max(written.size - 1, 0) } else { written.size }]
+    + [Int(@gap)]
+}
+
+// Whether the durations from `start` on begin with exactly this frame.
+pub spec fn Code.is_clean_at(self, durations: [u32], start: Int, bits: [Bool]) -> Bool {
+  widths = @waveform(bits)
+  0 <= start <= durations.size - widths.size
+    and every offset in 0..widths.size { durations[start + offset] == widths[offset] }
+}
+
+// Whether the durations from `start` on begin with this frame, as a sender within the code's
+// tolerance and drift could have sent it. The capture may end in place of the gap.
+pub spec fn Code.is_near_at(self, durations: [u32], start: Int, bits: [Bool]) -> Bool {
+  widths = @waveform(bits)
+  gap_at = start + widths.size - 1
+  0 <= start
+    and gap_at <= durations.size
+    and (every offset in 0..widths.size - 1 {
+      @margins.is_near(widths[offset], durations[start + offset])
+    })
+    and (gap_at == durations.size or @is_gap(durations[gap_at]))
+}
+
+// Whether the pulses at a reading's position are what it says. A frame's pulses are near those of
+// its bits, and a misfit is a pulse that's in none of the windows that the fault lists.
+spec fn Code.is_true_to(self, pulses: Pulses, reading: Reading) -> Bool {
+  match reading {
+    :frame(frame) => @allows_bit_count(frame.bits.size) and any at in 0..pulses.durations.size {
+      pulses.index_of(at) == frame.start and @is_near_at(pulses.durations, at, frame.bits)
+    }
+    :fault(fault) => if fault.reason is :no_lead_in(misfit) | :out_of_tolerance(misfit) {
+      any at in 0..pulses.durations.size {
+        pulses.index_of(at) == fault.index and is_misfit(pulses.durations[at], misfit)
+      }
+    }
+  }
+}
+
+spec fn is_misfit(duration: u32, misfit: Misfit) -> Bool {
+  misfit.duration == duration and every window in misfit.expected { not window.has(duration) }
+}
