@@ -10,7 +10,7 @@ spec fn Code.is_progress(self, bits: [Bool], offset: Size, place: Place) -> Bool
       bits.size == 0 and place.carried == @opening[offset]
     } else {
       is_clear(@alphabet, @margins, @gap, place)
-        and (offset > 0 or place.level is :high)
+        and (if place.carried > 0 and place.level is :high { @alphabet.can_start_at(:low) })
         and if place.carried == 0 {
           written.size == offset
         } else {
@@ -42,12 +42,40 @@ proof fn move_makes_progress(
   claim every earlier in 0..offset { code.written(after)[earlier] == code.written(bits)[earlier] }
 }
 
+spec fn Reader.is_in_step(self, code: Code) -> Bool {
+  @clock.margins == code.margins and code.is_progress(@bits, @at - @start, @place)
+}
+
+// Whether the next pulse can have this meaning, and this duration is within tolerance of it.
+spec fn Reader.fits(self, code: Code, meaning: Bool?, duration: u32) -> Bool {
+  @move(code, meaning) is some(move) and @clock.window(move.width).has(duration)
+}
+
+proof fn only_one_fits(reader: Reader, code: Code, duration: u32) {
+  claim if reader.is_in_step(code) {
+    every a: Bool? {
+      every b: Bool? {
+        if reader.fits(code, a, duration) and reader.fits(code, b, duration) { a == b }
+      }
+    }
+  }
+
+  if not reader.is_in_step(code) { return }
+  prove every a: Bool? {
+    every b: Bool? {
+      if reader.fits(code, a, duration) and reader.fits(code, b, duration) { a == b }
+    }
+  } by {
+    if a != b and reader.move(code, a) is some(first) and reader.move(code, b) is some(second) {
+      prove meanings.has(a) and meanings.has(b)
+      clock.windows_are_apart(reader.clock, first.width, second.width, duration)
+    }
+  }
+}
+
 // Whether every pulse so far is near the width that the reader's bits give it.
 spec fn Reader.has_read(self, code: Code, pulses: [u32]) -> Bool {
-  @at <= pulses.size
-    and @clock.margins == code.margins
-    and code.is_progress(@bits, @at - @start, @place)
-    and every offset in 0..@at - @start {
-      code.margins.is_near(code.written(@bits)[offset], pulses[@start + offset])
-    }
+  @at <= pulses.size and @is_in_step(code) and every offset in 0..@at - @start {
+    code.margins.is_near(code.written(@bits)[offset], pulses[@start + offset])
+  }
 }

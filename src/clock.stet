@@ -74,6 +74,8 @@ pub type SenderClock {
 
 // Starts at the code's own widths, with so little weight that the first pulses soon take over.
 pub fn SenderClock.new(margins: Margins, bit_time: BitTime) -> SenderClock {
+  claim result.is_exact() and result.margins == margins
+
   SenderClock {
     margins,
     stretch: nominal,
@@ -82,11 +84,16 @@ pub fn SenderClock.new(margins: Margins, bit_time: BitTime) -> SenderClock {
   }
 }
 
+// Whether the clock runs at just the code's widths.
+pub spec fn SenderClock.is_exact(self) -> Bool { @stretch == nominal }
+
 // Returns the durations that are within tolerance of a width at this clock.
 pub fn SenderClock.window(self, width: u32) -> Window {
   claim every duration: u32 {
     if result.has(duration) { @margins.is_near(width, duration) }
   }
+
+  claim if @is_exact() { result.has(width) }
 
   @margins.window(width, @stretch)
 }
@@ -99,6 +106,7 @@ pub proof fn windows_are_apart(clock: SenderClock, a: u32, b: u32, duration: u32
 // Moves the estimate toward a pulse that was accepted, but never past the drift that's allowed.
 pub fn SenderClock.follow(edit self, width: u32, duration: u32) {
   require width > 0
+  claim if (old self).is_exact() and duration == width { @is_exact() }
 
   total = Int(@weight) + width
   average = (@stretch * @weight + nominal * Int(duration) + total / 2) / total

@@ -86,6 +86,13 @@ pub type Code {
   // With no opening, every frame still starts on a high.
   claim if @opening.is_empty() { not @alphabet.can_start_at(:low) and not @bit_counts.has(0) }
 
+  // A low can follow an opening that ends on a high.
+  claim if @opening.size % 2 == 1 { @alphabet.can_start_at(:low) }
+
+  // No pulse that's sent is as brief as a glitch.
+  claim @filter.glitch < min(@alphabet.shortest_half(), @gap)
+  claim every width in @opening { @filter.glitch < width }
+
   // No duration can mean two things, wherever a reader is.
   claim is_clear(@alphabet, @margins, @gap, first_place(@opening))
   claim every place in @alphabet.places() { is_clear(@alphabet, @margins, @gap, place) }
@@ -140,7 +147,8 @@ pub fn Code.new(description: Description) -> Code fails BadCode {
   }
 }
 
-fn Code.allows_bit_count(self, count: Size) -> Bool {
+// Returns true if a frame may have this many bits.
+pub fn Code.allows_bit_count(self, count: Size) -> Bool {
   if @bit_counts.is_empty() { count > 0 } else { @bit_counts.has(count) }
 }
 

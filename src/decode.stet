@@ -5,6 +5,12 @@ part of pulses
 // Returns the capture's frames, and a fault for each one that couldn't be read, in order. The line
 // is taken to be quiet before the capture.
 pub fn Code.decode(self, capture: [u32]) -> List<Reading> {
+  claim every messages: List<List<Bool>> {
+    if @is_transmission(capture, messages) and @has_no_glitch(capture) {
+      are_frames_of(result, messages)
+    }
+  }
+
   claim every reading in result { @is_true_to(@filter.apply(capture), reading) }
   claim never panics
   claim terminates
@@ -13,11 +19,18 @@ pub fn Code.decode(self, capture: [u32]) -> List<Reading> {
 }
 
 fn Code.read_all(self, pulses: Pulses) -> List<Reading> {
+  claim every messages: List<List<Bool>> {
+    if @is_transmission(pulses.durations, messages) { are_frames_of(result, messages) }
+  }
+
   claim every reading in result { @is_true_to(pulses, reading) }
 
   var readings = List<Reading>(), start = 0
   while start < pulses.durations.size {
     invariant every reading in readings { @is_true_to(pulses, reading) }
+    invariant every messages: List<List<Bool>> {
+      if @is_transmission(pulses.durations, messages) { @has_received(messages, readings, start) }
+    }
 
     var reader = Reader(self, start)
     if reader.read_frame(self, pulses.durations) is some(reason) {

@@ -16,6 +16,7 @@ pub fn Code.encode(self, bits: [Bool]) -> List<u32> fails WrongBitCount {
     result.size == @waveform(bits).size and @is_clean_at(result, 0, bits)
   }
 
+  claim if succeeds { @has_no_glitch(result) }
   claim never panics
   claim terminates
 
@@ -24,6 +25,7 @@ pub fn Code.encode(self, bits: [Bool]) -> List<u32> fails WrongBitCount {
   var durations = @opening.map(width => u32(width))
   for done, bit in bits {
     invariant durations.map(duration => Int(duration)) == @written(bits[..done])
+    invariant @has_no_glitch(durations)
 
     symbol = @alphabet.symbol(bit)
     if level_at(durations.size) == symbol.level {

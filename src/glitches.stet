@@ -17,8 +17,19 @@ pub type Pulses {
 } where indexes.size == durations.size
 
 pub fn GlitchFilter.apply(self, capture: [u32]) -> Pulses {
+  // A capture with no glitches is left as it is.
+  claim if every duration in capture { duration > @glitch } {
+    result.durations == capture and every at in 0..capture.size + 1 { result.index_of(at) == at }
+  }
+
   var pulses = Pulses { durations: [], indexes: [], capture_size: capture.size }, at = 0
   while at < capture.size {
+    invariant at <= capture.size and pulses.capture_size == capture.size
+    invariant if every duration in capture { duration > @glitch } {
+      pulses.durations == capture[..at]
+        and every position in 0..at { pulses.indexes[position] == position }
+    }
+
     rest = capture[at..]
     burst = rest[..rest.find_where(duration => duration > @glitch) else rest.size]
     if not burst.is_empty() and burst.sum(duration => i128(duration)) < @shortest_pulse {

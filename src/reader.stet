@@ -16,6 +16,11 @@ type Reader {
 fn Reader.new(code: Code, start: Size) -> Reader {
   claim result.start == start and result.at == start and result.clock.margins == code.margins
   claim code.is_progress(result.bits, 0, result.place)
+  claim every sent: List<Bool> {
+    if code.allows_bit_count(sent.size) { code.is_on_course(sent, result.bits, result.place) }
+  }
+
+  claim result.clock.is_exact()
 
   Reader {
     start,
@@ -38,10 +43,39 @@ fn Reader.read_frame(edit self, code: Code, pulses: [u32]) -> Reason? {
     code.is_near_at(pulses, @start, @bits) and code.allows_bit_count(@bits.size)
   }
 
+  claim every sent: List<Bool> {
+    if (old self).is_reading(code, pulses, sent) and code.allows_bit_count(sent.size) {
+      result is none and @bits == sent and @at + 1 == @start + code.waveform(sent).size
+    }
+  }
+
   while not @is_at_end_of_frame(code, pulses) {
     invariant @has_read(code, pulses) and @start == old @start
+    invariant every sent: List<Bool> {
+      if (old self).is_reading(code, pulses, sent) { @is_reading(code, pulses, sent) }
+    }
+
+    prove every sent: List<Bool> {
+      if @is_reading(code, pulses, sent) {
+        code.move(@at - @start, @place, code.meaning_sent(sent, @bits.size, @at - @start, @place))
+            is some(move)
+          and @at + 1 < pulses.size
+          and pulses[@at] == move.width
+          and code.is_on_course(sent, with_bit(@bits, move.bit), move.next)
+      }
+    } by {
+      next_pulse(code, sent, @bits, @at - @start, @place)
+    }
 
     if @read_pulse(code, pulses) is some(reason) { return reason }
+  }
+
+  prove every sent: List<Bool> {
+    if @is_reading(code, pulses, sent) {
+      @bits == sent and @at + 1 == @start + code.waveform(sent).size
+    }
+  } by {
+    next_pulse(code, sent, @bits, @at - @start, @place)
   }
 
   if code.allows_bit_count(@bits.size) { none } else { :wrong_bit_count }
@@ -66,6 +100,20 @@ fn Reader.read_pulse(edit self, code: Code, pulses: [u32]) -> Reason? {
 
   claim if (old self).has_read(code, pulses) { @has_read(code, pulses) }
 
+  // A pulse of just the right width is read as it was meant.
+  claim every meaning: Bool? {
+    if (old self).has_read(code, pulses)
+        and (old @clock).is_exact()
+        and (old self).move(code, meaning) is some(move)
+        and old @at + 1 < pulses.size
+        and pulses[old @at] == move.width {
+      result is none
+        and @clock.is_exact()
+        and @place == move.next
+        and @bits == with_bit(old @bits, move.bit)
+    }
+  }
+
   duration = pulses.get(@at) else return :cut_off
 
   // A low at the very end has no edge to end it, so only a gap is known to be long enough.
@@ -86,13 +134,18 @@ fn Reader.read_pulse(edit self, code: Code, pulses: [u32]) -> Reason? {
   none
 }
 
-// At most one move fits, since a code whose windows overlap is refused.
 fn Reader.move_for(self, code: Code, duration: u32) -> Move? {
   claim if result is some(move) { @move(code, move.bit) == result }
   claim if result is some(move) and @clock.margins == code.margins {
     code.margins.is_near(move.width, duration)
   }
 
+  // If any move fits, it's the one that's returned. So no other fits.
+  claim every meaning: Bool? {
+    if @is_in_step(code) and @fits(code, meaning, duration) { result == @move(code, meaning) }
+  }
+
+  proof only_one_fits(self, code, duration)
   for meaning in meanings {
     if @move(code, meaning) is some(move) and @clock.window(move.width).has(duration) {
       return move

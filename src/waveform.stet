@@ -66,3 +66,26 @@ spec fn Code.is_true_to(self, pulses: Pulses, reading: Reading) -> Bool {
 spec fn is_misfit(duration: u32, misfit: Misfit) -> Bool {
   misfit.duration == duration and every window in misfit.expected { not window.has(duration) }
 }
+
+pub spec fn Code.has_no_glitch(self, durations: [u32]) -> Bool {
+  every duration in durations { duration > @filter.glitch }
+}
+
+// Whether the durations are exactly these frames, one after another.
+pub spec fn Code.is_transmission(self, durations: [u32], messages: [List<Bool>]) -> Bool {
+  durations.size == @total_size(messages) and every index, bits in messages {
+    @allows_bit_count(bits.size) and @is_clean_at(durations, @total_size(messages[..index]), bits)
+  }
+}
+
+// How many durations it takes to send these frames.
+pub spec fn Code.total_size(self, messages: [List<Bool>]) -> Int {
+  messages.sum(bits => @waveform(bits).size)
+}
+
+// Whether the readings are a frame for each message, in order, and nothing else.
+pub spec fn are_frames_of(readings: [Reading], messages: [List<Bool>]) -> Bool {
+  readings.size == messages.size and every index, reading in readings {
+    reading is :frame(frame) and frame.bits == messages[index]
+  }
+}

@@ -1,0 +1,78 @@
+// Why a reader of clean pulses makes the same moves that the sender did.
+
+part of pulses
+
+// Whether a reader has read the start of `sent`, and is placed to read the rest.
+spec fn Code.is_on_course(self, sent: [Bool], bits: [Bool], place: Place) -> Bool {
+  bits.size <= sent.size
+    and bits == sent[..bits.size]
+    and if place.carried == 0 {
+      place.level
+        == if bits.size < sent.size { @alphabet.symbol(sent[bits.size]).level } else { :low }
+    }
+}
+
+// Whether this reader is partway through a clean frame of these bits.
+spec fn Reader.is_reading(self, code: Code, pulses: [u32], sent: [Bool]) -> Bool {
+  code.is_clean_at(pulses, @start, sent)
+    and @clock.is_exact()
+    and code.is_on_course(sent, @bits, @place)
+}
+
+// What the sender meant by the pulse at this place.
+spec fn Code.meaning_sent(self, sent: [Bool], bit_count: Int, offset: Size, place: Place) -> Bool? {
+  if @is_before_bits(offset) or not (0 <= bit_count < sent.size) { return none }
+  if @alphabet.symbol(sent[bit_count]).level == place.level { sent[bit_count] } else { none }
+}
+
+// More bits can change only the last width that has been written.
+proof fn written_is_kept(code: Code, sent: [Bool], count: Int) {
+  require 0 <= count <= sent.size
+
+  spec start = code.written(sent[..count])
+  claim start.size <= code.written(sent).size
+  claim every offset in 0..start.size - 1 { code.written(sent)[offset] == start[offset] }
+
+  if count < sent.size {
+    written_is_kept(code, sent[..sent.size - 1], count)
+    prove sent[..sent.size - 1][..count] == sent[..count]
+  } else {
+    prove sent[..count] == sent
+  }
+}
+
+// The next pulse of a frame is its gap if every bit is done, and otherwise is one of the moves.
+proof fn next_pulse(code: Code, sent: [Bool], bits: [Bool], offset: Size, place: Place) {
+  require code.is_progress(bits, offset, place),
+    code.is_on_course(sent, bits, place),
+    offset < 1 << 55
+
+  spec widths = code.waveform(sent)
+  spec meaning = code.meaning_sent(sent, bits.size, offset, place)
+  spec may_end = place.level is :low and not code.is_before_bits(offset)
+
+  claim if may_end and bits.size == sent.size {
+    widths.size == offset + 1 and widths[offset] == code.gap
+  } else {
+    code.move(offset, place, meaning) is some(move)
+      and offset + 1 < widths.size
+      and widths[offset] == move.width
+      and not (may_end and code.is_gap(move.width))
+      and code.is_on_course(sent, with_bit(bits, meaning), move.next)
+  }
+
+  written_is_kept(code, sent, bits.size)
+  if bits.size < sent.size {
+    written_is_kept(code, sent, bits.size + 1)
+    prove sent[..bits.size + 1] == bits + [sent[bits.size]]
+  } else {
+    prove bits == sent
+  }
+}
+
+// Whether the readings are the first few of these messages, and the next one begins at `start`.
+spec fn Code.has_received(self, messages: [List<Bool>], readings: [Reading], start: Int) -> Bool {
+  readings.size <= messages.size
+    and are_frames_of(readings, messages[..readings.size])
+    and start == @total_size(messages[..readings.size])
+}
