@@ -76,3 +76,19 @@ spec fn Code.has_received(self, messages: [List<Bool>], readings: [Reading], sta
     and are_frames_of(readings, messages[..readings.size])
     and start == @total_size(messages[..readings.size])
 }
+
+// One half of a zero is a low that can be a pulse of its own, and the gap is longer than that.
+proof fn gap_is_longer_than_a_half(alphabet: Alphabet, margins: Margins, gap: u32) {
+  require every place in alphabet.places() { is_clear(alphabet, margins, gap, place) }
+  claim gap > alphabet.shortest_half()
+
+  if alphabet.zero.level is :low {
+    prove is_clear(alphabet, margins, gap, alphabet.places()[3])
+    prove alphabet.move(alphabet.places()[3], meanings[0]) is some(move)
+      and move.width == alphabet.zero.first
+  } else {
+    prove is_clear(alphabet, margins, gap, alphabet.places()[0])
+    prove alphabet.move(alphabet.places()[0], meanings[2]) is some(move)
+      and move.width == alphabet.zero.second
+  }
+}

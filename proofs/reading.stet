@@ -79,3 +79,8 @@ spec fn Reader.has_read(self, code: Code, pulses: [u32]) -> Bool {
     code.margins.is_near(code.written(@bits)[offset], pulses[@start + offset])
   }
 }
+
+// Whether none of the lows that the reader has accepted is long enough to be a gap.
+spec fn Reader.has_passed_no_gap(self, code: Code, pulses: [u32]) -> Bool {
+  @start % 2 == 0 and every at in @start + 1..@at + 1 { not code.is_after_gap(pulses, at) }
+}

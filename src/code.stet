@@ -96,6 +96,7 @@ pub type Code {
   // No duration can mean two things, wherever a reader is.
   claim is_clear(@alphabet, @margins, @gap, first_place(@opening))
   claim every place in @alphabet.places() { is_clear(@alphabet, @margins, @gap, place) }
+  claim has_no_gap(@opening, @margins, @gap)
 
 // Whether the widths that a pulse could have at this place can be told from each other, and from
 // the gap.
@@ -109,6 +110,12 @@ spec fn is_clear(alphabet: Alphabet, margins: Margins, gap: u32, place: Place) -
           }
         }
     }
+  }
+}
+
+spec fn has_no_gap(opening: [Width], margins: Margins, gap: u32) -> Bool {
+  every at, width in opening {
+    if at % 2 == 1 { is_short_of_gap(margins, gap, u32(width)) }
   }
 }
 
@@ -126,9 +133,10 @@ pub fn Code.new(description: Description) -> Code fails BadCode {
 
   margins = Margins { tolerance: description.tolerance, drift: description.drift }
   gap = description.gap else default_gap(alphabet, opening, margins)
-  for at in 1..opening.size by 2 { check_low(margins, gap, u32(opening[at])) }
+  check_opening(opening, margins, gap)
   check_place(alphabet, margins, gap, first_place(opening))
   for place in alphabet.places() { check_place(alphabet, margins, gap, place) }
+  proof gap_is_longer_than_a_half(alphabet, margins, gap)
 
   shortest_width = min(alphabet.shortest_half(), opening.min() else alphabet.shortest_half())
   shortest_pulse = margins.widest_window(u32(shortest_width)).shortest
@@ -179,6 +187,14 @@ fn check_place(alphabet: Alphabet, margins: Margins, gap: u32, place: Place) fai
     }
 
     if place.level is :low { check_low(margins, gap, move.width) }
+  }
+}
+
+fn check_opening(opening: [Width], margins: Margins, gap: u32) fails BadCode {
+  claim fails == not has_no_gap(opening, margins, gap)
+
+  for at, width in opening {
+    if level_at(at) is :low { check_low(margins, gap, u32(width)) }
   }
 }
 

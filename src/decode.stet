@@ -11,7 +11,9 @@ pub fn Code.decode(self, capture: [u32]) -> List<Reading> {
     }
   }
 
-  claim every reading in result { @is_true_to(@filter.apply(capture), reading) }
+  spec pulses = @filter.apply(capture)
+  claim @misses_no_frame(pulses, result, pulses.durations.size)
+  claim every reading in result { @is_true_to(pulses, reading) }
   claim never panics
   claim terminates
 
@@ -23,10 +25,13 @@ fn Code.read_all(self, pulses: Pulses) -> List<Reading> {
     if @is_transmission(pulses.durations, messages) { are_frames_of(result, messages) }
   }
 
+  claim @misses_no_frame(pulses, result, pulses.durations.size)
   claim every reading in result { @is_true_to(pulses, reading) }
 
   var readings = List<Reading>(), start = 0
   while start < pulses.durations.size {
+    invariant start % 2 == 0 or start >= pulses.durations.size
+    invariant @misses_no_frame(pulses, readings, start)
     invariant every reading in readings { @is_true_to(pulses, reading) }
     invariant every messages: List<List<Bool>> {
       if @is_transmission(pulses.durations, messages) { @has_received(messages, readings, start) }
@@ -68,6 +73,11 @@ fn Reader.into_fault(take self, take reason: Reason, pulses: Pulses) -> Fault {
 // Returns where to pick up after the frame that began at `start` broke at `broken`: at the next
 // valid lead-in, or else after the next gap.
 fn Code.next_start(self, pulses: [u32], start: Size, broken: Size) -> Size {
+  require start <= broken
+  claim result > start or result == pulses.size
+  claim result % 2 == 0 or result == pulses.size
+  claim every at in broken + 1..result { not @is_after_gap(pulses, at) }
+
   // The pulse that broke the frame may be any part of the next one's lead-in.
   for at in max(start, broken - @lead_in_size) + 1..pulses.size {
     if level_at(at) is :low { continue }

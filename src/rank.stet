@@ -23,11 +23,28 @@ pub data Fit {
 //
 // Some code comes first even if none fits, so look at its `frames` before you rely on it.
 pub fn rank(codes: [Code], capture: [u32]) -> List<Fit> {
+  claim result.size == codes.size
+  claim every index, code in codes {
+    any fit in result { fit.code_index == index and fit.name == code.name }
+  }
+
+  claim every later in 0..result.size {
+    every earlier in 0..later {
+      result[earlier].matched >= result[later].matched
+        and if result[earlier].matched == result[later].matched {
+          result[earlier].faults <= result[later].faults
+        }
+    }
+  }
+
   claim never panics
   claim terminates
 
   var fits = List.filled_by(codes.size, index => codes[index].fit(index, capture))
-  fits.sort_by(fit => (-fit.matched, fit.faults, fit.deviation))
+
+  // Sorts are stable, so the first one settles the second one's ties.
+  fits.sort_by(fit => fit.deviation)
+  fits.sort_by(fit => (-fit.matched, fit.faults))
   fits
 }
 

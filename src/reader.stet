@@ -35,6 +35,8 @@ fn Reader.new(code: Code, start: Size) -> Reader {
 fn Reader.read_frame(edit self, code: Code, pulses: [u32]) -> Reason? {
   proved require @has_read(code, pulses)
   claim @start == old @start and @at <= pulses.size
+  claim if result is none { (@at - @start) % 2 == 1 }
+  claim if (old self).has_passed_no_gap(code, pulses) { @has_passed_no_gap(code, pulses) }
   claim if result is some(:no_lead_in(misfit) | :out_of_tolerance(misfit)) {
     @at < pulses.size and is_misfit(pulses[@at], misfit)
   }
@@ -51,6 +53,7 @@ fn Reader.read_frame(edit self, code: Code, pulses: [u32]) -> Reason? {
 
   while not @is_at_end_of_frame(code, pulses) {
     invariant @has_read(code, pulses) and @start == old @start
+    invariant if (old self).has_passed_no_gap(code, pulses) { @has_passed_no_gap(code, pulses) }
     invariant every sent: List<Bool> {
       if (old self).is_reading(code, pulses, sent) { @is_reading(code, pulses, sent) }
     }
@@ -94,6 +97,10 @@ fn Reader.is_at_end_of_frame(self, code: Code, pulses: [u32]) -> Bool {
 fn Reader.read_pulse(edit self, code: Code, pulses: [u32]) -> Reason? {
   claim @start == old @start
   claim if result is none { @at == old @at + 1 } else { identical(self, old self) }
+  claim if result is none and (old self).is_in_step(code) and old @place.level is :low {
+    not code.is_gap(pulses[old @at])
+  }
+
   claim if result is some(:no_lead_in(misfit) | :out_of_tolerance(misfit)) {
     @at < pulses.size and is_misfit(pulses[@at], misfit)
   }

@@ -89,3 +89,31 @@ pub spec fn are_frames_of(readings: [Reading], messages: [List<Bool>]) -> Bool {
     reading is :frame(frame) and frame.bits == messages[index]
   }
 }
+
+// Whether a clean frame of these bits begins at `start`, just after a gap.
+spec fn Code.is_clean_after_gap(self, durations: [u32], start: Int, bits: [Bool]) -> Bool {
+  @is_after_gap(durations, start)
+    and @allows_bit_count(bits.size)
+    and @is_clean_at(durations, start, bits)
+}
+
+spec fn Code.is_after_gap(self, durations: [u32], at: Int) -> Bool {
+  0 < at <= durations.size and at % 2 == 0 and @is_gap(durations[at - 1])
+}
+
+spec fn has_frame(readings: [Reading], start: Size, bits: [Bool]) -> Bool {
+  any reading in readings {
+    reading is :frame(frame) and frame.start == start and frame.bits == bits
+  }
+}
+
+// Whether the readings have every clean frame that follows a gap and begins before `end`.
+spec fn Code.misses_no_frame(self, pulses: Pulses, readings: [Reading], end: Int) -> Bool {
+  every start in 0..min(end, pulses.durations.size) {
+    every bits: List<Bool> {
+      if @is_clean_after_gap(pulses.durations, start, bits) {
+        has_frame(readings, pulses.index_of(start), bits)
+      }
+    }
+  }
+}
