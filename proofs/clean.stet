@@ -33,12 +33,7 @@ proof fn written_is_kept(code: Code, sent: [Bool], count: Int) {
   claim start.size <= code.written(sent).size
   claim every offset in 0..start.size - 1 { code.written(sent)[offset] == start[offset] }
 
-  if count < sent.size {
-    written_is_kept(code, sent[..sent.size - 1], count)
-    prove sent[..sent.size - 1][..count] == sent[..count]
-  } else {
-    prove sent[..count] == sent
-  }
+  if count < sent.size { written_is_kept(code, sent[..sent.size - 1], count) }
 }
 
 // The next pulse of a frame is its gap if every bit is done, and otherwise is one of the moves.
@@ -65,8 +60,38 @@ proof fn next_pulse(code: Code, sent: [Bool], bits: [Bool], offset: Size, place:
   if bits.size < sent.size {
     written_is_kept(code, sent, bits.size + 1)
     prove sent[..bits.size + 1] == bits + [sent[bits.size]]
-  } else {
-    prove bits == sent
+  }
+}
+
+// Whether the next pulse has just the width of the move that the sender made there.
+spec fn Reader.is_at_move_of(self, code: Code, pulses: [u32], sent: [Bool]) -> Bool {
+  @move(code, code.meaning_sent(sent, @bits.size, @at - @start, @place)) is some(move)
+    and @at + 1 < pulses.size
+    and pulses[@at] == move.width
+    and code.is_on_course(sent, with_bit(@bits, move.bit), move.next)
+}
+
+proof fn clean_frame_goes_on(reader: Reader, code: Code, pulses: [u32]) {
+  require pulses.size <= 1 << 48,
+    reader.has_read(code, pulses),
+    not reader.is_at_end_of_frame(code, pulses)
+  claim every sent: List<Bool> {
+    if reader.is_reading(code, pulses, sent) { reader.is_at_move_of(code, pulses, sent) }
+  } by {
+    next_pulse(code, sent, reader.bits, reader.at - reader.start, reader.place)
+  }
+}
+
+proof fn clean_frame_is_done(reader: Reader, code: Code, pulses: [u32]) {
+  require pulses.size <= 1 << 48,
+    reader.has_read(code, pulses),
+    reader.is_at_end_of_frame(code, pulses)
+  claim every sent: List<Bool> {
+    if reader.is_reading(code, pulses, sent) {
+      reader.bits == sent and reader.at + 1 == reader.start + code.waveform(sent).size
+    }
+  } by {
+    next_pulse(code, sent, reader.bits, reader.at - reader.start, reader.place)
   }
 }
 
@@ -81,14 +106,4 @@ spec fn Code.has_received(self, messages: [List<Bool>], readings: [Reading], sta
 proof fn gap_is_longer_than_a_half(alphabet: Alphabet, margins: Margins, gap: u32) {
   require every place in alphabet.places() { is_clear(alphabet, margins, gap, place) }
   claim gap > alphabet.shortest_half()
-
-  if alphabet.zero.level is :low {
-    prove is_clear(alphabet, margins, gap, alphabet.places()[3])
-    prove alphabet.move(alphabet.places()[3], meanings[0]) is some(move)
-      and move.width == alphabet.zero.first
-  } else {
-    prove is_clear(alphabet, margins, gap, alphabet.places()[0])
-    prove alphabet.move(alphabet.places()[0], meanings[2]) is some(move)
-      and move.width == alphabet.zero.second
-  }
 }

@@ -67,7 +67,6 @@ proof fn only_one_fits(reader: Reader, code: Code, duration: u32) {
     }
   } by {
     if a != b and reader.move(code, a) is some(first) and reader.move(code, b) is some(second) {
-      prove meanings.has(a) and meanings.has(b)
       clock.windows_are_apart(reader.clock, first.width, second.width, duration)
     }
   }

@@ -5,6 +5,7 @@ part of pulses
 // Returns the capture's frames, and a fault for each one that couldn't be read, in order. The line
 // is taken to be quiet before the capture.
 pub fn Code.decode(self, capture: [u32]) -> List<Reading> {
+  // Clean frames are read as the bits that were sent. proved.stet joins this to `encode`.
   claim every messages: List<List<Bool>> {
     if @is_transmission(capture, messages) and @has_no_glitch(capture) {
       are_frames_of(result, messages)
@@ -12,7 +13,11 @@ pub fn Code.decode(self, capture: [u32]) -> List<Reading> {
   }
 
   spec pulses = @filter.apply(capture)
+
+  // Whatever came before, a clean frame after a gap is read.
   claim @misses_no_frame(pulses, result, pulses.durations.size)
+
+  // No bits are made up, and a misfit is where its fault says.
   claim every reading in result { @is_true_to(pulses, reading) }
   claim never panics
   claim terminates
@@ -31,8 +36,9 @@ fn Code.read_all(self, pulses: Pulses) -> List<Reading> {
   var readings = List<Reading>(), start = 0
   while start < pulses.durations.size {
     invariant start % 2 == 0 or start >= pulses.durations.size
+
+    // A frame that begins before `start` has been read, if it's clean and follows a gap.
     invariant @misses_no_frame(pulses, readings, start)
-    invariant every reading in readings { @is_true_to(pulses, reading) }
     invariant every messages: List<List<Bool>> {
       if @is_transmission(pulses.durations, messages) { @has_received(messages, readings, start) }
     }

@@ -25,7 +25,6 @@ pub fn Code.encode(self, bits: [Bool]) -> List<u32> fails WrongBitCount {
   var durations = @opening.map(width => u32(width))
   for done, bit in bits {
     invariant durations.map(duration => Int(duration)) == @written(bits[..done])
-    invariant @has_no_glitch(durations)
 
     symbol = @alphabet.symbol(bit)
     if level_at(durations.size) == symbol.level {

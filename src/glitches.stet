@@ -24,7 +24,6 @@ pub fn GlitchFilter.apply(self, capture: [u32]) -> Pulses {
 
   var pulses = Pulses { durations: [], indexes: [], capture_size: capture.size }, at = 0
   while at < capture.size {
-    invariant at <= capture.size and pulses.capture_size == capture.size
     invariant if every duration in capture { duration > @glitch } {
       pulses.durations == capture[..at]
         and every position in 0..at { pulses.indexes[position] == position }

@@ -45,6 +45,7 @@ fn Reader.read_frame(edit self, code: Code, pulses: [u32]) -> Reason? {
     code.is_near_at(pulses, @start, @bits) and code.allows_bit_count(@bits.size)
   }
 
+  // A clean frame is read to its gap, as the bits that were sent.
   claim every sent: List<Bool> {
     if (old self).is_reading(code, pulses, sent) and code.allows_bit_count(sent.size) {
       result is none and @bits == sent and @at + 1 == @start + code.waveform(sent).size
@@ -53,34 +54,15 @@ fn Reader.read_frame(edit self, code: Code, pulses: [u32]) -> Reason? {
 
   while not @is_at_end_of_frame(code, pulses) {
     invariant @has_read(code, pulses) and @start == old @start
-    invariant if (old self).has_passed_no_gap(code, pulses) { @has_passed_no_gap(code, pulses) }
     invariant every sent: List<Bool> {
       if (old self).is_reading(code, pulses, sent) { @is_reading(code, pulses, sent) }
     }
 
-    prove every sent: List<Bool> {
-      if @is_reading(code, pulses, sent) {
-        code.move(@at - @start, @place, code.meaning_sent(sent, @bits.size, @at - @start, @place))
-            is some(move)
-          and @at + 1 < pulses.size
-          and pulses[@at] == move.width
-          and code.is_on_course(sent, with_bit(@bits, move.bit), move.next)
-      }
-    } by {
-      next_pulse(code, sent, @bits, @at - @start, @place)
-    }
-
+    proof clean_frame_goes_on(self, code, pulses)
     if @read_pulse(code, pulses) is some(reason) { return reason }
   }
 
-  prove every sent: List<Bool> {
-    if @is_reading(code, pulses, sent) {
-      @bits == sent and @at + 1 == @start + code.waveform(sent).size
-    }
-  } by {
-    next_pulse(code, sent, @bits, @at - @start, @place)
-  }
-
+  proof clean_frame_is_done(self, code, pulses)
   if code.allows_bit_count(@bits.size) { none } else { :wrong_bit_count }
 }
 
