@@ -1,6 +1,5 @@
 // Generates codes that are usually accepted, since random descriptions seldom are.
 
-import arrays
 import pulses { Code, Description, Edge, GapWidths, PulseWidths, Scheme, Transitions }
 
 type Units = Int where 1 <= it <= 9
@@ -21,7 +20,7 @@ pub type Recipe {
 pub type Message = List<Bool> where not it.is_empty()
 
 pub fn Recipe.description(self) -> Description {
-  [a, b, c, d] = arrays.map(@widths, units => units * @unit)
+  (a, b, c, d) = (@widths[0] * @unit, @widths[1] * @unit, @widths[2] * @unit, @widths[3] * @unit)
   scheme: Scheme = match @kind {
     :pulse_width => :pulse_width(PulseWidths { zero: a, one: b, after_zero: c, after_one: d })
     :gap_width => :gap_width(GapWidths { pulse: c, zero: a, one: b })
