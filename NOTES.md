@@ -19,3 +19,19 @@
 5. Jitter, a slowly changing clock and brief glitches don't change the bits that I get.
 6. A ranking lists each of my codes once, with the best fit first.
 7. No capture crashes or hangs my program.
+
+## Other rules that a user would notice
+- Each frame finds its own clock. The estimate starts at the code's widths, and follows an average of
+  about the last eight bits. It never goes past `drift`, so a sender that does ends in a fault.
+- A frame's first pulse may be at any allowed clock, if only one width could explain it.
+- With no gap before it, a lead-in is valid only if one of its pulses couldn't be among the code's
+  bits at any allowed clock.
+- Pulses after a gap that don't begin with the lead-in get one fault. After any fault, nothing more is
+  reported until the next valid lead-in or gap.
+- Glitches in a row are merged only if together they're shorter than any pulse that could be accepted.
+  Longer noise is a fault. Glitches on an edge are shared between the two pulses by level.
+- A gap-width lead-in that ends on a high serves as the pulse before the first bit. A pulse-width
+  lead-in has to end on a low. A mid-bit lead-in joins the first half bit if their levels match.
+- A frame of no bits, such as NEC's repeat, needs a 0 in `bit_counts`.
+- A width is at most 2^27 units, so that the default gap fits in a u32.
+- Codes that tie in a ranking stay in the order given.

@@ -41,6 +41,12 @@ test "a frame of no bits is read if the code allows it" {
   }
 }
 
+test "a key fob's repeats are read by taking its sync for a last bit and a gap" {
+  description = Description { ..fob(), gap: 10_850, bit_counts: [3] }
+  repeat: List<u32> = [1050, 350, 1050, 350, 350, 10_850]
+  expect receive(description, repeat + repeat) == "110, 110"
+}
+
 test "an empty capture has no readings" { expect Code(nec()).decode([]).is_empty() }
 
 test "a duration is accepted up to the edge of its tolerance" {
