@@ -1,6 +1,7 @@
 // Generates codes that are usually accepted, since random descriptions seldom are.
 
 import pulses { Code, Description, Edge, GapWidths, PulseWidths, Scheme, Transitions }
+import random { Rng }
 
 type Units = Int where 1 <= it <= 9
 type Unit = Int where 1 <= it <= 1000
@@ -38,4 +39,10 @@ pub fn Recipe.description(self) -> Description {
 
 pub fn Recipe.code(self) -> Code? {
   Code(@description()) catch _ { return none }
+}
+
+// A short message is the easiest to mistake for another.
+pub fn draw_message(edit rng: Rng) -> List<Bool> {
+  size = 1 + rng.below(6)
+  List.filled_by(size, _ => rng.below(2) == 1)
 }

@@ -1,5 +1,6 @@
 import pulses { Code, Description, Fit, GapWidths }
-import ./generated { Message, Recipe }
+import random
+import ./generated { Message, Recipe, draw_message }
 import ./samples { fob, nec, samples, send, sony }
 
 fn ranked(descriptions: [Description], capture: [u32]) -> List<Fit> {
@@ -80,4 +81,57 @@ test "every code is listed once, in order of fit" (recipes: List<Recipe>, durati
   expect fits.map(fit => fit.code_index).sorted() == List.filled_by(codes.size, index => index)
   expect fits.map(fit => -fit.matched).is_sorted()
   expect fits.all(fit => 0 <= fit.matched <= durations.size and fit.deviation.is_finite())
+}
+
+test "the pulses before a fault count toward the deviation, and can settle a tie" {
+  slower = Description { ..sony(), name: "slower", lead_in: [2640, 660] }
+  fits = ranked([sony(), slower], [2640, 660, 5000])
+  expect fits.map(fit => (fit.code_index, fit.matched, fit.faults)) == [(1, 2, 1), (0, 2, 1)]
+  expect fits[0].deviation == 0.0
+  expect (fits[1].deviation - 0.1).abs() < 0.000_001
+}
+
+test "a fit's numbers are those of the frames that were sent, whole or broken" (seed: u64) {
+  var rng = random.new(seed)
+  for description in samples() {
+    var capture = List<u32>(), matched = 0, faults = 0, total_deviation = 0.0
+    for _ in 0..4 {
+      clean = Code(description).encode(draw_message(edit rng))
+      var frame = clean.map(width => u32(Int(width) * (92 + rng.below(17)) / 100))
+      is_broken = rng.below(2) == 0
+      good = if is_broken { rng.below(frame.size - 1) } else { frame.size - 1 }
+      if is_broken {
+        frame[good] = 200
+        faults += 1
+      }
+
+      // A whole frame's gap is matched too, and counts as an average pulse of that frame.
+      count = if is_broken { good } else { good + 1 }
+      for at in 0..good {
+        total_deviation += (F64(frame[at]) / F64(clean[at]) - 1.0).abs() * F64(count) / F64(good)
+      }
+
+      matched += count
+      capture += frame
+    }
+
+    fit = ranked([description], capture)[0]
+    expect (fit.matched, fit.frames, fit.faults) == (matched, 4 - faults, faults)
+    expect (fit.deviation * F64(matched) - total_deviation).abs() < 0.000_001
+  }
+}
+
+test "codes that are much alike are ordered by all three measures, and then as given" (seed: u64) {
+  var rng = random.new(seed)
+  alike = List.filled_by(12, _ => Description {
+    ..sony(),
+    lead_in: [2000 + 400 * rng.below(4), 600],
+    bit_counts: [1 + rng.below(3)],
+    gap: u32(2000 + 10_000 * rng.below(2)),
+  })
+
+  capture = send(sony(), "10") + [600, 3000, 600, 20_000] + send(sony(), "011")
+  keys =
+    ranked(alike, capture).map(fit => (-fit.matched, fit.faults, fit.deviation, fit.code_index))
+  for at in 1..keys.size { expect keys[at - 1] < keys[at] }
 }
