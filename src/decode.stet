@@ -84,8 +84,8 @@ fn Code.next_start(self, pulses: [u32], start: Size, broken: Size) -> Size {
   claim result % 2 == 0 or result == pulses.size
   claim every at in broken + 1..result { not @is_after_gap(pulses, at) }
 
-  // The pulse that broke the frame may be any part of the next one's lead-in.
-  for at in max(start, broken - @lead_in_size) + 1..pulses.size {
+  // The next frame may have begun long before this one broke, if its pulses passed for this one's.
+  for at in start + 1..pulses.size {
     if level_at(at) is :low { continue }
     is_after_gap = at > broken and @is_gap(pulses[at - 1])
     if is_after_gap or @has_lead_in_at(pulses, at) { return at }
@@ -99,19 +99,27 @@ fn Code.next_start(self, pulses: [u32], start: Size, broken: Size) -> Size {
 fn Code.has_lead_in_at(self, pulses: [u32], start: Size) -> Bool {
   if @lead_in_size > pulses.size - start { return false }
 
-  var reader = Reader(self, start), stands_out = false
+  var stands_out = false
   for at in start..start + @lead_in_size {
-    if reader.read_pulse(self, pulses) is not none { return false }
     stands_out = stands_out or not @could_be_in_bits(level_at(at), pulses[at])
   }
 
-  stands_out
+  if not stands_out { return false }
+
+  var reader = Reader(self, start)
+  for _ in 0..@lead_in_size {
+    if reader.read_pulse(self, pulses) is not none { return false }
+  }
+
+  true
 }
 
 // Returns true if a pulse could be among a frame's bits, at any allowed clock.
 fn Code.could_be_in_bits(self, level: Level, duration: u32) -> Bool {
   @alphabet.places().any(place => {
-    place.level == level
-      and @alphabet.moves(place).any(move => @margins.widest_window(move.width).has(duration))
+    place.level == level and meanings.any(meaning => {
+      @alphabet.move(place, meaning) is some(move)
+        and @margins.widest_window(move.width).has(duration)
+    })
   })
 }

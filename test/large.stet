@@ -28,6 +28,9 @@ fn main() {
   jittered = code.encode(bits).map(width => u32(Int(width) * (90 + rng.below(21)) / 100))
   timed("one long frame", () => code.decode(jittered) is [:frame(frame)] and frame.bits == bits)
 
+  broken = jittered[..jittered.size - 2] + [100_000]
+  timed("a long frame that breaks at its end", () => code.decode(broken) is [:fault(_)])
+
   frames = repeated(code.encode(bits[..38]))
   timed("many frames", () => code.decode(frames).count(each => each is :frame(_)) == size / 80)
   timed("ranking", () => pulses.rank([code, code], frames)[0].matched == size)

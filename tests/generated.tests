@@ -46,3 +46,22 @@ pub fn draw_message(edit rng: Rng) -> List<Bool> {
   size = 1 + rng.below(6)
   List.filled_by(size, _ => rng.below(2) == 1)
 }
+
+// Draws evenly, where a Recipe leans to small numbers, and goes on until the code is accepted. Its
+// widths are in hundreds, so a clock of any whole percentage scales them exactly.
+pub fn draw_description(edit rng: Rng) -> Description {
+  kinds: [Kind; 4] = [:pulse_width, :gap_width, :mid_bit(:rising), :mid_bit(:falling)]
+  loop {
+    lead_in_size = max(rng.below(8) - 2, 0)
+    recipe = Recipe {
+      kind: kinds[rng.below(4)],
+      unit: 200,
+      widths: [1 + rng.below(9), 1 + rng.below(9), 1 + rng.below(9), 1 + rng.below(9)],
+      lead_in: List.filled_by(lead_in_size, _ => Units(1 + rng.below(9))),
+      tolerance: rng.below(31),
+      drift: rng.below(31),
+    }
+
+    if recipe.code() is not none { return recipe.description() }
+  }
+}

@@ -4,7 +4,7 @@ import pulses { Description }
 import ./generated { Message, Recipe }
 
 // Returns the widths of a frame's pulses, up to its last high.
-fn waveform(description: Description, bits: [Bool]) -> List<Int> {
+pub fn waveform(description: Description, bits: [Bool]) -> List<Int> {
   var stretches = List<(Bool, Int)>()
   for index, width in description.lead_in { stretches.push((index % 2 == 0, width)) }
 
@@ -33,6 +33,31 @@ fn waveform(description: Description, bits: [Bool]) -> List<Int> {
   var widths = stretches.chunks_by(stretch => stretch.0).map(run => run.sum(stretch => stretch.1))
   if widths.size % 2 == 0 { _ = widths.pop() }
   widths
+}
+
+// Returns true if a duration is within tolerance of a width, at some allowed clock.
+pub fn is_near(description: Description, width: Int, duration: Int) -> Bool {
+  width * (100 - description.tolerance) * (100 - description.drift)
+    <= duration * 10_000
+    <= width * (100 + description.tolerance) * (100 + description.drift)
+}
+
+// Returns true if one of a frame's lead-in pulses couldn't be among any bits.
+pub fn lead_in_stands_out(description: Description, frame: [u32]) -> Bool {
+  // Past the opening, these bits have every pulse that bits can have.
+  widths = waveform(description, [false, false, false, true, true, false, false])
+  for at in 0..description.lead_in.size {
+    var is_like_a_bit = false
+    for later in description.lead_in.size + 1..widths.size {
+      if later % 2 == at % 2 and is_near(description, widths[later], frame[at]) {
+        is_like_a_bit = true
+      }
+    }
+
+    if not is_like_a_bit { return true }
+  }
+
+  false
 }
 
 test "a frame is sent as its description says" (recipe: Recipe, message: Message) {
@@ -68,15 +93,13 @@ test "whatever is damaged, a frame's bits are those that its durations spell" (
   var capture = code.encode(messages.0) + code.encode(messages.1)
   for each in damages { damage(edit capture, each) }
 
-  shortest = (100 - description.tolerance) * (100 - description.drift)
-  longest = (100 + description.tolerance) * (100 + description.drift)
   for reading in code.decode(capture) {
     match reading {
       :frame(frame) => {
         widths = waveform(description, frame.bits)
         expect frame.end - frame.start == widths.size + 1
         for offset, width in widths {
-          expect width * shortest <= Int(capture[frame.start + offset]) * 10_000 <= width * longest
+          expect is_near(description, width, capture[frame.start + offset])
         }
       }
       :fault(fault) => if fault.reason is :no_lead_in(misfit) | :out_of_tolerance(misfit) {

@@ -1,7 +1,9 @@
 // What happens after a fault.
 
-import pulses { Description }
-import ./generated { Message, Recipe }
+import pulses { Code, Description }
+import random
+import ./generated { Message, Recipe, draw_description, draw_message }
+import ./model
 import ./samples { fob, nec, rc5, receive, samples, send, sony, tag }
 
 test "a frame that's interrupted by the next one's lead-in doesn't cost that frame" {
@@ -26,6 +28,73 @@ test "a lead-in that bits could spell counts only after a gap" {
   var broken = send(description, "0110")
   broken[2] = 5000
   expect receive(description, broken + send(description, "01")) == "misfit at 2, 01"
+}
+
+test "bits that jitter or drift still don't pass for a lead-in" {
+  description = Description { ..sony(), lead_in: [1200, 600] }
+  expect receive(description, [1200, 600, 5000, 600, each(1000, 1201, 1400), 600, 600])
+    == "misfit at 2"
+}
+
+test "a lead-in stands out once it's longer than the slowest bit" {
+  description = Description { ..sony(), lead_in: [1800, 600] }
+  expect receive(description, [5000, 600, 1800, 600, 600]) == "no lead-in at 0"
+  expect receive(description, [5000, 600, 1801, 600, 600]) == "no lead-in at 0, 0"
+}
+
+test "a lead-in is found however many of its pulses were taken for bits" {
+  lead_in: List<pulses.Width> = List.filled(2 * each(1..=6), pulses.Width(600)) + [600, 3000]
+  description = Description { ..sony(), lead_in }
+  broken = send(description, "111")[..lead_in.size + 4]
+  expect receive(description, broken + send(description, "01"))
+    == "misfit at {broken.size + lead_in.size - 1}, 01"
+}
+
+test "a lead-in that ends the capture is found" {
+  repeat = Description { ..nec(), lead_in: [9000, 2250, 560], bit_counts: [0] }
+  capture: List<u32> = [700, 700, 9000, 2250, 560]
+  expect Code(repeat).decode(capture) is [:fault(_), :frame(frame)]
+    and (frame.start, frame.end, frame.bits.size) == (2, 5, 0)
+
+  expect receive(Description { ..repeat, bit_counts: [8] }, capture)
+    == "no lead-in at 0, wrong count at 5"
+
+  expect receive(repeat, capture[..each(3, 4)]) == "no lead-in at 0"
+}
+
+test "a lead-in is found even if it began inside the broken frame's own" {
+  // The second frame's 1600 passes for the first one's 1400, and its 1400 for a bit.
+  description = Description { ..sony(), lead_in: [1600, 600, 1400, 600], bit_counts: [4], drift: 0 }
+  capture: List<u32> = [1600, 600] + send(description, "0110")
+  expect receive(description, capture) == "wrong count at 13, 0110"
+}
+
+test "under any code, a frame that cuts in is read just if its lead-in stands out" (seed: u64) {
+  var rng = random.new(seed)
+  for _ in 0..50 {
+    description = draw_description(edit rng)
+    code = Code(description)
+    message = draw_message(edit rng)
+    next = code.encode(message)
+
+    // The first frame is cut short among its bits, or else is broken by a stray pulse.
+    first = code.encode(draw_message(edit rng))
+    stray: List<u32> = [100_000, code.encode([true, true])[1]]
+    stands_out = model.lead_in_stands_out(description, next)
+    for cut in 0..first.size by 2 {
+      var befores: List<List<u32>> = [first[..cut] + stray]
+      if stands_out and cut > description.lead_in.size { befores.push(first[..cut]) }
+      for before in befores {
+        readings = code.decode(before + next)
+        expect readings[0] is :fault(_)
+        is_read = readings.any(reading => {
+          reading is :frame(frame) and frame.start == before.size and frame.bits == message
+        })
+
+        expect is_read == stands_out
+      }
+    }
+  }
 }
 
 test "a code with no lead-in picks up after the next gap" {
