@@ -6,7 +6,7 @@
 
 pub module
 
-part src/code, src/encode, src/readings, src/reader, src/decode, src/rank, src/text
+part src/code, src/encode, src/readings, src/reader, src/attempts, src/decode, src/rank, src/text
 part src/waveform, proofs/reading, proofs/clean
 
 import ./src/clock { Margins, SenderClock }

@@ -38,6 +38,11 @@ pub fn Margins.widest_window(self, width: u32) -> Window {
   }
 }
 
+// Returns the durations that the clock alone explains, give or take a quarter of the tolerance.
+pub fn Margins.steady_window(self, width: u32) -> Window {
+  Margins { ..self, tolerance: @tolerance / 4 }.widest_window(width)
+}
+
 // Returns true if no duration is within tolerance of both widths, whatever the clock.
 pub fn Margins.separates(self, a: u32, b: u32) -> Bool {
   Int(min(a, b)) * (100 + @tolerance) < Int(max(a, b)) * (100 - @tolerance)
@@ -101,6 +106,14 @@ pub fn SenderClock.window(self, width: u32) -> Window {
 pub proof fn windows_are_apart(clock: SenderClock, a: u32, b: u32, duration: u32) {
   require clock.margins.separates(a, b)
   claim not (clock.window(a).has(duration) and clock.window(b).has(duration))
+}
+
+// Starts over at the allowed clock that's nearest to what one pulse shows.
+pub fn SenderClock.set_by(edit self, width: u32, duration: u32) {
+  require width > 0
+
+  @weight = 0
+  @follow(width, duration)
 }
 
 // Moves the estimate toward a pulse that was accepted, but never past the drift that's allowed.

@@ -43,8 +43,8 @@ fn Code.read_all(self, pulses: Pulses) -> List<Reading> {
       if @is_transmission(pulses.durations, messages) { @has_received(messages, readings, start) }
     }
 
-    var reader = Reader(self, start)
-    if reader.read_frame(self, pulses.durations) is some(reason) {
+    Attempt { reader, failure } = @read_at(pulses.durations, start)
+    if failure is some(reason) {
       start = @next_start(pulses.durations, start, reader.at)
       readings.push(:fault(reader.into_fault(reason, pulses)))
     } else {
@@ -104,9 +104,13 @@ fn Code.has_lead_in_at(self, pulses: [u32], start: Size) -> Bool {
     stands_out = stands_out or not @could_be_in_bits(level_at(at), pulses[at])
   }
 
-  if not stands_out { return false }
+  stands_out
+    and (@reads_lead_in(pulses, start, none)
+      or @references(pulses, start).any(reference => @reads_lead_in(pulses, start, reference)))
+}
 
-  var reader = Reader(self, start)
+fn Code.reads_lead_in(self, pulses: [u32], start: Size, reference: Reference?) -> Bool {
+  var reader = Reader(self, start, reference)
   for _ in 0..@lead_in_size {
     if reader.read_pulse(self, pulses) is not none { return false }
   }

@@ -11,22 +11,28 @@ type Reader {
   clock: SenderClock,
   bits: List<Bool>,
   total_deviation: F64 = 0.0,
+
+  // Whether every pulse so far had exactly its width.
+  is_clean: Bool = true,
 } where start <= at
 
-fn Reader.new(code: Code, start: Size) -> Reader {
+fn Reader.new(code: Code, start: Size, reference: Reference? = none) -> Reader {
   claim result.start == start and result.at == start and result.clock.margins == code.margins
   claim code.is_progress(result.bits, 0, result.place)
   claim every sent: List<Bool> {
     if code.allows_bit_count(sent.size) { code.is_on_course(sent, result.bits, result.place) }
   }
 
-  claim result.clock.is_exact()
+  claim if reference is none { result.clock.is_exact() }
+
+  var sender = SenderClock(code.margins, code.alphabet.longest_bit())
+  if reference is some(pulse) { sender.set_by(pulse.width, pulse.duration) }
 
   Reader {
     start,
     at: start,
     place: Place { level: :high, carried: code.opening.first() else 0 },
-    clock: SenderClock(code.margins, code.alphabet.longest_bit()),
+    clock: sender,
     bits: [],
   }
 }
@@ -118,6 +124,7 @@ fn Reader.read_pulse(edit self, code: Code, pulses: [u32]) -> Reason? {
   if move.bit is some(bit) { @bits.push(bit) }
   @clock.follow(move.width, duration)
   @total_deviation += (F64(duration) / F64(move.width) - 1.0).abs()
+  @is_clean = @is_clean and duration == move.width
   @place = move.next
   @at += 1
   none
@@ -141,12 +148,7 @@ fn Reader.move_for(self, code: Code, duration: u32) -> Move? {
     }
   }
 
-  if @at > @start { return none }
-
-  // Nothing is known of the clock yet, so a frame's first pulse may be at any that's allowed. If
-  // two widths could then explain it, picking one would be a guess.
-  fitting = @moves(code).filter(move => code.margins.widest_window(move.width).has(duration))
-  if fitting is [only] { only } else { none }
+  none
 }
 
 fn Reader.moves(self, code: Code) -> List<Move> {

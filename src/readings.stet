@@ -47,6 +47,9 @@ pub type Reason =
   // The frame ended with a number of bits that the code doesn't allow.
   | wrong_bit_count
 
+  // The pulses could be read in two ways that give different bits, so either would be a guess.
+  | ambiguous
+
 // A pulse that is in none of the windows that were expected at its place in the frame.
 pub data Misfit { level: Level, duration: u32, expected: List<Window> }
 
@@ -65,6 +68,7 @@ Fault is Shown {
       :out_of_tolerance(misfit) => "duration {@index} is out of tolerance, after {so_far}: {misfit}"
       :cut_off => "the capture is cut off at duration {@index}, after {so_far}"
       :wrong_bit_count => "the code has no frame of {so_far}, but one ends at duration {@index}"
+      :ambiguous => "duration {@index} could be read in two ways, after {so_far}"
     }
   }
 }

@@ -1,8 +1,9 @@
 // Durations that jitter and drift.
 
-import pulses { Code, Description }
+import pulses { Code, Description, PulseWidths }
 import random
-import ./generated { Message }
+import ./generated { Message, draw_description, draw_message }
+import ./model
 import ./samples { fob, nec, rc5, receive, samples, send, sony, tag }
 
 type Clock = Int where 80 <= it <= 120
@@ -107,4 +108,91 @@ test "a lead-in can set a clock that's further off than the tolerance" {
 test "a first pulse that two clocks could explain isn't guessed at" {
   // This is either a half bit that's 35% too long, or two that are 33% too short.
   expect receive(rc5(), [1200, 1000, 1000]) == "misfit at 0"
+}
+
+test "a steady clock that's further off than the tolerance is found from a short first pulse" {
+  widths = PulseWidths { zero: 200, one: 1200, after_zero: 400, after_one: 600 }
+  description = Description { name: "short", scheme: :pulse_width(widths), tolerance: 10 }
+  expect receive(description, [240, 480, 240, 480, 240, 480, 240, 480, 240, 480, 240]) == "000000"
+}
+
+// A zero's high at a clock of 1.2 is the same as a one's.
+fn overlapping(after_one: pulses.Width) -> Description {
+  widths = PulseWidths { zero: 500, one: 600, after_zero: 500, after_one }
+  Description { name: "overlapping", scheme: :pulse_width(widths), tolerance: 5 }
+}
+
+test "the rest of a frame settles which of two clocks its first pulse had" {
+  expect receive(overlapping(500), [600, 600, 720]) == "01"
+  expect receive(overlapping(500), [600, 501, 500]) == "10"
+}
+
+test "a fault is located at the clock that reads the most" {
+  expect receive(overlapping(500), [600, 600, 720, 600, 2000]) == "misfit at 4"
+}
+
+test "pulses that spell two messages at two clocks are a fault, unless they're clean" {
+  expect receive(overlapping(600), [600, 600, 600]) == "11"
+  expect receive(overlapping(600), [600, 600, 601]) == "ambiguous at 0"
+  expect Code(overlapping(600)).decode([550, 550, 550]) is [:fault(fault)]
+    and "{fault}" == "duration 0 could be read in two ways, after 0 bits"
+}
+
+// Returns true if a capture's first pulse sets an allowed clock under which the rest could be these
+// bits. Each pulse is within tolerance of a clock that the pulses before it had.
+fn could_spell(description: Description, capture: [u32], bits: [Bool]) -> Bool {
+  widths = model.waveform(description, bits)
+  steady = Description { ..description, tolerance: description.tolerance / 4 }
+  if widths.size != capture.size - 1 or not model.is_near(steady, widths[0], capture[0]) {
+    return false
+  }
+
+  tolerance = F64(description.tolerance) / 100.0 + 0.000_01
+  first = F64(capture[0]) / F64(widths[0])
+  var fastest = min(first, 1.0), slowest = max(first, 1.0)
+  for at, width in widths {
+    clock = F64(capture[at]) / F64(width)
+    if not (fastest * (1.0 - tolerance) <= clock <= slowest * (1.0 + tolerance)) { return false }
+    fastest = min(fastest, clock)
+    slowest = max(slowest, clock)
+  }
+
+  true
+}
+
+test "under any code, any steady clock inside the drift is read, with light jitter or none" (
+  seed: u64,
+) {
+  var rng = random.new(seed)
+  rivals = model.messages_up_to(12)
+  for _ in 0..100 {
+    description = draw_description(edit rng)
+    message = draw_message(edit rng)
+    drift = description.drift
+    for offset in [-drift, drift, rng.below(2 * drift + 1) - drift] {
+      steady = scaled(Code(description).encode(message), _ => F64(100 + offset))
+
+      // Each pulse is off by a quarter of the tolerance, one way or the other.
+      signs = steady.map(_ => 2 * rng.below(2) - 1)
+      shaky = List.filled_by(steady.size, at => {
+        u32(Int(steady[at]) + signs[at] * steady[at] * (description.tolerance / 4) / 100)
+      })
+
+      for capture in [steady, shaky] {
+        match Code(description).decode(capture) {
+          [:frame(frame)] => if frame.bits != message {
+            expect model.waveform(description, frame.bits)
+              == capture[..capture.size - 1].map(duration => Int(duration))
+          }
+          [:fault(fault)] => {
+            expect fault.reason == :ambiguous
+            expect rivals.any(
+              rival => rival != message and could_spell(description, capture, rival)
+            )
+          }
+          else => panic("expected one reading")
+        }
+      }
+    }
+  }
 }

@@ -60,6 +60,18 @@ pub fn lead_in_stands_out(description: Description, frame: [u32]) -> Bool {
   false
 }
 
+// Returns every message of up to this many bits.
+pub fn messages_up_to(most: Int) -> List<List<Bool>> {
+  var messages = List<List<Bool>>()
+  for size in 1..=most {
+    for number in 0..1 << size {
+      messages.push(List.filled_by(size, at => (number >> at) % 2 == 1))
+    }
+  }
+
+  messages
+}
+
 test "a frame is sent as its description says" (recipe: Recipe, message: Message) {
   code = recipe.code() else return
   durations = code.encode(message).map(duration => Int(duration))

@@ -60,6 +60,7 @@ fn summary(reading: Reading) -> Text {
       :out_of_tolerance(_) => "misfit at {fault.index}"
       :cut_off => "cut off at {fault.index}"
       :wrong_bit_count => "wrong count at {fault.index}"
+      :ambiguous => "ambiguous at {fault.index}"
     }
   }
 }
