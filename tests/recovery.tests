@@ -1,6 +1,6 @@
 // What happens after a fault.
 
-import pulses { Code, Description }
+import pulses { Code, Description, Transitions }
 import random
 import ./generated { Message, Recipe, draw_description, draw_message }
 import ./model
@@ -69,6 +69,21 @@ test "a lead-in is found even if it began inside the broken frame's own" {
   expect receive(description, capture) == "wrong count at 13, 0110"
 }
 
+test "of two valid lead-ins that overlap, the first is taken" {
+  description = Description {
+    name: "overlapping",
+    lead_in: [600, 1000, 600],
+    scheme: :mid_bit(Transitions { half_bit: 1000, one: :rising }),
+    tolerance: 20,
+    drift: 8,
+  }
+
+  capture: List<u32> = [600, 1000, 600, 1000] + send(description, "000101")
+  expect receive(description, capture) == "misfit at 4, 1000101"
+  expect receive(Description { ..description, bit_counts: [6] }, capture)
+    == "misfit at 4, wrong count at 15, 000101"
+}
+
 test "under any code, a frame that cuts in is read just if its lead-in stands out" (seed: u64) {
   var rng = random.new(seed)
   for _ in 0..50 {
@@ -91,7 +106,16 @@ test "under any code, a frame that cuts in is read just if its lead-in stands ou
           reading is :frame(frame) and frame.start == before.size and frame.bits == message
         })
 
-        expect is_read == stands_out
+        // The two frames' pulses may together spell a valid frame that begins sooner.
+        if readings.last() is some(:frame(frame)) and frame.start < before.size {
+          rest = (before + next)[frame.start..]
+          expect model.lead_in_stands_out(description, rest)
+          for at, width in model.waveform(description, frame.bits) {
+            expect model.is_near(description, width, rest[at])
+          }
+        } else {
+          expect is_read == stands_out
+        }
       }
     }
   }
