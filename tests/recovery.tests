@@ -69,6 +69,17 @@ test "a lead-in is found even if it began inside the broken frame's own" {
   expect receive(description, capture) == "wrong count at 13, 0110"
 }
 
+// Two frames' pulses may together spell a valid frame that begins before the second one does.
+fn ends_with_sooner_frame(description: Description, capture: [u32], second: Size) -> Bool {
+  some(:frame(frame)) = Code(description).decode(capture).last() else return false
+  rest = capture[frame.start..]
+  for at, width in model.waveform(description, frame.bits) {
+    if not model.is_near(description, width, rest[at]) { return false }
+  }
+
+  frame.start < second and model.lead_in_stands_out(description, rest)
+}
+
 test "of two valid lead-ins that overlap, the first is taken" {
   description = Description {
     name: "overlapping",
@@ -80,6 +91,7 @@ test "of two valid lead-ins that overlap, the first is taken" {
 
   capture: List<u32> = [600, 1000, 600, 1000] + send(description, "000101")
   expect receive(description, capture) == "misfit at 4, 1000101"
+  expect ends_with_sooner_frame(description, capture, 4)
   expect receive(Description { ..description, bit_counts: [6] }, capture)
     == "misfit at 4, wrong count at 15, 000101"
 }
@@ -106,16 +118,8 @@ test "under any code, a frame that cuts in is read just if its lead-in stands ou
           reading is :frame(frame) and frame.start == before.size and frame.bits == message
         })
 
-        // The two frames' pulses may together spell a valid frame that begins sooner.
-        if readings.last() is some(:frame(frame)) and frame.start < before.size {
-          rest = (before + next)[frame.start..]
-          expect model.lead_in_stands_out(description, rest)
-          for at, width in model.waveform(description, frame.bits) {
-            expect model.is_near(description, width, rest[at])
-          }
-        } else {
-          expect is_read == stands_out
-        }
+        expect is_read == stands_out
+          or ends_with_sooner_frame(description, before + next, before.size)
       }
     }
   }
