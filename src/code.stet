@@ -151,7 +151,7 @@ pub fn Code.new(description: Description) -> Code fails BadCode {
     bit_counts: description.bit_counts,
     margins,
     gap,
-    filter: GlitchFilter { glitch, shortest_pulse },
+    filter: GlitchFilter { glitch, shortest_pulse: u32(shortest_pulse) },
   }
 }
 

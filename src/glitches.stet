@@ -1,11 +1,26 @@
 // Merges a capture's brief glitches into the pulses around them.
 
+import ./clock { Window }
 import ./symbols { Level, level_at }
 
 // A duration of up to `glitch` is a glitch. Several in a row are merged only if they add up to less
 // than `shortest_pulse`, since any more could hide a real pulse or make one up. Such noise is left
 // as it is, for the reader to refuse.
-pub data GlitchFilter { glitch: u32, shortest_pulse: Int }
+pub data GlitchFilter { glitch: u32, shortest_pulse: u32 }
+
+type Shift = Int where -(1 << 32) <= it <= 1 << 32
+
+// Where an edge may really be, measured from where the filter put it. Glitches on an edge blur it,
+// since nothing in them shows which was the edge and which was noise.
+pub data Blur { earliest: Shift = 0, latest: Shift = 0 } where earliest <= latest
+
+// Returns how long a pulse may be, if it runs from this edge to `end` and was merged as `duration`.
+pub fn Blur.span_to(self, end: Blur, duration: u32) -> Window {
+  Window {
+    shortest: Int(duration) + end.earliest - @latest,
+    longest: Int(duration) + end.latest - @earliest,
+  }
+}
 
 // A capture without its glitches, and without any quiet before its first high.
 pub type Pulses {
@@ -14,7 +29,11 @@ pub type Pulses {
   // Where each pulse begins in the capture.
   indexes: List<Size>,
   capture_size: Size,
+
+  // The edge at which each pulse begins, up to the last one that's blurred.
+  blurs: List<Blur> = [],
 } where indexes.size == durations.size
+  claim every blur in @blurs { blur.earliest <= 0 <= blur.latest }
 
 pub fn GlitchFilter.apply(self, capture: [u32]) -> Pulses {
   // A capture with no glitches is left as it is.
@@ -51,23 +70,60 @@ pub fn Pulses.index_of(self, position: Int) -> Size {
   if position < @indexes.size { @indexes[position] } else { @capture_size }
 }
 
+// Returns the edge at which a pulse begins, and the one before it ends.
+pub fn Pulses.edge(self, position: Int) -> Blur {
+  claim result.earliest <= 0 <= result.latest
+
+  @blurs.get(position) else Blur {}
+}
+
+// Returns how long a pulse may really be.
+pub fn Pulses.span(self, position: Int) -> Window {
+  require 0 <= position < @durations.size
+
+  @edge(position).span_to(@edge(position + 1), @durations[position])
+}
+
+// Returns true if neither of a pulse's edges is blurred.
+pub fn Pulses.is_sharp(self, position: Size) -> Bool {
+  @edge(position) == Blur {} and @edge(position + 1) == Blur {}
+}
+
 // Returns how many pulses begin before this index in the capture.
 pub fn Pulses.count_before(self, index: Size) -> Size {
   @indexes.partition_point(start => start < index)
 }
 
 // A burst inside a pulse becomes part of it. A burst on the edge between two pulses is shared out
-// by level, which moves the edge by no more than the time that the line was wrong.
+// by level, and the edge may really be anywhere in it.
 fn Pulses.add_burst(edit self, burst: [u32], start: Size) {
+  proved require burst.sum() <= 1 << 32
+
   before = level_at(start).other()
   is_last = start + burst.size == @capture_size
-  is_inside_pulse = burst.size % 2 == 1 and not is_last
-  for offset, duration in burst {
-    if is_inside_pulse or offset % 2 == 1 { @add(before, duration, start) }
+  if burst.size % 2 == 1 and not is_last {
+    for duration in burst { @add(before, duration, start) }
+    return
   }
 
+  var blur = Blur {}
+  for offset, duration in burst {
+    invariant blur.earliest <= 0 <= blur.latest
+    invariant blur.latest - blur.earliest == burst[..offset].sum()
+
+    if offset % 2 == 1 {
+      @add(before, duration, start)
+      blur.earliest -= duration
+    } else {
+      blur.latest += duration
+    }
+  }
+
+  @blurs.grow_to(@durations.size + 1, Blur {})
+  @blurs[@durations.size] = blur
+
   // The quiet after the capture takes the other share of a burst at its end.
-  if is_inside_pulse or is_last { return }
+  if is_last { return }
   for offset in 0..burst.size by 2 { @add(before.other(), burst[offset], start) }
 }
 

@@ -50,3 +50,35 @@ test "no time is gained or lost between the first pulse and the last" (middle: L
   expect pulses.indexes.is_sorted()
   for position, index in pulses.indexes { expect level_at(position) == level_at(index) }
 }
+
+fn spans(capture: [u32]) -> List<(Int, Int)> {
+  pulses = filter.apply(capture)
+  List.filled_by(pulses.durations.size, at => (pulses.span(at).shortest, pulses.span(at).longest))
+}
+
+test "an edge may be anywhere in the glitches that are on it" {
+  expect spans([500, 90, 5, 805, 500]) == [(500, 595), (805, 900), (500, 500)]
+  expect spans([50, 10, 450, 900]) == [(450, 510), (900, 900)]
+  expect spans([0, 9000, 50, 10, 450, 10, 20]) == [(450, 540)]
+}
+
+test "a glitch inside a pulse blurs nothing" {
+  pulses = filter.apply([200, 100, 200, 900, 10, 10, 500])
+  expect [0, 1, 2].map(position => pulses.is_sharp(position)) == [true, false, false]
+}
+
+test "wherever one glitch falls, each pulse's real duration is at an end of its span" {
+  clean: List<u32> = [500, 900, 400]
+  for index, width in clean {
+    for glitch in [u32(1), 50, 100] {
+      for before in 0..=width - glitch {
+        cut: List<u32> = [before, glitch, width - glitch - before]
+        found = spans(clean[..index] + cut + clean[index + 1..])
+        expect found.size == clean.size
+        for at, (shortest, longest) in found {
+          expect clean[at] == if at == index { longest } else { shortest }
+        }
+      }
+    }
+  }
+}
