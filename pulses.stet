@@ -6,11 +6,11 @@
 
 pub module
 
-part src/code, src/encode, src/readings, src/reader, src/attempts, src/decode, src/rank, src/text
-part src/waveform, proofs/reading, proofs/clean
+part src/code, src/encode, src/readings, src/reader, src/edges, src/attempts, src/decode
+part src/rank, src/text, src/waveform, proofs/reading, proofs/clean
 
 import ./src/clock { Margins, SenderClock }
-import ./src/glitches { GlitchFilter, Pulses }
+import ./src/glitches { Blur, GlitchFilter, Pulses }
 import ./src/symbols { Alphabet, Move, Place, Symbol, level_at, meanings }
 
 pub type Level = symbols.Level

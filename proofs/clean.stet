@@ -13,8 +13,8 @@ spec fn Code.is_on_course(self, sent: [Bool], bits: [Bool], place: Place) -> Boo
 }
 
 // Whether this reader is partway through a clean frame of these bits.
-spec fn Reader.is_reading(self, code: Code, pulses: [u32], sent: [Bool]) -> Bool {
-  code.is_clean_at(pulses, @start, sent)
+spec fn Reader.is_reading(self, code: Code, pulses: Pulses, sent: [Bool]) -> Bool {
+  code.is_sharp_and_clean_at(pulses, @start, sent)
     and @clock.is_exact()
     and code.is_on_course(sent, @bits, @place)
 }
@@ -64,15 +64,15 @@ proof fn next_pulse(code: Code, sent: [Bool], bits: [Bool], offset: Size, place:
 }
 
 // Whether the next pulse has just the width of the move that the sender made there.
-spec fn Reader.is_at_move_of(self, code: Code, pulses: [u32], sent: [Bool]) -> Bool {
+spec fn Reader.is_at_move_of(self, code: Code, pulses: Pulses, sent: [Bool]) -> Bool {
   @move(code, code.meaning_sent(sent, @bits.size, @at - @start, @place)) is some(move)
-    and @at + 1 < pulses.size
-    and pulses[@at] == move.width
+    and @at + 1 < pulses.durations.size
+    and pulses.durations[@at] == move.width
     and code.is_on_course(sent, with_bit(@bits, move.bit), move.next)
 }
 
-proof fn clean_frame_goes_on(reader: Reader, code: Code, pulses: [u32]) {
-  require pulses.size <= 1 << 48,
+proof fn clean_frame_goes_on(reader: Reader, code: Code, pulses: Pulses) {
+  require pulses.durations.size <= 1 << 48,
     reader.has_read(code, pulses),
     not reader.is_at_end_of_frame(code, pulses)
   claim every sent: List<Bool> {
@@ -82,8 +82,8 @@ proof fn clean_frame_goes_on(reader: Reader, code: Code, pulses: [u32]) {
   }
 }
 
-proof fn clean_frame_is_done(reader: Reader, code: Code, pulses: [u32]) {
-  require pulses.size <= 1 << 48,
+proof fn clean_frame_is_done(reader: Reader, code: Code, pulses: Pulses) {
+  require pulses.durations.size <= 1 << 48,
     reader.has_read(code, pulses),
     reader.is_at_end_of_frame(code, pulses)
   claim every sent: List<Bool> {

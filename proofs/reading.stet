@@ -73,13 +73,13 @@ proof fn only_one_fits(reader: Reader, code: Code, duration: u32) {
 }
 
 // Whether every pulse so far is near the width that the reader's bits give it.
-spec fn Reader.has_read(self, code: Code, pulses: [u32]) -> Bool {
-  @at <= pulses.size and @is_in_step(code) and every offset in 0..@at - @start {
-    code.margins.is_near(code.written(@bits)[offset], pulses[@start + offset])
+spec fn Reader.has_read(self, code: Code, pulses: Pulses) -> Bool {
+  @at <= pulses.durations.size and @is_in_step(code) and every offset in 0..@at - @start {
+    code.may_be_near(code.written(@bits)[offset], pulses.span(@start + offset))
   }
 }
 
 // Whether none of the lows that the reader has accepted is long enough to be a gap.
-spec fn Reader.has_passed_no_gap(self, code: Code, pulses: [u32]) -> Bool {
+spec fn Reader.has_passed_no_gap(self, code: Code, pulses: Pulses) -> Bool {
   @start % 2 == 0 and every at in @start + 1..@at + 1 { not code.is_after_gap(pulses, at) }
 }

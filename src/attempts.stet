@@ -2,6 +2,9 @@
 
 part of pulses
 
+// How far into a frame to look for a pulse with sharp edges. Two glitches blur four at most.
+const searched_pulses = 5
+
 // A pulse, and the width that it's taken to have, which together give a clock.
 data Reference { width: u32, duration: u32 } where width > 0
 
@@ -9,23 +12,27 @@ data Reference { width: u32, duration: u32 } where width > 0
 data Attempt { reader: Reader, failure: Reason? }
 
 // Reads the frame at `start`. If no clock reads it, the fault is that of the one that got furthest.
-fn Code.read_at(self, pulses: [u32], start: Size) -> Attempt {
-  proved require start < pulses.size
+fn Code.read_at(self, pulses: Pulses, start: Size) -> Attempt {
+  proved require start < pulses.durations.size
 
   // Clean pulses mean what they say, even if other bits would give them at another clock.
   var best = @attempt(pulses, start, none)
   if best.failure is none and best.reader.is_clean { return best }
 
+  // An edge that's ambiguous at one clock isn't settled by another, which may be the wrong one.
+  if best.failure is some(:ambiguous) { return best }
+
   references = @references(pulses, start)
-  if best.failure is none and references.size <= 1 { return best }
+  if best.failure is none and references.size <= 1 and pulses.is_sharp(start) { return best }
 
   for reference in references {
     if reference.duration == reference.width { continue }
     other = @attempt(pulses, start, reference)
+    if other.failure is some(:ambiguous) { return other }
     if best.failure is not none {
       if other.failure is none or other.reader.at > best.reader.at { best = other }
     } else if other.failure is none and other.reader.bits != best.reader.bits {
-      return Attempt { reader: Reader(self, start), failure: :ambiguous }
+      return Attempt { reader: Reader(self, pulses, start), failure: :ambiguous }
     }
   }
 
@@ -33,26 +40,52 @@ fn Code.read_at(self, pulses: [u32], start: Size) -> Attempt {
 }
 
 // Reads a frame from the clock of a reference, or else from the code's own.
-fn Code.attempt(self, pulses: [u32], start: Size, reference: Reference?) -> Attempt {
-  proved require start < pulses.size
+fn Code.attempt(self, pulses: Pulses, start: Size, reference: Reference?) -> Attempt {
+  proved require start < pulses.durations.size
 
-  var reader = Reader(self, start, reference)
+  var reader = Reader(self, pulses, start, reference)
   failure = reader.read_frame(self, pulses)
   Attempt { reader, failure }
 }
 
-// Returns each way in which a frame's first pulse could set the clock.
-fn Code.references(self, pulses: [u32], start: Size) -> List<Reference> {
-  require start < pulses.size
+// Returns each way in which a frame's first sharp pulse could set the clock.
+fn Code.references(self, pulses: Pulses, start: Size) -> List<Reference> {
+  require start < pulses.durations.size
 
-  duration = pulses[start]
-  var moves = Reader(self, start).moves(self)
-  moves.retain(move => @margins.widest_window(move.width).has(duration))
+  var places: List<Place> = [@starting_place()]
+  for offset in 0..min(searched_pulses, pulses.durations.size - start) {
+    at = start + offset
+    if offset % 2 == 1 and @is_gap_at(pulses, at) { break }
 
-  // If two widths are in reach, one that needs both drift and heavy jitter would be a guess.
-  if moves.size > 1 {
-    moves.retain(move => @margins.steady_window(move.width).has(duration))
+    moves = places.flat_map(place => @moves(offset, place))
+    if pulses.is_sharp(at) { return @references_for(moves, pulses.durations[at]) }
+    places = moves.map(move => move.next)
   }
 
-  moves.map(move => Reference { width: move.width, duration })
+  // With no sharp pulse to go by, the first is tried as merged, and with its edges at their limits.
+  merged = pulses.durations[start]
+  var durations: List<u32> = [merged]
+  for from in [pulses.edge(start).earliest, pulses.edge(start).latest] {
+    for to in [pulses.edge(start + 1).earliest, pulses.edge(start + 1).latest] {
+      durations.push_unique(duration_in(pulses.span(start), to - from + merged))
+    }
+  }
+
+  durations.flat_map(duration => @references_for(@moves(0, @starting_place()), duration))
+}
+
+fn Code.references_for(self, moves: [Move], duration: u32) -> List<Reference> {
+  var references = List<Reference>()
+  for move in moves {
+    if @margins.widest_window(move.width).has(duration) {
+      references.push_unique(Reference { width: move.width, duration })
+    }
+  }
+
+  // If two widths are in reach, one that needs both drift and heavy jitter would be a guess.
+  if references.size > 1 {
+    references.retain(reference => @margins.steady_window(reference.width).has(duration))
+  }
+
+  references
 }

@@ -17,6 +17,12 @@ pub data Window { shortest: Int, longest: Int }
 
 pub fn Window.has(self, duration: Int) -> Bool { @shortest <= duration <= @longest }
 
+pub fn Window.overlaps(self, other: Window) -> Bool {
+  max(@shortest, other.shortest) <= min(@longest, other.longest)
+}
+
+pub fn Window.nearest_to(self, duration: Int) -> Int { min(max(duration, @shortest), @longest) }
+
 // `tolerance` is how far one duration may be from the clock, and `drift` is how far the clock may
 // be from the code's widths.
 pub data Margins { tolerance: Percent, drift: Percent }
@@ -101,6 +107,11 @@ pub fn SenderClock.window(self, width: u32) -> Window {
   claim if @is_exact() { result.has(width) }
 
   @margins.window(width, @stretch)
+}
+
+// Returns how long a width lasts at this clock.
+pub fn SenderClock.duration_of(self, width: u32) -> Int {
+  (Int(width) * @stretch + nominal / 2) / nominal
 }
 
 pub proof fn windows_are_apart(clock: SenderClock, a: u32, b: u32, duration: u32) {

@@ -161,7 +161,9 @@ pub fn Code.allows_bit_count(self, count: Size) -> Bool {
 }
 
 // Returns true if a low of this duration ends a frame.
-fn Code.is_gap(self, low: u32) -> Bool { low >= @margins.widest_window(@gap).shortest }
+fn Code.is_gap(self, low: Int) -> Bool { low >= @margins.widest_window(@gap).shortest }
+
+fn Code.starting_place(self) -> Place { Place { level: :high, carried: @opening.first() else 0 } }
 
 // Returns true if a frame's pulse at this offset is all opening, so that no bit can start in it.
 fn Code.is_before_bits(self, offset: Int) -> Bool { offset < @opening.size - 1 }
@@ -172,6 +174,10 @@ fn Code.move(self, offset: Size, place: Place, meaning: Bool?) -> Move? {
   if meaning is not none { return none }
   next = Place { level: place.level.other(), carried: @opening[offset + 1] }
   Move { width: u32(@opening[offset]), bit: none, next }
+}
+
+fn Code.moves(self, offset: Size, place: Place) -> List<Move> {
+  meanings.filter_map(meaning => @move(offset, place, meaning))
 }
 
 // Fails if a duration at this place could have two meanings.

@@ -43,9 +43,9 @@ fn Code.read_all(self, pulses: Pulses) -> List<Reading> {
       if @is_transmission(pulses.durations, messages) { @has_received(messages, readings, start) }
     }
 
-    Attempt { reader, failure } = @read_at(pulses.durations, start)
+    Attempt { reader, failure } = @read_at(pulses, start)
     if failure is some(reason) {
-      start = @next_start(pulses.durations, start, reader.at)
+      start = @next_start(pulses, start, reader.at)
       readings.push(:fault(reader.into_fault(reason, pulses)))
     } else {
       start = reader.at + 1
@@ -78,30 +78,30 @@ fn Reader.into_fault(take self, take reason: Reason, pulses: Pulses) -> Fault {
 
 // Returns where to pick up after the frame that began at `start` broke at `broken`: at the next
 // valid lead-in, or else after the next gap.
-fn Code.next_start(self, pulses: [u32], start: Size, broken: Size) -> Size {
+fn Code.next_start(self, pulses: Pulses, start: Size, broken: Size) -> Size {
   require start <= broken
-  claim result > start or result == pulses.size
-  claim result % 2 == 0 or result == pulses.size
+  claim result > start or result == pulses.durations.size
+  claim result % 2 == 0 or result == pulses.durations.size
   claim every at in broken + 1..result { not @is_after_gap(pulses, at) }
 
   // The next frame may have begun long before this one broke, if its pulses passed for this one's.
-  for at in start + 1..pulses.size {
+  for at in start + 1..pulses.durations.size {
     if level_at(at) is :low { continue }
-    is_after_gap = at > broken and @is_gap(pulses[at - 1])
+    is_after_gap = at > broken and @is_gap_at(pulses, at - 1)
     if is_after_gap or @has_lead_in_at(pulses, at) { return at }
   }
 
-  pulses.size
+  pulses.durations.size
 }
 
 // With no gap before it, a lead-in counts only if it has a pulse that can't be part of a frame's
 // bits. Otherwise the rest of a broken frame could be read as a frame of its own.
-fn Code.has_lead_in_at(self, pulses: [u32], start: Size) -> Bool {
-  if @lead_in_size > pulses.size - start { return false }
+fn Code.has_lead_in_at(self, pulses: Pulses, start: Size) -> Bool {
+  if @lead_in_size > pulses.durations.size - start { return false }
 
   var stands_out = false
   for at in start..start + @lead_in_size {
-    stands_out = stands_out or not @could_be_in_bits(level_at(at), pulses[at])
+    stands_out = stands_out or not @could_be_in_bits(level_at(at), pulses.span(at))
   }
 
   stands_out
@@ -109,8 +109,8 @@ fn Code.has_lead_in_at(self, pulses: [u32], start: Size) -> Bool {
       or @references(pulses, start).any(reference => @reads_lead_in(pulses, start, reference)))
 }
 
-fn Code.reads_lead_in(self, pulses: [u32], start: Size, reference: Reference?) -> Bool {
-  var reader = Reader(self, start, reference)
+fn Code.reads_lead_in(self, pulses: Pulses, start: Size, reference: Reference?) -> Bool {
+  var reader = Reader(self, pulses, start, reference)
   for _ in 0..@lead_in_size {
     if reader.read_pulse(self, pulses) is not none { return false }
   }
@@ -119,11 +119,20 @@ fn Code.reads_lead_in(self, pulses: [u32], start: Size, reference: Reference?) -
 }
 
 // Returns true if a pulse could be among a frame's bits, at any allowed clock.
-fn Code.could_be_in_bits(self, level: Level, duration: u32) -> Bool {
+fn Code.could_be_in_bits(self, level: Level, span: Window) -> Bool {
   @alphabet.places().any(place => {
     place.level == level and meanings.any(meaning => {
       @alphabet.move(place, meaning) is some(move)
-        and @margins.widest_window(move.width).has(duration)
+        and @margins.widest_window(move.width).overlaps(span)
     })
   })
+}
+
+// Returns true if the low at this position ends a frame. One that's blurred does if it could be
+// long enough, and couldn't be among the bits.
+fn Code.is_gap_at(self, pulses: Pulses, at: Int) -> Bool {
+  require 0 <= at < pulses.durations.size
+
+  span = pulses.span(at)
+  @is_gap(span.longest) and (@is_gap(span.shortest) or not @could_be_in_bits(:low, span))
 }

@@ -22,6 +22,13 @@ pub fn Blur.span_to(self, end: Blur, duration: u32) -> Window {
   }
 }
 
+// Returns the part of this edge at which a pulse from `start` would last as long as `wanted`, or
+// else the point that comes nearest.
+pub fn Blur.narrowed(self, start: Blur, duration: u32, wanted: Window) -> Blur {
+  earliest = (start.earliest + wanted.shortest - duration).clamp(@earliest, @latest)
+  Blur { earliest, latest: (start.latest + wanted.longest - duration).clamp(earliest, @latest) }
+}
+
 // A capture without its glitches, and without any quiet before its first high.
 pub type Pulses {
   pub readonly durations: List<u32>,

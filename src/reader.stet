@@ -8,15 +8,16 @@ type Reader {
   start: Size,
   at: Size,
   place: Place,
+  edge: KnownEdge,
   clock: SenderClock,
   bits: List<Bool>,
   total_deviation: F64 = 0.0,
 
-  // Whether every pulse so far had exactly its width.
+  // Whether every pulse so far had exactly its width, and sharp edges.
   is_clean: Bool = true,
 } where start <= at
 
-fn Reader.new(code: Code, start: Size, reference: Reference? = none) -> Reader {
+fn Reader.new(code: Code, pulses: Pulses, start: Size, reference: Reference? = none) -> Reader {
   claim result.start == start and result.at == start and result.clock.margins == code.margins
   claim code.is_progress(result.bits, 0, result.place)
   claim every sent: List<Bool> {
@@ -31,20 +32,21 @@ fn Reader.new(code: Code, start: Size, reference: Reference? = none) -> Reader {
   Reader {
     start,
     at: start,
-    place: Place { level: :high, carried: code.opening.first() else 0 },
+    place: code.starting_place(),
+    edge: KnownEdge { possible: pulses.edge(start), likely: pulses.edge(start) },
     clock: sender,
     bits: [],
   }
 }
 
 // Reads the frame, and returns why it's broken if it is.
-fn Reader.read_frame(edit self, code: Code, pulses: [u32]) -> Reason? {
+fn Reader.read_frame(edit self, code: Code, pulses: Pulses) -> Reason? {
   proved require @has_read(code, pulses)
-  claim @start == old @start and @at <= pulses.size
+  claim @start == old @start and @at <= pulses.durations.size
   claim if result is none { (@at - @start) % 2 == 1 }
   claim if (old self).has_passed_no_gap(code, pulses) { @has_passed_no_gap(code, pulses) }
   claim if result is some(:no_lead_in(misfit) | :out_of_tolerance(misfit)) {
-    @at < pulses.size and is_misfit(pulses[@at], misfit)
+    @at < pulses.durations.size and is_misfit(pulses.span(@at), misfit)
   }
 
   claim if result is none {
@@ -73,24 +75,24 @@ fn Reader.read_frame(edit self, code: Code, pulses: [u32]) -> Reason? {
 }
 
 // A capture that ends on a high is taken to be followed by a gap.
-fn Reader.is_at_end_of_frame(self, code: Code, pulses: [u32]) -> Bool {
-  require @at <= pulses.size
+fn Reader.is_at_end_of_frame(self, code: Code, pulses: Pulses) -> Bool {
+  require @at <= pulses.durations.size
 
   @place.level is :low
     and not code.is_before_bits(@at - @start)
-    and (@at == pulses.size or code.is_gap(pulses[@at]))
+    and (@at == pulses.durations.size or code.is_gap_at(pulses, @at))
 }
 
 // Reads one pulse, or returns why it can't be read.
-fn Reader.read_pulse(edit self, code: Code, pulses: [u32]) -> Reason? {
+fn Reader.read_pulse(edit self, code: Code, pulses: Pulses) -> Reason? {
   claim @start == old @start
   claim if result is none { @at == old @at + 1 } else { identical(self, old self) }
   claim if result is none and (old self).is_in_step(code) and old @place.level is :low {
-    not code.is_gap(pulses[old @at])
+    not code.is_gap_at(pulses, old @at)
   }
 
   claim if result is some(:no_lead_in(misfit) | :out_of_tolerance(misfit)) {
-    @at < pulses.size and is_misfit(pulses[@at], misfit)
+    @at < pulses.durations.size and is_misfit(pulses.span(@at), misfit)
   }
 
   claim if (old self).has_read(code, pulses) { @has_read(code, pulses) }
@@ -100,8 +102,9 @@ fn Reader.read_pulse(edit self, code: Code, pulses: [u32]) -> Reason? {
     if (old self).has_read(code, pulses)
         and (old @clock).is_exact()
         and (old self).move(code, meaning) is some(move)
-        and old @at + 1 < pulses.size
-        and pulses[old @at] == move.width {
+        and old @at + 1 < pulses.durations.size
+        and pulses.is_sharp(old @at)
+        and pulses.durations[old @at] == move.width {
       result is none
         and @clock.is_exact()
         and @place == move.next
@@ -109,13 +112,14 @@ fn Reader.read_pulse(edit self, code: Code, pulses: [u32]) -> Reason? {
     }
   }
 
-  duration = pulses.get(@at) else return :cut_off
+  if @at >= pulses.durations.size { return :cut_off }
 
   // A low at the very end has no edge to end it, so only a gap is known to be long enough.
-  if @at == pulses.size - 1 and @place.level is :low and not code.is_gap(duration) {
+  if @at == pulses.durations.size - 1 and @place.level is :low and not code.is_gap_at(pulses, @at) {
     return :cut_off
   }
 
+  Settled { duration, end } = @settle(code, pulses) else return :ambiguous
   move = @move_for(code, duration) else return @misfit(code, duration)
   proof if @has_read(code, pulses) {
     move_makes_progress(code, @bits, @at - @start, @place, move.bit, move)
@@ -124,8 +128,9 @@ fn Reader.read_pulse(edit self, code: Code, pulses: [u32]) -> Reason? {
   if move.bit is some(bit) { @bits.push(bit) }
   @clock.follow(move.width, duration)
   @total_deviation += (F64(duration) / F64(move.width) - 1.0).abs()
-  @is_clean = @is_clean and duration == move.width
+  @is_clean = @is_clean and duration == move.width and pulses.is_sharp(@at)
   @place = move.next
+  @edge = end
   @at += 1
   none
 }
@@ -151,9 +156,7 @@ fn Reader.move_for(self, code: Code, duration: u32) -> Move? {
   none
 }
 
-fn Reader.moves(self, code: Code) -> List<Move> {
-  meanings.filter_map(meaning => @move(code, meaning))
-}
+fn Reader.moves(self, code: Code) -> List<Move> { code.moves(@at - @start, @place) }
 
 fn Reader.move(self, code: Code, meaning: Bool?) -> Move? {
   code.move(@at - @start, @place, meaning)

@@ -35,17 +35,28 @@ pub spec fn Code.is_clean_at(self, durations: [u32], start: Int, bits: [Bool]) -
     and every offset in 0..widths.size { durations[start + offset] == widths[offset] }
 }
 
-// Whether the durations from `start` on begin with this frame, as a sender within the code's
+// The same, of pulses whose edges no glitch has blurred.
+spec fn Code.is_sharp_and_clean_at(self, pulses: Pulses, start: Int, bits: [Bool]) -> Bool {
+  @is_clean_at(pulses.durations, start, bits)
+    and every at in start..start + @waveform(bits).size { pulses.is_sharp(at) }
+}
+
+// Whether the pulses from `start` on begin with this frame, as a sender within the code's
 // tolerance and drift could have sent it. The capture may end in place of the gap.
-pub spec fn Code.is_near_at(self, durations: [u32], start: Int, bits: [Bool]) -> Bool {
+spec fn Code.is_near_at(self, pulses: Pulses, start: Int, bits: [Bool]) -> Bool {
   widths = @waveform(bits)
   gap_at = start + widths.size - 1
   0 <= start
-    and gap_at <= durations.size
+    and gap_at <= pulses.durations.size
     and (every offset in 0..widths.size - 1 {
-      @margins.is_near(widths[offset], durations[start + offset])
+      @may_be_near(widths[offset], pulses.span(start + offset))
     })
-    and (gap_at == durations.size or @is_gap(durations[gap_at]))
+    and (gap_at == pulses.durations.size or @is_gap(pulses.span(gap_at).longest))
+}
+
+// Whether a span reaches the durations that are near a width. A sharp pulse spans just one.
+spec fn Code.may_be_near(self, width: Int, span: Window) -> Bool {
+  @margins.is_near(width, min(max(width, span.shortest), span.longest))
 }
 
 // Whether the pulses at a reading's position are what it says. A frame's pulses are near those of
@@ -53,18 +64,18 @@ pub spec fn Code.is_near_at(self, durations: [u32], start: Int, bits: [Bool]) ->
 spec fn Code.is_true_to(self, pulses: Pulses, reading: Reading) -> Bool {
   match reading {
     :frame(frame) => @allows_bit_count(frame.bits.size) and any at in 0..pulses.durations.size {
-      pulses.index_of(at) == frame.start and @is_near_at(pulses.durations, at, frame.bits)
+      pulses.index_of(at) == frame.start and @is_near_at(pulses, at, frame.bits)
     }
     :fault(fault) => if fault.reason is :no_lead_in(misfit) | :out_of_tolerance(misfit) {
       any at in 0..pulses.durations.size {
-        pulses.index_of(at) == fault.index and is_misfit(pulses.durations[at], misfit)
+        pulses.index_of(at) == fault.index and is_misfit(pulses.span(at), misfit)
       }
     }
   }
 }
 
-spec fn is_misfit(duration: u32, misfit: Misfit) -> Bool {
-  misfit.duration == duration and every window in misfit.expected { not window.has(duration) }
+spec fn is_misfit(span: Window, misfit: Misfit) -> Bool {
+  span.has(misfit.duration) and every window in misfit.expected { not window.has(misfit.duration) }
 }
 
 pub spec fn Code.has_no_glitch(self, durations: [u32]) -> Bool {
@@ -91,14 +102,14 @@ pub spec fn are_frames_of(readings: [Reading], messages: [List<Bool>]) -> Bool {
 }
 
 // Whether a clean frame of these bits begins at `start`, just after a gap.
-spec fn Code.is_clean_after_gap(self, durations: [u32], start: Int, bits: [Bool]) -> Bool {
-  @is_after_gap(durations, start)
+spec fn Code.is_clean_after_gap(self, pulses: Pulses, start: Int, bits: [Bool]) -> Bool {
+  @is_after_gap(pulses, start)
     and @allows_bit_count(bits.size)
-    and @is_clean_at(durations, start, bits)
+    and @is_sharp_and_clean_at(pulses, start, bits)
 }
 
-spec fn Code.is_after_gap(self, durations: [u32], at: Int) -> Bool {
-  0 < at <= durations.size and at % 2 == 0 and @is_gap(durations[at - 1])
+spec fn Code.is_after_gap(self, pulses: Pulses, at: Int) -> Bool {
+  0 < at <= pulses.durations.size and at % 2 == 0 and @is_gap_at(pulses, at - 1)
 }
 
 spec fn has_frame(readings: [Reading], start: Size, bits: [Bool]) -> Bool {
@@ -111,7 +122,7 @@ spec fn has_frame(readings: [Reading], start: Size, bits: [Bool]) -> Bool {
 spec fn Code.misses_no_frame(self, pulses: Pulses, readings: [Reading], end: Int) -> Bool {
   every start in 0..min(end, pulses.durations.size) {
     every bits: List<Bool> {
-      if @is_clean_after_gap(pulses.durations, start, bits) {
+      if @is_clean_after_gap(pulses, start, bits) {
         has_frame(readings, pulses.index_of(start), bits)
       }
     }

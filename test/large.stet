@@ -39,6 +39,11 @@ fn main() {
   lead_ins = repeated([9000, 4500]) + [100_000]
   timed("only lead-ins", () => code.decode(lead_ins).size == size / 2)
 
+  bouncing = jittered[..size / 3 / 2 * 2 + 1].flat_map(duration => [20, 30, duration - 50])
+  timed("a bounce on every edge", () => {
+    code.decode(bouncing) is [:frame(frame)] and frame.bits == bits[..size / 6 - 1]
+  })
+
   glitches = repeated([10])
   timed("only glitches", () => code.decode(glitches) is [:fault(_)])
 

@@ -1,12 +1,17 @@
-import pulses { Code, Description }
-import ./generated { Message }
+import pulses { Code, Description, GapWidths, PulseWidths, Transitions, Window }
+import random
+import ./generated { Message, draw_description, draw_message }
+import ./model
 import ./samples { nec, receive, samples, send, sony }
 
 // Interrupts one duration with the other level, starting this many percent of the way through it.
 fn with_glitch(capture: [u32], index: Size, percent: Int, glitch: u32) -> List<u32> {
-  rest = capture[index] - glitch
-  before = u32(Int(rest) * percent / 100)
-  capture[..index] + [before, glitch, rest - before] + capture[index + 1..]
+  with_glitch_at(capture, index, Int(capture[index] - glitch) * percent / 100, glitch)
+}
+
+fn with_glitch_at(capture: [u32], index: Size, offset: Int, glitch: Int) -> List<u32> {
+  pieces = [offset, glitch, capture[index] - glitch - offset].map(piece => u32(piece))
+  capture[..index] + pieces + capture[index + 1..]
 }
 
 test "a glitch anywhere in a frame doesn't change its bits" {
@@ -65,4 +70,173 @@ test "merging can be turned off" {
 test "a pulse that would be accepted can't be a glitch" {
   expect Code(Description { ..sony(), glitch: 359 }) succeeds
   expect Code(Description { ..sony(), glitch: 360 }) fails :glitch_too_long(360)
+}
+
+test "a glitch near an edge doesn't turn a one into a zero" {
+  widths = GapWidths { pulse: 600, zero: 600, one: 800 }
+  description = Description { name: "close", scheme: :gap_width(widths), tolerance: 10 }
+  capture: List<u32> = [600, 91, 144, 565, 600, 600, 600, 600, 600, 800, 600, 800, 600, 800, 600]
+  expect receive(description, capture) == "100111"
+}
+
+test "a glitch near the first pulse's edge doesn't cost the frame" {
+  scheme = pulses.Scheme.mid_bit(Transitions { half_bit: 600, one: :falling })
+  capture: List<u32> = [441, 120, 39, 600, 1200, 600, 600, 600, 600, 1200, 600, 600, 600]
+  expect receive(Description { name: "mid-bit", scheme }, capture) == "011100"
+}
+
+test "a glitch that could belong to either of two bits is a fault" {
+  widths = PulseWidths { zero: 600, one: 800, after_zero: 800, after_one: 600 }
+  description = Description { name: "close", scheme: :pulse_width(widths), tolerance: 10, drift: 0 }
+  capture = with_glitch(send(description, "000"), 3, 15, 100)
+  expect receive(description, capture + send(description, "1")) == "ambiguous at 2, 1"
+}
+
+test "a low that a glitch could make either a gap or a bit's is a fault" {
+  description = Description { ..sony(), gap: 1501 }
+  expect receive(description, [2400, 600, 600, 700, 110, 110, 500]) == "ambiguous at 3"
+}
+
+test "a blurred pulse that fits nowhere is a misfit" {
+  expect Code(sony()).decode([2400, 600, 800, 20, 30, 600, 600]) is [:fault(fault)]
+    and fault.index == 2
+    and fault.reason is :out_of_tolerance(misfit)
+    and misfit.duration == 830
+}
+
+test "the time in a glitch isn't given to both of its neighbors" {
+  description = Description { ..sony(), drift: 0 }
+  expect receive(description, [2400, 600, 350, 100, 100, 350, 600]) == "00"
+  expect receive(description, [2400, 600, 350, 100, 100, 349, 600]) == "misfit at 3"
+}
+
+// Returns true if other bits, whose pulses first differ at `index`, explain the two pulses beside
+// an edge. The edge ends the pulse `at`, and may be moved by any of `shifts`.
+fn has_rival(
+  description: Description,
+  clean: [u32],
+  at: Size,
+  shifts: Window,
+  index: Size,
+) -> Bool {
+  for rival in model.messages_up_to(7) {
+    widths = model.waveform(description, rival)
+    if widths.size <= index or widths[index] == clean[index] { continue }
+    if widths[..index] != clean[..index].map(width => Int(width)) { continue }
+    for shift in shifts.shortest..=shifts.longest {
+      next_fits = at + 2 == clean.size
+        or (at + 1 < widths.size
+          and model.is_near(description, widths[at + 1], clean[at + 1] - shift))
+
+      if next_fits and model.is_near(description, widths[at], clean[at] + shift) { return true }
+    }
+  }
+
+  false
+}
+
+test "under any code at a fixed clock, one glitch is merged unless other bits explain it" (
+  seed: u64,
+) {
+  var rng = random.new(seed)
+  for _ in 0..10 {
+    description = Description { ..draw_description(edit rng), drift: 0 }
+    message = draw_message(edit rng)
+    clean = Code(description).encode(message)
+    limit = model.glitch_limit(description)
+
+    // The glitch is as long as may be, and so near an edge that the sliver between is one too.
+    for at in 0..clean.size - 1 {
+      for sliver in [0, rng.below(limit), limit - 1] {
+        burst = limit + sliver
+        early = with_glitch_at(clean, at, clean[at] - burst, limit)
+        late = with_glitch_at(clean, at + 1, sliver, limit)
+        for (capture, shortest, longest) in [(early, -burst, 0), (late, 0, burst)] {
+          match Code(description).decode(capture) {
+            [:frame(frame)] => expect frame.bits == message
+            [:fault(fault)] => {
+              expect fault.reason == :ambiguous and at <= fault.index <= at + 3
+              index = min(fault.index, at + 1)
+              expect has_rival(description, clean, at, Window { shortest, longest }, index)
+            }
+            else => panic("expected one reading")
+          }
+        }
+      }
+    }
+  }
+}
+
+// Puts one glitch at a time into frames of drawn codes at steady clocks. Each frame has to be read
+// as it was sent, or be refused for a reason. Returns the share that was refused.
+fn try_single_glitches(seed: u64, codes: Int) -> F64 {
+  var rng = random.new(seed), total = 0, refused = 0
+  for _ in 0..codes {
+    description = draw_description(edit rng)
+    code = Code(description)
+    message = draw_message(edit rng)
+    clock = 100 - description.drift + rng.below(2 * description.drift + 1)
+    steady = code.encode(message).map(width => u32((Int(width) * clock).ceil_div(100)))
+
+    // tests/clock.tests covers the frames that are ambiguous even with no glitch.
+    if not (code.decode(steady) is [:frame(plain)] and plain.bits == message) { continue }
+
+    limit = model.glitch_limit(description)
+    for index, width in steady {
+      glitch = if rng.below(2) == 0 { limit } else { 1 + rng.below(limit) }
+      room = width - glitch
+      for offset in [rng.below(limit), rng.below(room + 1), room - rng.below(limit)] {
+        total += 1
+        is_all_noise = max(offset, room - offset) <= limit
+        match code.decode(with_glitch_at(steady, index, offset, glitch)) {
+          [:frame(frame)] => expect frame.bits == message and not is_all_noise
+          [:fault(fault)] => {
+            expect if is_all_noise { fault.index == index } else { fault.reason == :ambiguous }
+            refused += 1
+          }
+          else => panic("expected one reading")
+        }
+      }
+    }
+  }
+
+  F64(refused) / F64(total)
+}
+
+test "under any code at any steady clock, one glitch never changes a bit" (seed: u64) {
+  expect try_single_glitches(seed, 30) < 1.0
+}
+
+test "one glitch costs fewer than one frame in 200" { expect try_single_glitches(1, 3000) < 0.005 }
+
+test "the shortest pulse is noise if a glitch leaves only glitches of it" {
+  expect receive(sony(), [1920, 480, 120, 120, 120]) == "misfit at 2"
+  expect receive(sony(), [1920, 480, 121, 120, 119]) == "0"
+}
+
+test "a sliding clock is followed through a bounce on every edge" (seed: u64, slows: Bool) {
+  var rng = random.new(seed)
+  text = pulses.format_bits(List.filled_by(100, _ => rng.below(2) == 1))
+  for sample in samples() {
+    description = Description { ..sample, tolerance: 15, drift: 30 }
+    clean = send(description, text)
+    var capture = List<u32>()
+    for index, width in clean {
+      slide = 300 * index / clean.size
+      duration = u32(Int(width) * (if slows { 1000 + slide } else { 1000 - slide }) / 1000)
+      capture += with_glitch_at([duration], 0, rng.below(40), 1 + rng.below(40))
+    }
+
+    [:frame(frame)] = Code(description).decode(capture) else panic("expected a frame")
+    expect pulses.format_bits(frame.bits) == text
+    expect (frame.clock - if slows { 1.3 } else { 0.7 }).abs() < 0.06
+  }
+}
+
+test "a lead-in with no gap before it is found through a glitch on either edge" {
+  description = Description { ..nec(), tolerance: 1 }
+  slow = send(description, "010").map(width => width * 11 / 10)
+  capture = send(description, "111")[..6] + with_glitch(slow, each(0, 1), each(0, 1, 99, 100), 140)
+  expect Code(description).decode(capture) is [:fault(_), :frame(frame)]
+    and frame.bits == [false, true, false]
 }

@@ -60,6 +60,14 @@ pub fn lead_in_stands_out(description: Description, frame: [u32]) -> Bool {
   false
 }
 
+// Returns the longest glitch that's merged by default.
+pub fn glitch_limit(description: Description) -> Int {
+  widths = description.lead_in.map(width => Int(width))
+    + waveform(description, [false, false, true, true, false])
+  shortest = widths.min() else panic("a frame has pulses")
+  (shortest * (100 - description.tolerance) * (100 - description.drift)).ceil_div(10_000) / 3
+}
+
 // Returns every message of up to this many bits.
 pub fn messages_up_to(most: Int) -> List<List<Bool>> {
   var messages = List<List<Bool>>()
