@@ -52,14 +52,17 @@ fn Code.attempt(self, pulses: Pulses, start: Size, reference: Reference?) -> Att
 fn Code.references(self, pulses: Pulses, start: Size) -> List<Reference> {
   require start < pulses.durations.size
 
+  if pulses.is_sharp(start) {
+    return @references_for(0, [@starting_place()], pulses.durations[start])
+  }
+
   var places: List<Place> = [@starting_place()]
   for offset in 0..min(searched_pulses, pulses.durations.size - start) {
     at = start + offset
     if offset % 2 == 1 and @is_gap_at(pulses, at) { break }
 
-    moves = places.flat_map(place => @moves(offset, place))
-    if pulses.is_sharp(at) { return @references_for(moves, pulses.durations[at]) }
-    places = moves.map(move => move.next)
+    if pulses.is_sharp(at) { return @references_for(offset, places, pulses.durations[at]) }
+    places = places.flat_map(place => @moves(offset, place).map(move => move.next))
   }
 
   // With no sharp pulse to go by, the first is tried as merged, and with its edges at their limits.
@@ -71,14 +74,18 @@ fn Code.references(self, pulses: Pulses, start: Size) -> List<Reference> {
     }
   }
 
-  durations.flat_map(duration => @references_for(@moves(0, @starting_place()), duration))
+  durations.flat_map(duration => @references_for(0, [@starting_place()], duration))
 }
 
-fn Code.references_for(self, moves: [Move], duration: u32) -> List<Reference> {
+// Returns each way in which a frame's pulse at this offset could set the clock.
+fn Code.references_for(self, offset: Size, places: [Place], duration: u32) -> List<Reference> {
   var references = List<Reference>()
-  for move in moves {
-    if @margins.widest_window(move.width).has(duration) {
-      references.push_unique(Reference { width: move.width, duration })
+  for place in places {
+    for meaning in meanings {
+      move = @move(offset, place, meaning) else continue
+      if @margins.widest_window(move.width).has(duration) {
+        references.push_unique(Reference { width: move.width, duration })
+      }
     }
   }
 

@@ -109,6 +109,14 @@ pub fn SenderClock.window(self, width: u32) -> Window {
   @margins.window(width, @stretch)
 }
 
+// The same test as `window`'s, without its divisions.
+pub fn SenderClock.accepts(self, width: u32, duration: u32) -> Bool {
+  claim result == @window(width).has(duration)
+
+  center = Int(width) * @stretch
+  (Int(duration) * nominal - center).abs() * 100 <= center * @margins.tolerance
+}
+
 // Returns how long a width lasts at this clock.
 pub fn SenderClock.duration_of(self, width: u32) -> Int {
   (Int(width) * @stretch + nominal / 2) / nominal

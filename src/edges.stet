@@ -9,24 +9,22 @@ data KnownEdge { possible: Blur, likely: Blur }
 
 data Settled { duration: u32, end: KnownEdge }
 
-// Returns the duration to read the next pulse as, or none if it could have two meanings. If it can
+// Returns the duration to read a blurred pulse as, or none if it could have two meanings. If it can
 // have none, the duration is a misfit.
 fn Reader.settle(self, code: Code, pulses: Pulses) -> Settled? {
   require @at < pulses.durations.size
-
-  merged = pulses.durations[@at]
-  end = pulses.edge(@at + 1)
-  unchanged = KnownEdge { possible: end, likely: end }
-  if pulses.is_sharp(@at) { return Settled { duration: merged, end: unchanged } }
 
   whole = pulses.span(@at)
   if @place.level is :low and code.is_gap(whole.longest) and not code.is_gap(whole.shortest) {
     return none
   }
 
+  merged = pulses.durations[@at]
+  end = pulses.edge(@at + 1)
   span = @edge.possible.span_to(end, merged)
   var fitting = @moves(code).filter(move => @clock.window(move.width).overlaps(span))
   if fitting.is_empty() {
+    unchanged = KnownEdge { possible: end, likely: end }
     return Settled { duration: duration_in(whole, span.nearest_to(merged)), end: unchanged }
   }
 

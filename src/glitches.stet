@@ -93,7 +93,7 @@ pub fn Pulses.span(self, position: Int) -> Window {
 
 // Returns true if neither of a pulse's edges is blurred.
 pub fn Pulses.is_sharp(self, position: Size) -> Bool {
-  @edge(position) == Blur {} and @edge(position + 1) == Blur {}
+  position >= @blurs.size or (@edge(position) == Blur {} and @edge(position + 1) == Blur {})
 }
 
 // Returns how many pulses begin before this index in the capture.

@@ -119,7 +119,13 @@ fn Reader.read_pulse(edit self, code: Code, pulses: Pulses) -> Reason? {
     return :cut_off
   }
 
-  Settled { duration, end } = @settle(code, pulses) else return :ambiguous
+  var duration = pulses.durations[@at], end: KnownEdge? = none
+  if not pulses.is_sharp(@at) {
+    settled = @settle(code, pulses) else return :ambiguous
+    duration = settled.duration
+    end = settled.end
+  }
+
   move = @move_for(code, duration) else return @misfit(code, duration)
   proof if @has_read(code, pulses) {
     move_makes_progress(code, @bits, @at - @start, @place, move.bit, move)
@@ -128,9 +134,9 @@ fn Reader.read_pulse(edit self, code: Code, pulses: Pulses) -> Reason? {
   if move.bit is some(bit) { @bits.push(bit) }
   @clock.follow(move.width, duration)
   @total_deviation += (F64(duration) / F64(move.width) - 1.0).abs()
-  @is_clean = @is_clean and duration == move.width and pulses.is_sharp(@at)
+  @is_clean = @is_clean and duration == move.width and end is none
   @place = move.next
-  @edge = end
+  if end is some(edge) { @edge = edge }
   @at += 1
   none
 }
@@ -148,9 +154,7 @@ fn Reader.move_for(self, code: Code, duration: u32) -> Move? {
 
   proof only_one_fits(self, code, duration)
   for meaning in meanings {
-    if @move(code, meaning) is some(move) and @clock.window(move.width).has(duration) {
-      return move
-    }
+    if @move(code, meaning) is some(move) and @clock.accepts(move.width, duration) { return move }
   }
 
   none
@@ -163,8 +167,12 @@ fn Reader.move(self, code: Code, meaning: Bool?) -> Move? {
 }
 
 fn Reader.misfit(self, code: Code, duration: u32) -> Reason {
-  widths = @moves(code).map(move => move.width).sorted()
-  expected = widths.map(width => @clock.window(width))
+  var expected = List<Window>()
+  for meaning in meanings {
+    if @move(code, meaning) is some(move) { expected.push(@clock.window(move.width)) }
+  }
+
+  expected.sort_by(window => window.shortest)
   misfit = Misfit { level: @place.level, duration, expected }
   if @at - @start < code.lead_in_size { :no_lead_in(misfit) } else { :out_of_tolerance(misfit) }
 }
