@@ -16,6 +16,7 @@ spec fn Code.is_on_course(self, sent: [Bool], bits: [Bool], place: Place) -> Boo
 spec fn Reader.is_reading(self, code: Code, pulses: Pulses, sent: [Bool]) -> Bool {
   code.is_sharp_and_clean_at(pulses, @start, sent)
     and @clock.is_exact()
+    and @is_clean
     and code.is_on_course(sent, @bits, @place)
 }
 
@@ -67,6 +68,7 @@ proof fn next_pulse(code: Code, sent: [Bool], bits: [Bool], offset: Size, place:
 spec fn Reader.is_at_move_of(self, code: Code, pulses: Pulses, sent: [Bool]) -> Bool {
   @move(code, code.meaning_sent(sent, @bits.size, @at - @start, @place)) is some(move)
     and @at + 1 < pulses.durations.size
+    and pulses.is_sharp(@at)
     and pulses.durations[@at] == move.width
     and code.is_on_course(sent, with_bit(@bits, move.bit), move.next)
 }
@@ -92,6 +94,18 @@ proof fn clean_frame_is_done(reader: Reader, code: Code, pulses: Pulses) {
     }
   } by {
     next_pulse(code, sent, reader.bits, reader.at - reader.start, reader.place)
+  }
+}
+
+// Whether a clean frame at `start`, if there is one, has been read to its gap.
+spec fn Attempt.reads_clean_frame(self, code: Code, pulses: Pulses, start: Size) -> Bool {
+  every sent: List<Bool> {
+    if code.is_sharp_and_clean_at(pulses, start, sent) and code.allows_bit_count(sent.size) {
+      @failure is none
+        and @reader.is_clean
+        and @reader.bits == sent
+        and @reader.at + 1 == start + code.waveform(sent).size
+    }
   }
 }
 

@@ -83,3 +83,19 @@ spec fn Reader.has_read(self, code: Code, pulses: Pulses) -> Bool {
 spec fn Reader.has_passed_no_gap(self, code: Code, pulses: Pulses) -> Bool {
   @start % 2 == 0 and every at in @start + 1..@at + 1 { not code.is_after_gap(pulses, at) }
 }
+
+// What holds of a reader that began at `start` and has stopped, whichever clock it began with.
+spec fn Attempt.is_true_to(self, code: Code, pulses: Pulses, start: Size) -> Bool {
+  @reader.start == start
+    and @reader.at <= pulses.durations.size
+    and @reader.has_passed_no_gap(code, pulses)
+    and match @failure {
+      none => (@reader.at - start) % 2 == 1
+        and code.is_near_at(pulses, start, @reader.bits)
+        and code.allows_bit_count(@reader.bits.size)
+      some(:no_lead_in(misfit) | :out_of_tolerance(misfit)) => {
+        @reader.at < pulses.durations.size and is_misfit(pulses.span(@reader.at), misfit)
+      }
+      else => true
+    }
+}

@@ -13,7 +13,9 @@ data Attempt { reader: Reader, failure: Reason? }
 
 // Reads the frame at `start`. If no clock reads it, the fault is that of the one that got furthest.
 fn Code.read_at(self, pulses: Pulses, start: Size) -> Attempt {
-  proved require start < pulses.durations.size
+  proved require start < pulses.durations.size and start % 2 == 0
+  claim result.is_true_to(self, pulses, start)
+  claim result.reads_clean_frame(self, pulses, start)
 
   // Clean pulses mean what they say, even if other bits would give them at another clock.
   var best = @attempt(pulses, start, none)
@@ -41,7 +43,9 @@ fn Code.read_at(self, pulses: Pulses, start: Size) -> Attempt {
 
 // Reads a frame from the clock of a reference, or else from the code's own.
 fn Code.attempt(self, pulses: Pulses, start: Size, reference: Reference?) -> Attempt {
-  proved require start < pulses.durations.size
+  proved require start < pulses.durations.size and start % 2 == 0
+  claim result.is_true_to(self, pulses, start)
+  claim if reference is none { result.reads_clean_frame(self, pulses, start) }
 
   var reader = Reader(self, pulses, start, reference)
   failure = reader.read_frame(self, pulses)

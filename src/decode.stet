@@ -27,7 +27,9 @@ pub fn Code.decode(self, capture: [u32]) -> List<Reading> {
 
 fn Code.read_all(self, pulses: Pulses) -> List<Reading> {
   claim every messages: List<List<Bool>> {
-    if @is_transmission(pulses.durations, messages) { are_frames_of(result, messages) }
+    if @is_transmission(pulses.durations, messages) and pulses.has_no_blur() {
+      are_frames_of(result, messages)
+    }
   }
 
   claim @misses_no_frame(pulses, result, pulses.durations.size)
@@ -40,7 +42,9 @@ fn Code.read_all(self, pulses: Pulses) -> List<Reading> {
     // A frame that begins before `start` has been read, if it's clean and follows a gap.
     invariant @misses_no_frame(pulses, readings, start)
     invariant every messages: List<List<Bool>> {
-      if @is_transmission(pulses.durations, messages) { @has_received(messages, readings, start) }
+      if @is_transmission(pulses.durations, messages) and pulses.has_no_blur() {
+        @has_received(messages, readings, start)
+      }
     }
 
     Attempt { reader, failure } = @read_at(pulses, start)

@@ -45,13 +45,16 @@ pub type Pulses {
 pub fn GlitchFilter.apply(self, capture: [u32]) -> Pulses {
   // A capture with no glitches is left as it is.
   claim if every duration in capture { duration > @glitch } {
-    result.durations == capture and every at in 0..capture.size + 1 { result.index_of(at) == at }
+    result.durations == capture
+      and result.has_no_blur()
+      and every at in 0..capture.size + 1 { result.index_of(at) == at }
   }
 
   var pulses = Pulses { durations: [], indexes: [], capture_size: capture.size }, at = 0
   while at < capture.size {
     invariant if every duration in capture { duration > @glitch } {
       pulses.durations == capture[..at]
+        and pulses.has_no_blur()
         and every position in 0..at { pulses.indexes[position] == position }
     }
 
@@ -95,6 +98,8 @@ pub fn Pulses.span(self, position: Int) -> Window {
 pub fn Pulses.is_sharp(self, position: Size) -> Bool {
   position >= @blurs.size or (@edge(position) == Blur {} and @edge(position + 1) == Blur {})
 }
+
+pub spec fn Pulses.has_no_blur(self) -> Bool { @blurs.is_empty() }
 
 // Returns how many pulses begin before this index in the capture.
 pub fn Pulses.count_before(self, index: Size) -> Size {

@@ -24,7 +24,7 @@ fn Reader.new(code: Code, pulses: Pulses, start: Size, reference: Reference? = n
     if code.allows_bit_count(sent.size) { code.is_on_course(sent, result.bits, result.place) }
   }
 
-  claim if reference is none { result.clock.is_exact() }
+  claim result.is_clean and if reference is none { result.clock.is_exact() }
 
   var sender = SenderClock(code.margins, code.alphabet.longest_bit())
   if reference is some(pulse) { sender.set_by(pulse.width, pulse.duration) }
@@ -107,6 +107,7 @@ fn Reader.read_pulse(edit self, code: Code, pulses: Pulses) -> Reason? {
         and pulses.durations[old @at] == move.width {
       result is none
         and @clock.is_exact()
+        and @is_clean == old @is_clean
         and @place == move.next
         and @bits == with_bit(old @bits, move.bit)
     }
