@@ -74,9 +74,7 @@ proof fn only_one_fits(reader: Reader, code: Code, duration: u32) {
 
 // Whether every pulse so far is near the width that the reader's bits give it.
 spec fn Reader.has_read(self, code: Code, pulses: Pulses) -> Bool {
-  @at <= pulses.durations.size and @is_in_step(code) and every offset in 0..@at - @start {
-    code.may_be_near(code.written(@bits)[offset], pulses.span(@start + offset))
-  }
+  @is_in_step(code) and code.is_near_so_far(pulses, @start, @at, @bits)
 }
 
 // Whether none of the lows that the reader has accepted is long enough to be a gap.
@@ -87,7 +85,7 @@ spec fn Reader.has_passed_no_gap(self, code: Code, pulses: Pulses) -> Bool {
 // What holds of a reader that began at `start` and has stopped, whichever clock it began with.
 spec fn Attempt.is_true_to(self, code: Code, pulses: Pulses, start: Size) -> Bool {
   @reader.start == start
-    and @reader.at <= pulses.durations.size
+    and code.is_near_so_far(pulses, start, @reader.at, @reader.bits)
     and @reader.has_passed_no_gap(code, pulses)
     and match @failure {
       none => (@reader.at - start) % 2 == 1

@@ -17,6 +17,9 @@ pub fn Code.decode(self, capture: [u32]) -> List<Reading> {
   // Whatever came before, a clean frame after a gap is read.
   claim @misses_no_frame(pulses, result, pulses.durations.size)
 
+  // Nothing after a gap goes unreported, so a damaged frame there gets a fault.
+  claim @reports_every_burst(pulses, result, pulses.durations.size)
+
   // No bits are made up, and a misfit is where its fault says.
   claim every reading in result { @is_true_to(pulses, reading) }
   claim never panics
@@ -33,6 +36,7 @@ fn Code.read_all(self, pulses: Pulses) -> List<Reading> {
   }
 
   claim @misses_no_frame(pulses, result, pulses.durations.size)
+  claim @reports_every_burst(pulses, result, pulses.durations.size)
   claim every reading in result { @is_true_to(pulses, reading) }
 
   var readings = List<Reading>(), start = 0
@@ -41,6 +45,7 @@ fn Code.read_all(self, pulses: Pulses) -> List<Reading> {
 
     // A frame that begins before `start` has been read, if it's clean and follows a gap.
     invariant @misses_no_frame(pulses, readings, start)
+    invariant @reports_every_burst(pulses, readings, start)
     invariant every messages: List<List<Bool>> {
       if @is_transmission(pulses.durations, messages) and pulses.has_no_blur() {
         @has_received(messages, readings, start)
@@ -136,6 +141,10 @@ fn Code.could_be_in_bits(self, level: Level, span: Window) -> Bool {
 // long enough, and couldn't be among the bits.
 fn Code.is_gap_at(self, pulses: Pulses, at: Int) -> Bool {
   require 0 <= at < pulses.durations.size
+
+  spec least = @gap * (100 - @margins.drift) * (100 - @margins.tolerance)
+  claim if pulses.span(at).shortest * 10_000 >= least { result }
+  claim if result { pulses.span(at).longest * 10_000 >= least }
 
   span = pulses.span(at)
   @is_gap(span.longest) and (@is_gap(span.shortest) or not @could_be_in_bits(:low, span))

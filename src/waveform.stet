@@ -128,3 +128,34 @@ spec fn Code.misses_no_frame(self, pulses: Pulses, readings: [Reading], end: Int
     }
   }
 }
+
+// Whether there's a reading for the first pulses, and for those after each gap before `end`.
+spec fn Code.reports_every_burst(self, pulses: Pulses, readings: [Reading], end: Int) -> Bool {
+  every start in 0..min(end, pulses.durations.size) {
+    if start == 0 or @is_after_gap(pulses, start) {
+      any reading in readings { @is_report_of(pulses, start, reading) }
+    }
+  }
+}
+
+// Whether a reading is a frame that the pulses at `start` spell, or else a fault that begins there
+// and comes no later than the first pulse that's out of every tolerance.
+spec fn Code.is_report_of(self, pulses: Pulses, start: Size, reading: Reading) -> Bool {
+  match reading {
+    :frame(frame) =>
+      frame.start == pulses.index_of(start) and @is_near_at(pulses, start, frame.bits)
+    :fault(fault) => fault.start == pulses.index_of(start)
+      and any at in start..pulses.durations.size + 1 {
+        fault.index == pulses.index_of(at) and @is_near_so_far(pulses, start, at, fault.bits_so_far)
+      }
+  }
+}
+
+// Whether the pulses from `start` to `end` are near those that these bits begin with.
+spec fn Code.is_near_so_far(self, pulses: Pulses, start: Size, end: Int, bits: [Bool]) -> Bool {
+  end <= pulses.durations.size
+    and end - start <= @written(bits).size
+    and every offset in 0..end - start {
+      @may_be_near(@written(bits)[offset], pulses.span(start + offset))
+    }
+}
