@@ -89,6 +89,7 @@ spec fn Attempt.is_true_to(self, code: Code, pulses: Pulses, start: Size) -> Boo
     and @reader.has_passed_no_gap(code, pulses)
     and match @failure {
       none => (@reader.at - start) % 2 == 1
+        and @reader.is_at_end_of_frame(code, pulses)
         and code.is_near_at(pulses, start, @reader.bits)
         and code.allows_bit_count(@reader.bits.size)
       some(:no_lead_in(misfit) | :out_of_tolerance(misfit)) => {

@@ -35,7 +35,7 @@ pub spec fn Margins.is_near(self, width: Int, duration: Int) -> Bool {
 }
 
 pub fn Margins.widest_window(self, width: u32) -> Window {
-  claim every duration: u32 { result.has(duration) == @is_near(width, duration) }
+  claim every duration in -(1 << 40)..1 << 40 { result.has(duration) == @is_near(width, duration) }
   claim result.has(width)
 
   Window {

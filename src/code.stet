@@ -83,6 +83,8 @@ pub type Code {
   gap: u32,
   filter: GlitchFilter,
 }
+  claim @lead_in_size <= @opening.size
+
   // With no opening, every frame still starts on a high.
   claim if @opening.is_empty() { not @alphabet.can_start_at(:low) and not @bit_counts.has(0) }
 

@@ -17,6 +17,10 @@ pub fn Code.decode(self, capture: [u32]) -> List<Reading> {
   // Whatever came before, a clean frame after a gap is read.
   claim @misses_no_frame(pulses, result, pulses.durations.size)
 
+  // So is one with no gap before it, if its lead-in stands out. Nothing is read from anywhere else.
+  claim @misses_no_lead_in(pulses, result, pulses.durations.size)
+  claim every reading in result { @begins_validly(pulses, reading) }
+
   // Nothing after a gap goes unreported, so a damaged frame there gets a fault.
   claim @reports_every_burst(pulses, result, pulses.durations.size)
 
@@ -36,15 +40,18 @@ fn Code.read_all(self, pulses: Pulses) -> List<Reading> {
   }
 
   claim @misses_no_frame(pulses, result, pulses.durations.size)
+  claim @misses_no_lead_in(pulses, result, pulses.durations.size)
+  claim every reading in result { @begins_validly(pulses, reading) }
   claim @reports_every_burst(pulses, result, pulses.durations.size)
   claim every reading in result { @is_true_to(pulses, reading) }
 
   var readings = List<Reading>(), start = 0
   while start < pulses.durations.size {
-    invariant start % 2 == 0 or start >= pulses.durations.size
+    invariant start >= pulses.durations.size or @is_valid_start(pulses, start)
 
     // A frame that begins before `start` has been read, if it's clean and follows a gap.
     invariant @misses_no_frame(pulses, readings, start)
+    invariant @misses_no_lead_in(pulses, readings, start)
     invariant @reports_every_burst(pulses, readings, start)
     invariant every messages: List<List<Bool>> {
       if @is_transmission(pulses.durations, messages) and pulses.has_no_blur() {
@@ -90,7 +97,11 @@ fn Reader.into_fault(take self, take reason: Reason, pulses: Pulses) -> Fault {
 fn Code.next_start(self, pulses: Pulses, start: Size, broken: Size) -> Size {
   require start <= broken
   claim result > start or result == pulses.durations.size
-  claim result % 2 == 0 or result == pulses.durations.size
+  claim result == pulses.durations.size or @is_valid_start(pulses, result)
+  claim every at in start + 1..result {
+    every bits: List<Bool> { not @is_clean_and_stands_out(pulses, at, bits) }
+  }
+
   claim every at in broken + 1..result { not @is_after_gap(pulses, at) }
 
   // The next frame may have begun long before this one broke, if its pulses passed for this one's.
@@ -106,10 +117,18 @@ fn Code.next_start(self, pulses: Pulses, start: Size, broken: Size) -> Size {
 // With no gap before it, a lead-in counts only if it has a pulse that can't be part of a frame's
 // bits. Otherwise the rest of a broken frame could be read as a frame of its own.
 fn Code.has_lead_in_at(self, pulses: Pulses, start: Size) -> Bool {
+  claim if result { @stands_out_at(pulses, start) }
+  claim every bits: List<Bool> {
+    if @is_clean_and_stands_out(pulses, start, bits) { result }
+  }
+
   if @lead_in_size > pulses.durations.size - start { return false }
 
   var stands_out = false
   for at in start..start + @lead_in_size {
+    invariant stands_out
+      == any earlier in start..at { not @is_like_a_bit(level_at(earlier), pulses.span(earlier)) }
+
     stands_out = stands_out or not @could_be_in_bits(level_at(at), pulses.span(at))
   }
 
@@ -119,8 +138,28 @@ fn Code.has_lead_in_at(self, pulses: Pulses, start: Size) -> Bool {
 }
 
 fn Code.reads_lead_in(self, pulses: Pulses, start: Size, reference: Reference?) -> Bool {
+  proved require start <= pulses.durations.size
+  claim every bits: List<Bool> {
+    if reference is none and @is_clean_and_stands_out(pulses, start, bits) { result }
+  }
+
   var reader = Reader(self, pulses, start, reference)
-  for _ in 0..@lead_in_size {
+  for offset in 0..@lead_in_size {
+    invariant reader.has_read(self, pulses)
+      and reader.start == start
+      and reader.at == start + offset
+    invariant every bits: List<Bool> {
+      if reference is none and @is_clean_and_stands_out(pulses, start, bits) {
+        reader.is_reading(self, pulses, bits)
+      }
+    }
+
+    proof if reader.is_at_end_of_frame(self, pulses) {
+      clean_frame_is_done(reader, self, pulses)
+    } else {
+      clean_frame_goes_on(reader, self, pulses)
+    }
+
     if reader.read_pulse(self, pulses) is not none { return false }
   }
 
@@ -129,6 +168,8 @@ fn Code.reads_lead_in(self, pulses: Pulses, start: Size, reference: Reference?) 
 
 // Returns true if a pulse could be among a frame's bits, at any allowed clock.
 fn Code.could_be_in_bits(self, level: Level, span: Window) -> Bool {
+  claim if span.shortest <= span.longest { result == @is_like_a_bit(level, span) }
+
   @alphabet.places().any(place => {
     place.level == level and meanings.any(meaning => {
       @alphabet.move(place, meaning) is some(move)

@@ -43,7 +43,10 @@ fn Reader.new(code: Code, pulses: Pulses, start: Size, reference: Reference? = n
 fn Reader.read_frame(edit self, code: Code, pulses: Pulses) -> Reason? {
   proved require @has_read(code, pulses)
   claim @start == old @start and @at <= pulses.durations.size
-  claim if result is none { (@at - @start) % 2 == 1 }
+  claim if result is none {
+    (@at - @start) % 2 == 1 and @is_at_end_of_frame(code, pulses)
+  }
+
   claim if (old self).has_passed_no_gap(code, pulses) { @has_passed_no_gap(code, pulses) }
   claim if result is some(:no_lead_in(misfit) | :out_of_tolerance(misfit)) {
     @at < pulses.durations.size and is_misfit(pulses.span(@at), misfit)
@@ -148,6 +151,10 @@ fn Reader.move_for(self, code: Code, duration: u32) -> Move? {
     code.margins.is_near(move.width, duration)
   }
 
+  claim if result is none {
+    every meaning: Bool? { not @fits(code, meaning, duration) }
+  }
+
   // If any move fits, it's the one that's returned. So no other fits.
   claim every meaning: Bool? {
     if @is_in_step(code) and @fits(code, meaning, duration) { result == @move(code, meaning) }
@@ -168,6 +175,12 @@ fn Reader.move(self, code: Code, meaning: Bool?) -> Move? {
 }
 
 fn Reader.misfit(self, code: Code, duration: u32) -> Reason {
+  claim result is :no_lead_in(misfit) | :out_of_tolerance(misfit)
+    and misfit.duration == duration
+    and if every meaning: Bool? { not @fits(code, meaning, duration) } {
+      every window in misfit.expected { not window.has(duration) }
+    }
+
   var expected = List<Window>()
   for meaning in meanings {
     if @move(code, meaning) is some(move) { expected.push(@clock.window(move.width)) }

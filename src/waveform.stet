@@ -159,3 +159,62 @@ spec fn Code.is_near_so_far(self, pulses: Pulses, start: Size, end: Int, bits: [
       @may_be_near(@written(bits)[offset], pulses.span(start + offset))
     }
 }
+
+// Whether a pulse is near one that bits can have at its level.
+spec fn Code.is_like_a_bit(self, level: Level, span: Window) -> Bool {
+  any place in @alphabet.places() {
+    place.level == level and any meaning in meanings {
+      @alphabet.move(place, meaning) is some(move) and @may_be_near(move.width, span)
+    }
+  }
+}
+
+// Whether a lead-in at `start` would have a pulse that's like no bit's.
+spec fn Code.stands_out_at(self, pulses: Pulses, start: Int) -> Bool {
+  0 <= start <= pulses.durations.size - @lead_in_size
+    and any at in start..start + @lead_in_size { not @is_like_a_bit(level_at(at), pulses.span(at)) }
+}
+
+spec fn Code.is_valid_start(self, pulses: Pulses, at: Int) -> Bool {
+  at == 0 or @is_after_gap(pulses, at) or (at % 2 == 0 and @stands_out_at(pulses, at))
+}
+
+spec fn Code.begins_validly(self, pulses: Pulses, reading: Reading) -> Bool {
+  any at in 0..pulses.durations.size {
+    @is_valid_start(pulses, at) and @is_report_of(pulses, at, reading)
+  }
+}
+
+// Whether a clean frame begins at `start`, with a whole lead-in that stands out. A frame of no bits
+// may have its gap in place of the lead-in's last low.
+spec fn Code.is_clean_and_stands_out(self, pulses: Pulses, start: Int, bits: [Bool]) -> Bool {
+  start % 2 == 0
+    and @allows_bit_count(bits.size)
+    and @is_sharp_and_clean_at(pulses, start, bits)
+    and @lead_in_size < @waveform(bits).size
+    and @stands_out_at(pulses, start)
+}
+
+// Whether a frame that began before this pulse was read through it.
+spec fn Code.is_inside_frame(self, pulses: Pulses, readings: [Reading], at: Int) -> Bool {
+  any reading in readings { @runs_through(pulses, reading, at) }
+}
+
+spec fn Code.runs_through(self, pulses: Pulses, reading: Reading, at: Int) -> Bool {
+  reading is :frame(frame) and any start in 0..min(at, pulses.durations.size) {
+    @is_report_of(pulses, start, reading) and at < start + @waveform(frame.bits).size
+  }
+}
+
+// Whether the readings have every clean frame that stands out and begins before `end`, unless its
+// lead-in is part of an earlier, valid frame.
+spec fn Code.misses_no_lead_in(self, pulses: Pulses, readings: [Reading], end: Int) -> Bool {
+  every start in 0..min(end, pulses.durations.size) {
+    every bits: List<Bool> {
+      if @is_clean_and_stands_out(pulses, start, bits) {
+        has_frame(readings, pulses.index_of(start), bits)
+          or @is_inside_frame(pulses, readings, start)
+      }
+    }
+  }
+}
