@@ -1,4 +1,4 @@
-// Why a reader of clean pulses makes the same moves that the sender did.
+// Why a reader of clean or steady pulses makes the same moves that the sender did.
 
 part of pulses
 
@@ -12,11 +12,11 @@ spec fn Code.is_on_course(self, sent: [Bool], bits: [Bool], place: Place) -> Boo
     }
 }
 
-// Whether this reader is partway through a clean frame of these bits.
-spec fn Reader.is_reading(self, code: Code, pulses: Pulses, sent: [Bool]) -> Bool {
-  code.is_sharp_and_clean_at(pulses, @start, sent)
-    and @clock.is_exact()
-    and @is_clean
+// Whether this reader is partway through a steady frame of these bits. At 100, it's a clean one.
+spec fn Reader.is_reading(self, code: Code, pulses: Pulses, sent: [Bool], pace: Int) -> Bool {
+  code.is_steady_at(pulses, @start, sent, pace)
+    and @clock.keeps_up_with(pace)
+    and (pace != 100 or @is_clean)
     and code.is_on_course(sent, @bits, @place)
 }
 
@@ -53,7 +53,7 @@ proof fn next_pulse(code: Code, sent: [Bool], bits: [Bool], offset: Size, place:
     code.move(offset, place, meaning) is some(move)
       and offset + 1 < widths.size
       and widths[offset] == move.width
-      and not (may_end and code.is_gap(move.width))
+      and (if may_end { is_short_of_gap(code.margins, code.gap, move.width) })
       and code.is_on_course(sent, with_bit(bits, meaning), move.next)
   }
 
@@ -64,36 +64,62 @@ proof fn next_pulse(code: Code, sent: [Bool], bits: [Bool], offset: Size, place:
   }
 }
 
-// Whether the next pulse has just the width of the move that the sender made there.
-spec fn Reader.is_at_move_of(self, code: Code, pulses: Pulses, sent: [Bool]) -> Bool {
+// Whether this is the reader that `before` becomes, by taking a sharp pulse for this move.
+spec fn Reader.has_made(self, move: Move, duration: u32, before: Reader) -> Bool {
+  @place == move.next
+    and @bits == with_bit(before.bits, move.bit)
+    and @is_clean == (before.is_clean and duration == move.width)
+    and every pace: Int {
+      if before.clock.keeps_up_with(pace) and duration * 100 == move.width * pace {
+        @clock.keeps_up_with(pace)
+      }
+    }
+}
+
+// Whether the next pulse is the move that the sender made there, at its pace.
+spec fn Reader.is_at_move_of(self, code: Code, pulses: Pulses, sent: [Bool], pace: Int) -> Bool {
   @move(code, code.meaning_sent(sent, @bits.size, @at - @start, @place)) is some(move)
     and @at + 1 < pulses.durations.size
     and pulses.is_sharp(@at)
-    and pulses.durations[@at] == move.width
+    and pulses.durations[@at] * 100 == move.width * pace
+    and @clock.window(move.width).has(pulses.durations[@at])
     and code.is_on_course(sent, with_bit(@bits, move.bit), move.next)
 }
 
-proof fn clean_frame_goes_on(reader: Reader, code: Code, pulses: Pulses) {
-  require pulses.durations.size <= 1 << 48,
-    reader.has_read(code, pulses),
-    not reader.is_at_end_of_frame(code, pulses)
-  claim every sent: List<Bool> {
-    if reader.is_reading(code, pulses, sent) { reader.is_at_move_of(code, pulses, sent) }
-  } by {
-    next_pulse(code, sent, reader.bits, reader.at - reader.start, reader.place)
+proof fn steady_step(reader: Reader, code: Code, pulses: Pulses, sent: [Bool], pace: Int) {
+  require reader.has_read(code, pulses), reader.is_reading(code, pulses, sent, pace)
+  claim reader.is_placed_for(code, pulses, sent, pace)
+
+  spec offset = reader.at - reader.start
+  next_pulse(code, sent, reader.bits, offset, reader.place)
+  spec meaning = code.meaning_sent(sent, reader.bits.size, offset, reader.place)
+  if offset + 1 < code.waveform(sent).size and reader.move(code, meaning) is some(move) {
+    prove pulses.durations[reader.start + offset] * 100 == move.width * pace
+    clock.steady_pulse_fits(reader.clock, move.width, pulses.durations[reader.at], pace)
+    prove code.margins.widest_window(move.width).has(pulses.durations[reader.at])
   }
 }
 
-proof fn clean_frame_is_done(reader: Reader, code: Code, pulses: Pulses) {
-  require pulses.durations.size <= 1 << 48,
-    reader.has_read(code, pulses),
-    reader.is_at_end_of_frame(code, pulses)
+// Whether the reader has all of a steady frame's bits at its gap, or else is at its next move.
+spec fn Reader.is_placed_for(self, code: Code, pulses: Pulses, sent: [Bool], pace: Int) -> Bool {
+  @at <= pulses.durations.size
+    and if @is_at_end_of_frame(code, pulses) {
+      @bits == sent and @at + 1 == @start + code.waveform(sent).size
+    } else {
+      @is_at_move_of(code, pulses, sent, pace)
+    }
+}
+
+proof fn steady_frame_goes_on(reader: Reader, code: Code, pulses: Pulses) {
+  require reader.has_read(code, pulses)
   claim every sent: List<Bool> {
-    if reader.is_reading(code, pulses, sent) {
-      reader.bits == sent and reader.at + 1 == reader.start + code.waveform(sent).size
+    every pace: Int {
+      if reader.is_reading(code, pulses, sent, pace) {
+        reader.is_placed_for(code, pulses, sent, pace)
+      }
     }
   } by {
-    next_pulse(code, sent, reader.bits, reader.at - reader.start, reader.place)
+    steady_step(reader, code, pulses, sent, pace)
   }
 }
 

@@ -16,6 +16,13 @@ fn Code.read_at(self, pulses: Pulses, start: Size) -> Attempt {
   proved require start < pulses.durations.size and start % 2 == 0
   claim result.is_true_to(self, pulses, start)
   claim result.reads_clean_frame(self, pulses, start)
+  claim every sent: List<Bool> {
+    every pace: Int {
+      if @is_plainly_steady_at(pulses, start, sent, pace) { result.is_frame_of(sent) }
+    }
+  }
+
+  proof steady_frame_opens(self, pulses, start)
 
   // Clean pulses mean what they say, even if other bits would give them at another clock.
   var best = @attempt(pulses, start, none)
@@ -27,7 +34,15 @@ fn Code.read_at(self, pulses: Pulses, start: Size) -> Attempt {
   references = @references(pulses, start)
   if best.failure is none and references.size <= 1 and pulses.is_sharp(start) { return best }
 
-  for reference in references {
+  for tried, reference in references {
+    invariant every sent: List<Bool> {
+      every pace: Int {
+        if @is_plainly_steady_at(pulses, start, sent, pace) {
+          pace != 100 and if tried == 0 { best.failure is not none } else { best.is_frame_of(sent) }
+        }
+      }
+    }
+
     if reference.duration == reference.width { continue }
     other = @attempt(pulses, start, reference)
     if other.failure is some(:ambiguous) { return other }
@@ -46,8 +61,29 @@ fn Code.attempt(self, pulses: Pulses, start: Size, reference: Reference?) -> Att
   proved require start < pulses.durations.size and start % 2 == 0
   claim result.is_true_to(self, pulses, start)
   claim if reference is none { result.reads_clean_frame(self, pulses, start) }
+  claim every sent: List<Bool> {
+    every pace: Int {
+      if @is_plainly_steady_at(pulses, start, sent, pace) and @finds_pace(reference, pace) {
+        result.is_frame_of(sent)
+      }
+    }
+  }
+
+  claim if reference is none
+      and pulses.is_sharp(start)
+      and not @opens_with(pulses.durations[start]) {
+    result.failure is some(reason) and reason is not :ambiguous
+  }
 
   var reader = Reader(self, pulses, start, reference)
+  prove every sent: List<Bool> {
+    if reference is none
+        and @is_sharp_and_clean_at(pulses, start, sent)
+        and @allows_bit_count(sent.size) {
+      reader.is_reading(self, pulses, sent, 100)
+    }
+  }
+
   failure = reader.read_frame(self, pulses)
   Attempt { reader, failure }
 }
@@ -55,6 +91,7 @@ fn Code.attempt(self, pulses: Pulses, start: Size, reference: Reference?) -> Att
 // Returns each way in which a frame's first sharp pulse could set the clock.
 fn Code.references(self, pulses: Pulses, start: Size) -> List<Reference> {
   require start < pulses.durations.size
+  claim if pulses.is_sharp(start) { @names_the_pace(result, pulses.durations[start]) }
 
   if pulses.is_sharp(start) {
     return @references_for(0, [@starting_place()], pulses.durations[start])
@@ -83,9 +120,18 @@ fn Code.references(self, pulses: Pulses, start: Size) -> List<Reference> {
 
 // Returns each way in which a frame's pulse at this offset could set the clock.
 fn Code.references_for(self, offset: Size, places: [Place], duration: u32) -> List<Reference> {
+  spec is_first = offset == 0 and places == [@starting_place()]
+  claim if is_first { @names_the_pace(result, duration) }
+
   var references = List<Reference>()
-  for place in places {
-    for meaning in meanings {
+  for done, place in places {
+    invariant if is_first {
+      @are_references_of(references, meanings[..3 * done], duration)
+    }
+
+    for tried, meaning in meanings {
+      invariant if is_first { @are_references_of(references, meanings[..tried], duration) }
+
       move = @move(offset, place, meaning) else continue
       if @margins.widest_window(move.width).has(duration) {
         references.push_unique(Reference { width: move.width, duration })
@@ -93,10 +139,13 @@ fn Code.references_for(self, offset: Size, places: [Place], duration: u32) -> Li
     }
   }
 
+  spec in_reach = references
+
   // If two widths are in reach, one that needs both drift and heavy jitter would be a guess.
   if references.size > 1 {
     references.retain(reference => @margins.steady_window(reference.width).has(duration))
   }
 
+  proof if is_first { one_reference_is_left(self, in_reach, references, duration) }
   references
 }

@@ -98,6 +98,22 @@ pub fn SenderClock.new(margins: Margins, bit_time: BitTime) -> SenderClock {
 // Whether the clock runs at just the code's widths.
 pub spec fn SenderClock.is_exact(self) -> Bool { @stretch == nominal }
 
+// Whether a sender whose durations are all `pace` percent of their widths is allowed, and is within
+// tolerance of this clock.
+pub spec fn SenderClock.keeps_up_with(self, pace: Int) -> Bool {
+  @margins.allows(pace)
+    and @stretch * (100 - @margins.tolerance)
+      <= pace * nominal
+      <= @stretch * (100 + @margins.tolerance)
+}
+
+pub spec fn Margins.allows(self, pace: Int) -> Bool { 100 - @drift <= pace <= 100 + @drift }
+
+pub proof fn steady_pulse_fits(clock: SenderClock, width: u32, duration: u32, pace: Int) {
+  require width > 0, clock.margins.allows(pace), duration * 100 == width * pace
+  claim clock.window(width).has(duration) == clock.keeps_up_with(pace)
+}
+
 // Returns the durations that are within tolerance of a width at this clock.
 pub fn SenderClock.window(self, width: u32) -> Window {
   claim every duration: u32 {
@@ -130,6 +146,10 @@ pub proof fn windows_are_apart(clock: SenderClock, a: u32, b: u32, duration: u32
 // Starts over at the allowed clock that's nearest to what one pulse shows.
 pub fn SenderClock.set_by(edit self, width: u32, duration: u32) {
   require width > 0
+  claim @margins == old @margins
+  claim every pace: Int {
+    if @margins.allows(pace) and duration * 100 == width * pace { @keeps_up_with(pace) }
+  }
 
   @weight = 0
   @follow(width, duration)
@@ -138,7 +158,9 @@ pub fn SenderClock.set_by(edit self, width: u32, duration: u32) {
 // Moves the estimate toward a pulse that was accepted, but never past the drift that's allowed.
 pub fn SenderClock.follow(edit self, width: u32, duration: u32) {
   require width > 0
-  claim if (old self).is_exact() and duration == width { @is_exact() }
+  claim every pace: Int {
+    if (old self).keeps_up_with(pace) and duration * 100 == width * pace { @keeps_up_with(pace) }
+  }
 
   total = Int(@weight) + width
   average = (@stretch * @weight + nominal * Int(duration) + total / 2) / total

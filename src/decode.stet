@@ -17,7 +17,11 @@ pub fn Code.decode(self, capture: [u32]) -> List<Reading> {
   // Whatever came before, a clean frame after a gap is read.
   claim @misses_no_frame(pulses, result, pulses.durations.size)
 
-  // So is one with no gap before it, if its lead-in stands out. Nothing is read from anywhere else.
+  // So is one at any steady clock inside the drift.
+  claim @misses_no_steady_frame(pulses, result, pulses.durations.size)
+
+  // So is a clean one with no gap before it, if its lead-in stands out. No reading begins
+  // anywhere else.
   claim @misses_no_lead_in(pulses, result, pulses.durations.size)
   claim every reading in result { @begins_validly(pulses, reading) }
 
@@ -40,6 +44,7 @@ fn Code.read_all(self, pulses: Pulses) -> List<Reading> {
   }
 
   claim @misses_no_frame(pulses, result, pulses.durations.size)
+  claim @misses_no_steady_frame(pulses, result, pulses.durations.size)
   claim @misses_no_lead_in(pulses, result, pulses.durations.size)
   claim every reading in result { @begins_validly(pulses, reading) }
   claim @reports_every_burst(pulses, result, pulses.durations.size)
@@ -51,6 +56,7 @@ fn Code.read_all(self, pulses: Pulses) -> List<Reading> {
 
     // A frame that begins before `start` has been read, if it's clean and follows a gap.
     invariant @misses_no_frame(pulses, readings, start)
+    invariant @misses_no_steady_frame(pulses, readings, start)
     invariant @misses_no_lead_in(pulses, readings, start)
     invariant @reports_every_burst(pulses, readings, start)
     invariant every messages: List<List<Bool>> {
@@ -150,16 +156,11 @@ fn Code.reads_lead_in(self, pulses: Pulses, start: Size, reference: Reference?) 
       and reader.at == start + offset
     invariant every bits: List<Bool> {
       if reference is none and @is_clean_and_stands_out(pulses, start, bits) {
-        reader.is_reading(self, pulses, bits)
+        reader.is_reading(self, pulses, bits, 100)
       }
     }
 
-    proof if reader.is_at_end_of_frame(self, pulses) {
-      clean_frame_is_done(reader, self, pulses)
-    } else {
-      clean_frame_goes_on(reader, self, pulses)
-    }
-
+    proof steady_frame_goes_on(reader, self, pulses)
     if reader.read_pulse(self, pulses) is not none { return false }
   }
 

@@ -25,6 +25,9 @@ fn Reader.new(code: Code, pulses: Pulses, start: Size, reference: Reference? = n
   }
 
   claim result.is_clean and if reference is none { result.clock.is_exact() }
+  claim every pace: Int {
+    if code.finds_pace(reference, pace) { result.clock.keeps_up_with(pace) }
+  }
 
   var sender = SenderClock(code.margins, code.alphabet.longest_bit())
   if reference is some(pulse) { sender.set_by(pulse.width, pulse.duration) }
@@ -56,24 +59,35 @@ fn Reader.read_frame(edit self, code: Code, pulses: Pulses) -> Reason? {
     code.is_near_at(pulses, @start, @bits) and code.allows_bit_count(@bits.size)
   }
 
-  // A clean frame is read to its gap, as the bits that were sent.
+  // A first pulse that fits nothing is where it stops.
+  claim if (old self).is_stuck(code, pulses) { result is some(reason) and reason is not :ambiguous }
+
+  // A steady frame is read to its gap, as the bits that were sent.
   claim every sent: List<Bool> {
-    if (old self).is_reading(code, pulses, sent) and code.allows_bit_count(sent.size) {
-      result is none and @bits == sent and @at + 1 == @start + code.waveform(sent).size
+    every pace: Int {
+      if (old self).is_reading(code, pulses, sent, pace) and code.allows_bit_count(sent.size) {
+        result is none
+          and @bits == sent
+          and @at + 1 == @start + code.waveform(sent).size
+          and (pace != 100 or @is_clean)
+      }
     }
   }
 
   while not @is_at_end_of_frame(code, pulses) {
     invariant @has_read(code, pulses) and @start == old @start
+    invariant if (old self).is_stuck(code, pulses) { identical(self, old self) }
     invariant every sent: List<Bool> {
-      if (old self).is_reading(code, pulses, sent) { @is_reading(code, pulses, sent) }
+      every pace: Int {
+        if (old self).is_reading(code, pulses, sent, pace) { @is_reading(code, pulses, sent, pace) }
+      }
     }
 
-    proof clean_frame_goes_on(self, code, pulses)
+    proof steady_frame_goes_on(self, code, pulses)
     if @read_pulse(code, pulses) is some(reason) { return reason }
   }
 
-  proof clean_frame_is_done(self, code, pulses)
+  proof steady_frame_goes_on(self, code, pulses)
   if code.allows_bit_count(@bits.size) { none } else { :wrong_bit_count }
 }
 
@@ -100,19 +114,16 @@ fn Reader.read_pulse(edit self, code: Code, pulses: Pulses) -> Reason? {
 
   claim if (old self).has_read(code, pulses) { @has_read(code, pulses) }
 
-  // A pulse of just the right width is read as it was meant.
+  claim if (old self).is_stuck(code, pulses) { result is some(reason) and reason is not :ambiguous }
+
+  // A sharp pulse that fits a meaning is read as that.
   claim every meaning: Bool? {
     if (old self).has_read(code, pulses)
-        and (old @clock).is_exact()
         and (old self).move(code, meaning) is some(move)
         and old @at + 1 < pulses.durations.size
         and pulses.is_sharp(old @at)
-        and pulses.durations[old @at] == move.width {
-      result is none
-        and @clock.is_exact()
-        and @is_clean == old @is_clean
-        and @place == move.next
-        and @bits == with_bit(old @bits, move.bit)
+        and (old @clock).window(move.width).has(pulses.durations[old @at]) {
+      result is none and @has_made(move, pulses.durations[old @at], old self)
     }
   }
 

@@ -218,3 +218,52 @@ spec fn Code.misses_no_lead_in(self, pulses: Pulses, readings: [Reading], end: I
     }
   }
 }
+
+// Whether a frame begins at `start` whose pulses are all `pace` percent of their widths.
+spec fn Code.is_steady_at(self, pulses: Pulses, start: Int, bits: [Bool], pace: Int) -> Bool {
+  widths = @waveform(bits)
+  0 <= start <= pulses.durations.size - widths.size
+    and (every at in start..start + widths.size { pulses.is_sharp(at) })
+    and @is_gap(pulses.durations[start + widths.size - 1])
+    and every offset in 0..widths.size - 1 {
+      pulses.durations[start + offset] * 100 == widths[offset] * pace
+    }
+}
+
+// Whether drift, with a quarter of the tolerance, turns no other first width into this duration.
+spec fn Code.has_no_rival(self, width: Int, duration: u32) -> Bool {
+  every meaning in meanings {
+    if @move(0, @starting_place(), meaning) is some(move) and move.width != width {
+      not Margins { ..@margins, tolerance: @margins.tolerance / 4 }.is_near(move.width, duration)
+    }
+  }
+}
+
+// Whether a steady frame at an allowed pace begins at `start`, with a first pulse that shows it.
+spec fn Code.is_plainly_steady_at(
+  self,
+  pulses: Pulses,
+  start: Int,
+  bits: [Bool],
+  pace: Int,
+) -> Bool {
+  @allows_bit_count(bits.size)
+    and @margins.allows(pace)
+    and @is_steady_at(pulses, start, bits, pace)
+    and @has_no_rival(@waveform(bits)[0], pulses.durations[start])
+}
+
+// Whether the readings have every such frame that's first or follows a gap, and begins before
+// `end`.
+spec fn Code.misses_no_steady_frame(self, pulses: Pulses, readings: [Reading], end: Int) -> Bool {
+  every start in 0..min(end, pulses.durations.size) {
+    every bits: List<Bool> {
+      every pace: Int {
+        if (start == 0 or @is_after_gap(pulses, start))
+            and @is_plainly_steady_at(pulses, start, bits, pace) {
+          has_frame(readings, pulses.index_of(start), bits)
+        }
+      }
+    }
+  }
+}
