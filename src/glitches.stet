@@ -14,6 +14,8 @@ type Shift = Int where -(1 << 32) <= it <= 1 << 32
 // since nothing in them shows which was the edge and which was noise.
 pub data Blur { earliest: Shift = 0, latest: Shift = 0 } where earliest <= latest
 
+pub spec fn Blur.has(self, shift: Int) -> Bool { @earliest <= shift <= @latest }
+
 // Returns how long a pulse may be, if it runs from this edge to `end` and was merged as `duration`.
 pub fn Blur.span_to(self, end: Blur, duration: u32) -> Window {
   Window {

@@ -209,6 +209,38 @@ test "under any code at any steady clock, one glitch never changes a bit" (seed:
 
 test "one glitch costs fewer than one frame in 200" { expect try_single_glitches(1, 3000) < 0.005 }
 
+test "under any code, jitter, drift and many glitches together never change a bit" (seed: u64) {
+  var rng = random.new(seed)
+  for _ in 0..200 {
+    description = draw_description(edit rng)
+    code = Code(description)
+    message = draw_message(edit rng)
+    clock = 100 - description.drift + rng.below(2 * description.drift + 1)
+    jitter = description.tolerance / 4
+    var capture = code.encode(message).map(width => {
+      steady = (Int(width) * clock).ceil_div(100)
+      u32(steady + steady * (rng.below(2 * jitter + 1) - jitter) / 100)
+    })
+
+    if not (code.decode(capture) is [:frame(plain)] and plain.bits == message) { continue }
+
+    // Every edge bounces, or else one in two or three does.
+    limit = model.glitch_limit(description)
+    odds = 1 + rng.below(3)
+    for index in reverse 0..capture.size {
+      if rng.below(odds) == 0 {
+        capture = with_glitch_at(capture, index, rng.below(limit), 1 + rng.below(limit))
+      }
+    }
+
+    match code.decode(capture) {
+      [:frame(frame)] => expect frame.bits == message
+      [:fault(fault)] => expect fault.reason == :ambiguous
+      else => panic("expected one reading")
+    }
+  }
+}
+
 test "the shortest pulse is noise if a glitch leaves only glitches of it" {
   expect receive(sony(), [1920, 480, 120, 120, 120]) == "misfit at 2"
   expect receive(sony(), [1920, 480, 121, 120, 119]) == "0"
