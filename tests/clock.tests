@@ -116,6 +116,12 @@ test "a steady clock that's further off than the tolerance is found from a short
   expect receive(description, [240, 480, 240, 480, 240, 480, 240, 480, 240, 480, 240]) == "000000"
 }
 
+test "with no tolerance, a gap that's rounded below the fastest clock is too short" {
+  description = Description { ..sony(), tolerance: 0, drift: 25, gap: 3335 }
+  expect receive(description, [1800, 450, 450, 2501]) == "cut off at 3"
+  expect receive(description, [1800, 450, 450, 2502]) == "0"
+}
+
 // A zero's high at a clock of 1.2 is the same as a one's.
 fn overlapping(after_one: pulses.Width) -> Description {
   widths = PulseWidths { zero: 500, one: 600, after_zero: 500, after_one }
@@ -170,7 +176,8 @@ test "under any code, any steady clock inside the drift is read, with light jitt
     message = draw_message(edit rng)
     drift = description.drift
     for offset in [-drift, drift, rng.below(2 * drift + 1) - drift] {
-      steady = scaled(Code(description).encode(message), _ => F64(100 + offset))
+      clean = Code(description).encode(message)
+      steady = clean.map(width => u32((Int(width) * (100 + offset)).ceil_div(100)))
 
       // Each pulse is off by a quarter of the tolerance, one way or the other.
       signs = steady.map(_ => 2 * rng.below(2) - 1)
