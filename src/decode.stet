@@ -113,8 +113,13 @@ fn Code.next_start(self, pulses: Pulses, start: Size, broken: Size) -> Size {
   // The next frame may have begun long before this one broke, if its pulses passed for this one's.
   for at in start + 1..pulses.durations.size {
     if level_at(at) is :low { continue }
-    is_after_gap = at > broken and @is_gap_at(pulses, at - 1)
-    if is_after_gap or @has_lead_in_at(pulses, at) { return at }
+    if at > broken and @is_gap_at(pulses, at - 1) { return at }
+
+    // Given the leeway of a blurred edge, a lead-in's end and the bits after it could pass for
+    // another lead-in.
+    is_in_own_lead_in = at - start < @lead_in_size <= broken - start
+    if is_in_own_lead_in and not pulses.are_sharp(at, @lead_in_size) { continue }
+    if @has_lead_in_at(pulses, at) { return at }
   }
 
   pulses.durations.size

@@ -101,6 +101,17 @@ pub fn Pulses.is_sharp(self, position: Size) -> Bool {
   position >= @blurs.size or (@edge(position) == Blur {} and @edge(position + 1) == Blur {})
 }
 
+pub fn Pulses.are_sharp(self, start: Size, count: Size) -> Bool {
+  claim result
+    == every position in start..min(start + count, @durations.size) { @is_sharp(position) }
+
+  for position in start..min(start + count, @durations.size) {
+    if not @is_sharp(position) { return false }
+  }
+
+  true
+}
+
 pub spec fn Pulses.has_no_blur(self) -> Bool { @blurs.is_empty() }
 
 // Returns how many pulses begin before this index in the capture.

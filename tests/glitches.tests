@@ -92,6 +92,40 @@ test "a glitch that could belong to either of two bits is a fault" {
   expect receive(description, capture + send(description, "1")) == "ambiguous at 2, 1"
 }
 
+test "a blurred pulse isn't taken as clean, if another clock gives it another bit" {
+  widths = PulseWidths { zero: 1400, one: 1600, after_zero: 1400, after_one: 1200 }
+  description = Description { name: "close", scheme: :pulse_width(widths), tolerance: 0, drift: 4 }
+
+  // This is a one at a clock of 0.97, but it spans an exact zero.
+  expect receive(description, [335, 60, 1157, 21_728]) == "ambiguous at 0"
+}
+
+test "an edge that's ambiguous at the sender's clock isn't settled by another clock" {
+  widths = PulseWidths { zero: 800, one: 600, after_zero: 1600, after_one: 1200 }
+  description = Description {
+    name: "close",
+    scheme: :pulse_width(widths),
+    tolerance: 11,
+    drift: 27,
+  }
+
+  // These are ones, which would all be zeros at a clock of 0.76.
+  expect receive(description, [600, 1224, 600, 1212, 618, 109, 4, 19_276]) == "ambiguous at 4"
+}
+
+test "if a frame's first pulse is blurred, a later one sets the clock" {
+  description = Description { ..sony(), tolerance: 0 }
+
+  // The first pulse is 2640, and has a glitch on each side of its end.
+  expect receive(description, [2570, 30, 40, 10, 50, 600, 660, 660, 1320]) == "01"
+}
+
+test "decoding picks up after a gap that a glitch seems to shorten" {
+  description = Description { ..sony(), lead_in: [], tolerance: 0, drift: 0 }
+  broken = with_glitch_at([5000, 14_400], 1, 50, 100)
+  expect receive(description, broken + send(description, "01")) == "misfit at 0, 01"
+}
+
 test "a low that a glitch could make either a gap or a bit's is a fault" {
   description = Description { ..sony(), gap: 1501 }
   expect receive(description, [2400, 600, 600, 700, 110, 110, 500]) == "ambiguous at 3"
@@ -271,4 +305,17 @@ test "a lead-in with no gap before it is found through a glitch on either edge" 
   capture = send(description, "111")[..6] + with_glitch(slow, each(0, 1), each(0, 1, 99, 100), 140)
   expect Code(description).decode(capture) is [:fault(_), :frame(frame)]
     and frame.bits == [false, true, false]
+}
+
+test "a glitch doesn't make a second lead-in of the first one's end" {
+  description = Description {
+    name: "overlapping",
+    lead_in: [600, 1400, 600],
+    scheme: :gap_width(GapWidths { pulse: 800, zero: 1400, one: 1800 }),
+    tolerance: 4,
+    drift: 11,
+  }
+
+  capture = with_glitch_at(send(description, "011"), 4, 100, 100)
+  expect receive(Description { ..description, bit_counts: [2] }, capture) == "wrong count at 11"
 }
