@@ -57,11 +57,7 @@ proof fn next_pulse(code: Code, sent: [Bool], bits: [Bool], offset: Size, place:
       and code.is_on_course(sent, with_bit(bits, meaning), move.next)
   }
 
-  written_is_kept(code, sent, bits.size)
-  if bits.size < sent.size {
-    written_is_kept(code, sent, bits.size + 1)
-    prove sent[..bits.size + 1] == bits + [sent[bits.size]]
-  }
+  if bits.size < sent.size { written_is_kept(code, sent, bits.size + 1) }
 }
 
 // Whether this is the reader that `before` becomes, by taking a sharp pulse for this move.

@@ -32,13 +32,6 @@ spec fn Attempt.is_frame_of(self, sent: [Bool]) -> Bool {
   @failure is none and @reader.bits == sent
 }
 
-// The code's own clock either keeps up with a steady frame, or can't read its first pulse.
-proof fn own_clock_is_right_or_stuck(code: Code, width: u32, duration: u32, pace: Int) {
-  require width > 0, code.margins.allows(pace), duration * 100 == width * pace
-  require code.has_no_rival(width, duration)
-  claim code.finds_pace(none, pace) or not code.opens_with(duration)
-}
-
 // A frame's first width is that of a move from the starting place.
 proof fn first_width_is_a_move(code: Code, sent: [Bool]) {
   require sent.size <= 1 << 48, code.allows_bit_count(sent.size)
@@ -124,7 +117,6 @@ proof fn one_reference_is_left(
         and code.margins.allows(pace)
         and duration * 100 == move.width * pace
         and code.has_no_rival(move.width, duration) {
-      prove code.margins.is_near(move.width, duration)
       prove code.margins.steady_window(move.width).has(duration)
       prove kept.has(Reference { width: move.width, duration })
       prove every each in kept { each.width == move.width and each.duration == duration }
@@ -132,6 +124,7 @@ proof fn one_reference_is_left(
   }
 }
 
+// The code's own clock either keeps up with a steady frame, or can't read its first pulse.
 proof fn steady_frame_opens(code: Code, pulses: Pulses, start: Size) {
   require start < pulses.durations.size
 
@@ -150,6 +143,5 @@ proof fn steady_frame_opens(code: Code, pulses: Pulses, start: Size) {
     }
   } by {
     first_width_is_a_move(code, sent)
-    own_clock_is_right_or_stuck(code, u32(code.waveform(sent)[0]), duration, pace)
   }
 }

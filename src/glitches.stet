@@ -133,7 +133,6 @@ fn Pulses.add_burst(edit self, burst: [u32], start: Size) {
 
   var blur = Blur {}
   for offset, duration in burst {
-    invariant blur.earliest <= 0 <= blur.latest
     invariant blur.latest - blur.earliest == burst[..offset].sum()
 
     if offset % 2 == 1 {

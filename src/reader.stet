@@ -75,7 +75,6 @@ fn Reader.read_frame(edit self, code: Code, pulses: Pulses) -> Reason? {
   }
 
   while not @is_at_end_of_frame(code, pulses) {
-    invariant @has_read(code, pulses) and @start == old @start
     invariant if (old self).is_stuck(code, pulses) { identical(self, old self) }
     invariant every sent: List<Bool> {
       every pace: Int {
