@@ -312,10 +312,10 @@ test "a glitch doesn't make a second lead-in of the first one's end" {
     name: "overlapping",
     lead_in: [600, 1400, 600],
     scheme: :gap_width(GapWidths { pulse: 800, zero: 1400, one: 1800 }),
-    tolerance: 4,
-    drift: 11,
+    tolerance: 10,
+    drift: 0,
   }
 
-  capture = with_glitch_at(send(description, "011"), 4, 100, 100)
+  capture = with_glitch_at(send(description, "011"), 4, 600, 100)
   expect receive(Description { ..description, bit_counts: [2] }, capture) == "wrong count at 11"
 }
