@@ -37,6 +37,13 @@ proof fn written_is_kept(code: Code, sent: [Bool], count: Int) {
   if count < sent.size { written_is_kept(code, sent[..sent.size - 1], count) }
 }
 
+proof fn frames_begin_with_the_opening(code: Code) {
+  require code.is_before_bits(0)
+  claim every bits: List<Bool> { code.waveform(bits)[0] == code.opening[0] } by {
+    written_is_kept(code, bits, 0)
+  }
+}
+
 // The next pulse of a frame is its gap if every bit is done, and otherwise is one of the moves.
 proof fn next_pulse(code: Code, sent: [Bool], bits: [Bool], offset: Size, place: Place) {
   require code.is_progress(bits, offset, place),

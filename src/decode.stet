@@ -135,6 +135,12 @@ fn Code.has_lead_in_at(self, pulses: Pulses, start: Size) -> Bool {
 
   if @lead_in_size > pulses.durations.size - start { return false }
 
+  // This is asked at every high after a fault, and the first pulse rules out most of them.
+  if @is_before_bits(0) and start < pulses.durations.size {
+    proof frames_begin_with_the_opening(self)
+    if not @margins.widest_window(u32(@opening[0])).overlaps(pulses.span(start)) { return false }
+  }
+
   var stands_out = false
   for at in start..start + @lead_in_size {
     invariant stands_out
