@@ -1,6 +1,13 @@
 # Notes
 
 ## Open questions about the spec
+- **What if the same pulses could be two messages?** Rule 5 can't hold for both. If `drift` lets one
+  first width reach another, as 500 reaches 600 with no lead-in, zeros at one clock can be ones at
+  another. Here that's an `:ambiguous` fault. But pulses that are exactly clean are read as that
+  message, by rule 1, even if a sender at another clock meant the other. Only refusing such codes
+  would close this, and that would refuse RC-5 at a drift of 40. A lead-in of two pulses avoids it.
+- **What if a glitch could belong to either of two bits?** That's an `:ambiguous` fault too, even if
+  one reading is closer. It takes glitches on an edge that reach from one width's window to another's.
 - **What ends a frame?** The spec doesn't say. Here it's a long low, the code's `gap`. So a frame
   that runs straight into the next lead-in is a fault, and the next frame is read.
 - **Is the end of a capture the end of a frame?** Most recorders stop at the last falling edge, so a
@@ -23,13 +30,17 @@
 ## Other rules that a user would notice
 - Each frame finds its own clock. The estimate starts at the code's widths, and follows an average of
   about the last eight bits. It never goes past `drift`, so a sender that does ends in a fault.
-- A frame's first pulse may be at any allowed clock, if only one width could explain it.
+- A frame is also tried from each clock that its first pulse could set, or if glitches blur that pulse,
+  the next one that they don't. Where two widths are in reach, each counts only within `drift` and a
+  quarter of `tolerance`. If no clock reads the frame, the fault is from the one that got furthest.
 - With no gap before it, a lead-in is valid only if one of its pulses couldn't be among the code's
-  bits at any allowed clock.
+  bits at any allowed clock. Of two valid ones that overlap, the first is taken, and the second only
+  if that frame breaks.
 - Pulses after a gap that don't begin with the lead-in get one fault. After any fault, nothing more is
   reported until the next valid lead-in or gap.
 - Glitches in a row are merged only if together they're shorter than any pulse that could be accepted.
-  Longer noise is a fault. Glitches on an edge are shared between the two pulses by level.
+  Longer noise is a fault. Glitches on an edge blur it: the edge may be anywhere among them, and is
+  put where the pulses on both sides fit.
 - A gap-width lead-in that ends on a high serves as the pulse before the first bit. A pulse-width
   lead-in has to end on a low. A mid-bit lead-in joins the first half bit if their levels match.
 - A frame of no bits, such as NEC's repeat, needs a 0 in `bit_counts`.

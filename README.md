@@ -41,7 +41,7 @@ If your line rests high, as an infrared receiver's output does, read "high" as "
 |-|-|
 | `Code(description)` | Checks a description. It fails with a `BadCode` if, for instance, a duration could mean two things. |
 | `code.encode(bits)` | Returns one frame and the gap after it, so frames can be joined with `+`. It fails if the code doesn't allow that many bits. |
-| `code.decode(capture)` | Returns a `:frame` or a `:fault` for each frame, in order. A frame has its bits, its place in the capture and the sender's clock. A fault has a reason and the index of the duration that caused it. |
+| `code.decode(capture)` | Returns a `:frame` or a `:fault` for each frame, in order. A frame has its bits, its place in the capture and the sender's clock. A fault has a reason and the index of the duration that caused it. Pulses that could be read as either of two messages are an `:ambiguous` fault. |
 | `rank(codes, capture)` | Returns a `Fit` for each code, best first: by the most pulses matched, then the fewest faults, then the closest widths. Some code is first even if none fits, so look at its `frames`. |
 | `parse_bits(text)`, `format_bits(bits)` | Convert between bits and text such as "1011". |
 
@@ -69,27 +69,46 @@ only a short high and a long low in between. Describe those with no lead-in, tha
 and one more bit for that high.
 
 ## What's proved
-These hold for every code that `Code(…)` accepts.
+These hold for every code that `Code(…)` accepts. Those about a capture are about its pulses once
+glitches are merged. Glitches on an edge *blur* it, and a pulse beside that edge counts as having
+any duration that they allow. A *clean* or *steady* frame has no blurred edge.
 - Any number of frames from `encode`, joined, decode to exactly the bits sent, with no faults.
-- Bits are never made up. Once glitches are merged, each pulse of a decoded frame is within
-  tolerance, at some allowed clock, of the pulse that `encode` sends for those bits.
-- A fault for a duration that doesn't fit reports the pulse at its position, and that pulse is in
+- Bits are never made up. Each pulse of a decoded frame is within tolerance, at some allowed clock,
+  of the pulse that `encode` sends for those bits.
+- Damage is reported. The first pulses of a capture, and those after each gap, get either such a
+  frame or a fault. Each pulse before the fault is within tolerance of the bits read so far.
+- A fault for a duration that doesn't fit reports the pulse at its position, and that duration is in
   none of the windows that the fault lists.
-- At any clock, no duration is within tolerance of two widths that could come next, and no low that's
-  accepted inside a frame is long enough to be a gap.
-- Once glitches are merged, a clean frame that follows a gap is read, whatever came before.
+- At any one clock, no duration is within tolerance of two widths that could come next, and no low
+  that's accepted inside a frame is long enough to be a gap.
+- A clean frame that follows a gap is read, whatever came before.
+- So is a steady frame, whose pulses are all the same whole percentage of their widths, anywhere in
+  the drift. This leaves out a frame whose first pulse is also within the drift, and a quarter of the
+  tolerance, of another first width. That can't happen with gap widths, or a lead-in of two pulses.
+- A clean frame with no gap before it is read if one of its lead-in's pulses is like no bit's, unless
+  an earlier valid frame was read through it. A frame of no bits needs its whole lead-in for this.
+  A reading begins only at the first pulse, after a gap, or where a lead-in would have such a pulse.
+- A blurred pulse isn't given another meaning, provided that its real duration and the next pulse's
+  are within tolerance of the reader's clock, and its real start hasn't been ruled out. This is
+  proved for one pulse at a time. For whole frames it's only tested.
 - A ranking lists each code once, in order of pulses matched and then of faults.
 - Checking a code, encoding, decoding and ranking always end and never panic, given enough memory.
 
 ## What's only tested
+Drawn codes have any scheme, up to five pulses of lead-in, and a tolerance and a drift of up to 30.
 - That a code's pulses, margins and bit counts are those of its description, and which descriptions
   are refused.
-- Jitter and drift. With the default margins, five sample codes are read through 10% jitter. Those
-  with a lead-in are read through that at any allowed clock, and those without through 4%. A clock
-  that slides by half over 200 bits is followed, given a `drift` that allows it.
+- Jitter, and a clock that changes. Drawn codes are read at any allowed clock through jitter of a
+  quarter of their tolerance, unless the pulses also spell another message (see NOTES.md). With the
+  default margins, five sample codes are read through 10% jitter. Those with a lead-in are read
+  through that at any allowed clock, and those without through 4%. A clock that slides by half over
+  200 bits is followed, given a `drift` that allows it.
 - That the tolerance is applied at the sender's current clock, and not just at some allowed one.
-- Merging glitches, and mapping positions back to a capture that had some.
-- Picking up at a lead-in that has no gap before it, and the faults for a cut-off or wrong-sized frame.
+- Merging glitches, how far they blur an edge, and mapping positions back to the capture.
+- That glitches don't change a frame's bits, under drawn codes at any allowed clock, from one glitch
+  to one on every edge. They can make it an `:ambiguous` fault, which one glitch does to fewer than
+  one frame in 200.
+- Picking up with no gap at a lead-in that isn't clean, and which reason a fault gives.
 - The numbers in a `Fit`, that they put the right code first, and ties settled by width.
 
 All of the tests' signals are synthetic. test/large.stet decodes captures of four million durations,
