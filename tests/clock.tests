@@ -144,6 +144,12 @@ test "pulses that spell two messages at two clocks are a fault, unless they're c
     and "{fault}" == "duration 0 could be read in two ways, after 0 bits"
 }
 
+test "with a wide drift, slow half bits can be fast whole ones" {
+  description = Description { ..rc5(), tolerance: 19, drift: 30 }
+  expect receive(description, List.filled(13, u32(1200))) == "ambiguous at 0"
+  expect receive(description, List.filled(13, u32(1150))) == "111111"
+}
+
 // Returns true if a capture's first pulse sets an allowed clock under which the rest could be these
 // bits. Each pulse is within tolerance of a clock that the pulses before it had.
 fn could_spell(description: Description, capture: [u32], bits: [Bool]) -> Bool {
@@ -170,7 +176,9 @@ test "under any code, any steady clock inside the drift is read, with light jitt
   seed: u64,
 ) {
   var rng = random.new(seed)
-  rivals = model.messages_up_to(12)
+
+  // Six bits can have 13 pulses, and in a mid-bit code each of those can be a bit.
+  rivals = model.messages_up_to(13)
   for _ in 0..100 {
     description = draw_description(edit rng)
     message = draw_message(edit rng)
