@@ -76,7 +76,8 @@ any duration that they allow. A *clean* or *steady* frame has no blurred edge.
 - Bits are never made up. Each pulse of a decoded frame is within tolerance, at some allowed clock,
   of the pulse that `encode` sends for those bits.
 - Damage is reported. The first pulses of a capture, and those after each gap, get either such a
-  frame or a fault. Each pulse before the fault is within tolerance of the bits read so far.
+  frame or a fault. Each pulse before the fault is within tolerance, at some allowed clock, of the
+  pulse for the bits read so far.
 - A fault for a duration that doesn't fit reports the pulse at its position, and that duration is in
   none of the windows that the fault lists.
 - At any one clock, no duration is within tolerance of two widths that could come next, and no low
@@ -84,7 +85,8 @@ any duration that they allow. A *clean* or *steady* frame has no blurred edge.
 - A clean frame that follows a gap is read, whatever came before.
 - So is a steady frame, whose pulses are all the same whole percentage of their widths, anywhere in
   the drift. This leaves out a frame whose first pulse is also within the drift, and a quarter of the
-  tolerance, of another first width. That can't happen with gap widths, or a lead-in of two pulses.
+  tolerance, of another first width. That can't happen with gap widths, or with a lead-in of two or
+  more pulses.
 - A clean frame with no gap before it is read if one of its lead-in's pulses is like no bit's, unless
   an earlier valid frame was read through it. A frame of no bits needs its whole lead-in for this.
   A reading begins only at the first pulse, after a gap, or where a lead-in would have such a pulse.
