@@ -150,6 +150,23 @@ test "with a wide drift, slow half bits can be fast whole ones" {
   expect receive(description, List.filled(13, u32(1150))) == "111111"
 }
 
+test "a slow sender's bits aren't changed by a first pulse that jitters toward the code's clock" {
+  widths = PulseWidths { zero: 1000, one: 1300, after_zero: 1000, after_one: 1300 }
+  close = Description {
+    name: "close",
+    lead_in: [200, 200],
+    scheme: :pulse_width(widths),
+    tolerance: 12,
+  }
+
+  // This is 0000 at a clock of 1.15, with 3% of jitter. At the code's own clock it's 1111.
+  expect receive(close, [224, 224, 1184, 1150, 1150, 1150, 1150, 1150, 1150]) == "ambiguous at 0"
+
+  // This is 11 at a clock of 1.25, with a first pulse that's 8% too long.
+  wide = Description { ..rc5(), tolerance: 33, drift: 25 }
+  expect receive(wide, [1195, 1111, 1111, 1111, 1111]) == "ambiguous at 0"
+}
+
 // Returns true if a capture's first pulse sets an allowed clock under which the rest could be these
 // bits. Each pulse is within tolerance of a clock that the pulses before it had.
 fn could_spell(description: Description, capture: [u32], bits: [Bool]) -> Bool {
