@@ -2,7 +2,7 @@
 
 import pulses { Code, Description, PulseWidths }
 import random
-import ./generated { Message, draw_description, draw_message }
+import ./generated { Message, draw_confusable, draw_description, draw_message }
 import ./model
 import ./samples { fob, nec, rc5, receive, samples, send, sony, tag }
 
@@ -189,6 +189,11 @@ fn could_spell(description: Description, capture: [u32], bits: [Bool]) -> Bool {
   true
 }
 
+// Returns true if a capture is exactly the pulses of these bits, and then a low.
+fn is_clean(description: Description, capture: [u32], bits: [Bool]) -> Bool {
+  model.waveform(description, bits) == capture[..capture.size - 1].map(duration => Int(duration))
+}
+
 test "under any code, any steady clock inside the drift is read, with light jitter or none" (
   seed: u64,
 ) {
@@ -212,10 +217,8 @@ test "under any code, any steady clock inside the drift is read, with light jitt
 
       for capture in [steady, shaky] {
         match Code(description).decode(capture) {
-          [:frame(frame)] => if frame.bits != message {
-            expect model.waveform(description, frame.bits)
-              == capture[..capture.size - 1].map(duration => Int(duration))
-          }
+          [:frame(frame)] =>
+            expect frame.bits == message or is_clean(description, capture, frame.bits)
           [:fault(fault)] => {
             expect fault.reason == :ambiguous
             expect rivals.any(
@@ -224,6 +227,31 @@ test "under any code, any steady clock inside the drift is read, with light jitt
           }
           else => panic("expected one reading")
         }
+      }
+    }
+  }
+}
+
+test "under a code whose widths pass for each other, no clock with light jitter changes a bit" (
+  seed: u64,
+) {
+  var rng = random.new(seed)
+  for _ in 0..20 {
+    description = draw_confusable(edit rng)
+    code = Code(description)
+    jitter = description.tolerance / 4
+    for clock in 100 - description.drift..=100 + description.drift {
+      message = draw_message(edit rng)
+      capture = code.encode(message).map(width => {
+        steady = Int(width) * clock / 100
+        u32(steady + (2 * rng.below(2) - 1) * steady * jitter / 100)
+      })
+
+      match code.decode(capture) {
+        [:frame(frame)] =>
+          expect frame.bits == message or is_clean(description, capture, frame.bits)
+        [:fault(fault)] => expect fault.reason == :ambiguous
+        else => panic("expected one reading")
       }
     }
   }

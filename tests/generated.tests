@@ -65,3 +65,25 @@ pub fn draw_description(edit rng: Rng) -> Description {
     if recipe.code() is not none { return recipe.description() }
   }
 }
+
+// Draws a code whose ones are its zeros at another allowed clock, and whose lead-in, if it has one,
+// is too brief to say much about the clock. Its widths are in hundreds too.
+pub fn draw_confusable(edit rng: Rng) -> Description {
+  tolerance = 4 + rng.below(20)
+  zero = 10_000
+  one = 100 * (100 * (100 + tolerance) / (100 - tolerance) + 1 + rng.below(5))
+  brief = 100 * (5 + rng.below(50))
+  scheme: Scheme = if rng.below(2) == 0 {
+    :pulse_width(PulseWidths { zero, one, after_zero: zero, after_one: one })
+  } else {
+    :gap_width(GapWidths { pulse: brief, zero, one })
+  }
+
+  Description {
+    name: "confusable",
+    scheme,
+    lead_in: List.filled(2 * rng.below(2), pulses.Width(brief)),
+    tolerance,
+    drift: tolerance + 5 + rng.below(10),
+  }
+}
