@@ -31,14 +31,13 @@ fn Code.read_at(self, pulses: Pulses, start: Size) -> Attempt {
   // An edge that's ambiguous at one clock isn't settled by another, which may be the wrong one.
   if best.failure is some(:ambiguous) { return best }
 
+  // The code's own clock may have read a frame and still be the wrong one, so the rest are tried.
   references = @references(pulses, start)
-  if best.failure is none and references.size <= 1 and pulses.is_sharp(start) { return best }
-
   for tried, reference in references {
     invariant every sent: List<Bool> {
       every pace: Int {
         if @is_plainly_steady_at(pulses, start, sent, pace) {
-          pace != 100 and if tried == 0 { best.failure is not none } else { best.is_frame_of(sent) }
+          best.is_frame_of(sent) or (tried == 0 and pace != 100 and best.failure is not none)
         }
       }
     }
