@@ -1,6 +1,9 @@
 // How a capture begins and ends.
 
-import pulses { Description, PulseWidths }
+import pulses { Code, Description, Fault, Frame, PulseWidths, Reading }
+import random { Rng }
+import ./generated { draw_description, draw_message }
+import ./model
 import ./samples { nec, receive, send, sony }
 
 test "a glitch in the quiet that ends a capture doesn't cost the frame" {
@@ -21,4 +24,78 @@ test "clean pulses are read from a capture that begins just before them" {
   widths = PulseWidths { zero: 500, one: 600, after_zero: 500, after_one: 500 }
   description = Description { name: "close", scheme: :pulse_width(widths), tolerance: 5 }
   expect receive(description, [0, 100] + send(description, "0110")) == "0110"
+}
+
+// Draws a duration that's as likely to be a glitch as not.
+fn draw_brief(edit rng: Rng, description: Description) -> u32 {
+  u32(1 + rng.below(2 * model.glitch_limit(description)))
+}
+
+// Draws two frames, with some durations shortened and some split, and cuts them off after a high.
+fn draw_capture(edit rng: Rng, description: Description) -> List<u32> {
+  code = Code(description)
+  first = code.encode(draw_message(edit rng))
+  var capture = List<u32>()
+  for width in first + code.encode(draw_message(edit rng)) {
+    brief = draw_brief(edit rng, description)
+    before = u32(1 + rng.below(width - brief - 1))
+    match rng.below(8) {
+      0 => capture.push(width - brief)
+      1 | 2 => capture.extend([before, brief, width - brief - before])
+      else => capture.push(width)
+    }
+  }
+
+  capture.truncate(2 * rng.below(capture.size / 2) + 1)
+  capture
+}
+
+fn moved(reading: Reading, offset: Size) -> Reading {
+  match reading {
+    :frame(frame) => :frame(Frame { ..frame, start: frame.start + offset, end: frame.end + offset })
+    :fault(fault) =>
+      :fault(Fault { ..fault, start: fault.start + offset, index: fault.index + offset })
+  }
+}
+
+// Returns where each frame starts, and its bits.
+fn frames_in(code: Code, capture: [u32]) -> List<(Size, List<Bool>)> {
+  code.decode(capture).filter_map(reading => {
+    :frame(frame) = reading else return none
+    (frame.start, frame.bits)
+  })
+}
+
+test "the quiet that a capture begins with changes only its positions" (seed: u64) {
+  var rng = random.new(seed)
+  for _ in 0..100 {
+    description = draw_description(edit rng)
+    code = Code(description)
+    capture = draw_capture(edit rng, description)
+    quiet: List<u32> = [0, draw_brief(edit rng, description)]
+    expect code.decode(quiet + capture) == code.decode(capture).map(reading => moved(reading, 2))
+  }
+}
+
+test "a capture that ends on a high has the frames that it would with a gap" (seed: u64) {
+  var rng = random.new(seed)
+  for _ in 0..100 {
+    description = draw_description(edit rng)
+    code = Code(description)
+    capture = draw_capture(edit rng, description)
+    padding = List.filled(rng.below(4), u32(0))
+    expect frames_in(code, capture + padding) == frames_in(code, capture + [1_000_000])
+  }
+}
+
+test "a capture that ends on a low has only the frames that no later pulse could undo" (seed: u64) {
+  var rng = random.new(seed)
+  for _ in 0..100 {
+    description = draw_description(edit rng)
+    code = Code(description)
+    var capture = draw_capture(edit rng, description)
+    capture.push(draw_brief(edit rng, description))
+    padding = List.filled(rng.below(4), u32(0))
+    expect frames_in(code, capture + padding) == frames_in(code, capture + [1_000_000])
+  }
 }
