@@ -11,9 +11,9 @@
 - **What ends a frame?** The spec doesn't say. Here it's a long low, the code's `gap`. So a frame
   that runs straight into the next lead-in is a fault, and the next frame is read.
 - **Is the end of a capture the end of a frame?** Most recorders stop at the last falling edge, so a
-  capture that ends on a high is taken to be followed by quiet. One that ends on a low shorter than
-  the gap is cut off. The line is also taken to be quiet before a capture. Only `bit_counts` can
-  catch a capture that was cut at a pulse's edge, or a dropout as long as a gap.
+  capture that ends on a high, even a glitch, is taken to be followed by quiet. One that ends on a
+  low shorter than the gap is cut off. The line is also taken to be quiet before a capture. Only
+  `bit_counts` can catch a capture that was cut during a high, or a dropout as long as a gap.
 - **Where does decoding pick up if a code has no lead-in,** or has one that its own bits could
   spell? After the next gap, since anywhere sooner would be a guess.
 
@@ -41,6 +41,7 @@
 - Glitches in a row are merged only if together they're shorter than any pulse that could be accepted.
   Longer noise is a fault. Glitches on an edge blur it: the edge may be anywhere among them, and is
   put where the pulses on both sides fit.
+- A low at either end of a capture is never a glitch, and zeros at its end are ignored.
 - A gap-width lead-in that ends on a high serves as the pulse before the first bit. A pulse-width
   lead-in has to end on a low. A mid-bit lead-in joins the first half bit if their levels match.
 - A frame of no bits, such as NEC's repeat, needs a 0 in `bit_counts`.

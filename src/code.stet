@@ -153,7 +153,11 @@ pub fn Code.new(description: Description) -> Code fails BadCode {
     bit_counts: description.bit_counts,
     margins,
     gap,
-    filter: GlitchFilter { glitch, shortest_pulse: u32(shortest_pulse) },
+    filter: GlitchFilter {
+      glitch,
+      shortest_pulse: u32(shortest_pulse),
+      shortest_gap: margins.widest_window(gap).shortest,
+    },
   }
 }
 

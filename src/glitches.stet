@@ -5,8 +5,8 @@ import ./symbols { Level, level_at }
 
 // A duration of up to `glitch` is a glitch. Several in a row are merged only if they add up to less
 // than `shortest_pulse`, since any more could hide a real pulse or make one up. Such noise is left
-// as it is, for the reader to refuse.
-pub data GlitchFilter { glitch: u32, shortest_pulse: u32 }
+// as it is, for the reader to refuse. A low of `shortest_gap` ends a frame.
+pub data GlitchFilter { glitch: u32, shortest_pulse: u32, shortest_gap: Int }
 
 type Shift = Int where -(1 << 32) <= it <= 1 << 32
 
@@ -52,15 +52,21 @@ pub fn GlitchFilter.apply(self, capture: [u32]) -> Pulses {
       and every at in 0..capture.size + 1 { result.index_of(at) == at }
   }
 
-  var pulses = Pulses { durations: [], indexes: [], capture_size: capture.size }, at = 0
-  while at < capture.size {
+  // A low at either end went on for longer than was recorded, so it's never a glitch.
+  last = capture.find_last_where(duration => duration > 0) else -1
+  ends_low = last > 0 and level_at(last) is :low
+  measured = capture[..if ends_low { last } else { last + 1 }]
+
+  var pulses = Pulses { durations: [], indexes: [], capture_size: capture.size }
+  var at = first_high(measured)
+  while at < measured.size {
     invariant if every duration in capture { duration > @glitch } {
       pulses.durations == capture[..at]
         and pulses.has_no_blur()
         and every position in 0..at { pulses.indexes[position] == position }
     }
 
-    rest = capture[at..]
+    rest = measured[at..]
     burst = rest[..rest.find_where(duration => duration > @glitch) else rest.size]
     if not burst.is_empty() and burst.sum(duration => i128(duration)) < @shortest_pulse {
       pulses.add_burst(burst, at)
@@ -72,7 +78,21 @@ pub fn GlitchFilter.apply(self, capture: [u32]) -> Pulses {
     }
   }
 
+  if ends_low { pulses.add(:low, capture[last], last) } else { pulses.end_in_quiet(@shortest_gap) }
+
   pulses
+}
+
+// Returns where the first high that isn't 0 is, or else the capture's size.
+fn first_high(capture: [u32]) -> Size {
+  claim result <= capture.size
+  claim if capture.first() != 0 { result == 0 }
+
+  for at in 0..capture.size by 2 {
+    if capture[at] > 0 { return at }
+  }
+
+  capture.size
 }
 
 // Returns where a pulse begins in the capture. Past the last pulse, that's the capture's size.
@@ -125,8 +145,7 @@ fn Pulses.add_burst(edit self, burst: [u32], start: Size) {
   proved require burst.sum() <= 1 << 32
 
   before = level_at(start).other()
-  is_last = start + burst.size == @capture_size
-  if burst.size % 2 == 1 and not is_last {
+  if burst.size % 2 == 1 {
     for duration in burst { @add(before, duration, start) }
     return
   }
@@ -145,10 +164,17 @@ fn Pulses.add_burst(edit self, burst: [u32], start: Size) {
 
   @blurs.grow_to(@durations.size + 1, Blur {})
   @blurs[@durations.size] = blur
-
-  // The quiet after the capture takes the other share of a burst at its end.
-  if is_last { return }
   for offset in 0..burst.size by 2 { @add(before.other(), burst[offset], start) }
+}
+
+// A capture that ends on a high is followed by quiet. If that high was merged into a low, the low
+// is just the start of the quiet, and mustn't be taken for one that was cut off.
+fn Pulses.end_in_quiet(edit self, shortest_gap: Int) {
+  last = @durations.size - 1
+  if last > 0 and level_at(last) is :low and @span(last).shortest < shortest_gap {
+    @durations.truncate(last)
+    @indexes.truncate(last)
+  }
 }
 
 fn Pulses.add(edit self, level: Level, duration: u32, index: Size) {

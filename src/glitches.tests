@@ -1,4 +1,4 @@
-const filter = GlitchFilter { glitch: 100, shortest_pulse: 300 }
+const filter = GlitchFilter { glitch: 100, shortest_pulse: 300, shortest_gap: 5000 }
 
 fn merged(capture: [u32]) -> List<u32> { filter.apply(capture).durations }
 
@@ -27,9 +27,15 @@ test "glitches and quiet before the first pulse are dropped" {
 }
 
 test "glitches at the end don't start a pulse" {
-  expect merged([500, 10]) == [500]
   expect merged([500, 10, 20]) == [520]
-  expect merged([500, 9000, 10, 20]) == [500, 9020]
+  expect merged([500, 4989, 10]) == [500]
+  expect merged([500, 4990, 10]) == [500, 5000]
+}
+
+test "a low at either end isn't a glitch" {
+  expect merged([500, 10]) == [500, 10]
+  expect merged([500, 9000, 10, 20]) == [500, 9030]
+  expect spans([0, 10, 0, 10, 500, 10, 0]) == [(500, 500), (10, 10)]
 }
 
 test "a pulse too long to count stays at the limit" {
@@ -73,9 +79,9 @@ test "wherever one glitch falls, each pulse's real duration is at an end of its 
     for glitch in [u32(1), 50, 100] {
       for before in 0..=width - glitch {
         cut: List<u32> = [before, glitch, width - glitch - before]
-        found = spans(clean[..index] + cut + clean[index + 1..])
-        expect found.size == clean.size
-        for at, (shortest, longest) in found {
+        found = spans([1, 9000] + clean[..index] + cut + clean[index + 1..] + [9000])
+        expect found.size == clean.size + 1
+        for at, (shortest, longest) in found[..clean.size] {
           expect clean[at] == if at == index { longest } else { shortest }
         }
       }

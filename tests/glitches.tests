@@ -4,6 +4,10 @@ import ./generated { Message, draw_description, draw_message }
 import ./model
 import ./samples { nec, receive, samples, send, sony }
 
+// A blip and then quiet. Without it, a glitch at the very start of a frame would be the low that
+// its capture begins with.
+const lull: List<u32> = [1, 100_000]
+
 // Interrupts one duration with the other level, starting this many percent of the way through it.
 fn with_glitch(capture: [u32], index: Size, percent: Int, glitch: u32) -> List<u32> {
   with_glitch_at(capture, index, Int(capture[index] - glitch) * percent / 100, glitch)
@@ -222,10 +226,15 @@ fn try_single_glitches(seed: u64, codes: Int) -> F64 {
       for offset in [rng.below(limit), rng.below(room + 1), room - rng.below(limit)] {
         total += 1
         is_all_noise = max(offset, room - offset) <= limit
-        match code.decode(with_glitch_at(steady, index, offset, glitch)) {
+        match code.decode(lull + with_glitch_at(steady, index, offset, glitch)) {
           [:frame(frame)] => expect frame.bits == message and not is_all_noise
           [:fault(fault)] => {
-            expect if is_all_noise { fault.index == index } else { fault.reason == :ambiguous }
+            expect if is_all_noise {
+              fault.index == lull.size + index
+            } else {
+              fault.reason == :ambiguous
+            }
+
             refused += 1
           }
           else => panic("expected one reading")
@@ -267,7 +276,7 @@ test "under any code, jitter, drift and many glitches together never change a bi
       }
     }
 
-    match code.decode(capture) {
+    match code.decode(lull + capture) {
       [:frame(frame)] => expect frame.bits == message
       [:fault(fault)] => expect fault.reason == :ambiguous
       else => panic("expected one reading")
