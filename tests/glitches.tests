@@ -328,3 +328,31 @@ test "a glitch doesn't make a second lead-in of the first one's end" {
   capture = with_glitch_at(send(description, "011"), 4, 600, 100)
   expect receive(Description { ..description, bit_counts: [2] }, capture) == "wrong count at 11"
 }
+
+test "a glitch doesn't make a gap of a low in the lead-in" {
+  description = Description {
+    ..sony(),
+    lead_in: [2400, 3000],
+    bit_counts: [0, 2],
+    tolerance: 5,
+    drift: 0,
+    gap: 3400,
+  }
+
+  capture = with_glitch_at(send(description, "01"), 2, 120, 120)
+  expect receive(description, capture) == "ambiguous at 1"
+}
+
+test "a lead-in that a glitch makes ambiguous isn't found again, two pulses late" {
+  description = Description {
+    name: "overlapping",
+    lead_in: [600, 1400, 600],
+    scheme: :gap_width(GapWidths { pulse: 630, zero: 1400, one: 1000 }),
+    tolerance: 2,
+    drift: 0,
+    gap: 1460,
+  }
+
+  capture = with_glitch_at(with_glitch_at(send(description, "011"), 4, 530, 50), 2, 20, 20)
+  expect receive(description, capture) == "ambiguous at 1"
+}
