@@ -1,5 +1,5 @@
 import pulses { Code, Description, GapWidths, PulseWidths, Transitions, Window }
-import random
+import random { Rng }
 import ./generated { Message, draw_description, draw_message }
 import ./model
 import ./samples { nec, receive, samples, send, sony }
@@ -252,6 +252,18 @@ test "under any code at any steady clock, one glitch never changes a bit" (seed:
 
 test "one glitch costs fewer than one frame in 200" { expect try_single_glitches(1, 3000) < 0.005 }
 
+// Makes every edge bounce, or else one in two or three.
+fn with_bounces(take capture: List<u32>, limit: Int, edit rng: Rng) -> List<u32> {
+  odds = 1 + rng.below(3)
+  for index in reverse 0..capture.size {
+    if rng.below(odds) == 0 {
+      capture = with_glitch_at(capture, index, rng.below(limit), 1 + rng.below(limit))
+    }
+  }
+
+  capture
+}
+
 test "under any code, jitter, drift and many glitches together never change a bit" (seed: u64) {
   var rng = random.new(seed)
   for _ in 0..200 {
@@ -260,23 +272,14 @@ test "under any code, jitter, drift and many glitches together never change a bi
     message = draw_message(edit rng)
     clock = 100 - description.drift + rng.below(2 * description.drift + 1)
     jitter = description.tolerance / 4
-    var capture = code.encode(message).map(width => {
+    capture = code.encode(message).map(width => {
       steady = (Int(width) * clock).ceil_div(100)
       u32(steady + steady * (rng.below(2 * jitter + 1) - jitter) / 100)
     })
 
     if not (code.decode(capture) is [:frame(plain)] and plain.bits == message) { continue }
 
-    // Every edge bounces, or else one in two or three does.
-    limit = model.glitch_limit(description)
-    odds = 1 + rng.below(3)
-    for index in reverse 0..capture.size {
-      if rng.below(odds) == 0 {
-        capture = with_glitch_at(capture, index, rng.below(limit), 1 + rng.below(limit))
-      }
-    }
-
-    match code.decode(lull + capture) {
+    match code.decode(lull + with_bounces(capture, model.glitch_limit(description), edit rng)) {
       [:frame(frame)] => expect frame.bits == message
       [:fault(fault)] => expect fault.reason == :ambiguous
       else => panic("expected one reading")
@@ -355,4 +358,23 @@ test "a lead-in that a glitch makes ambiguous isn't found again, two pulses late
 
   capture = with_glitch_at(with_glitch_at(send(description, "011"), 4, 530, 50), 2, 20, 20)
   expect receive(description, capture) == "ambiguous at 1"
+}
+
+test "under any code with its shortest gap, glitches never end a frame early" (seed: u64) {
+  var rng = random.new(seed)
+  for _ in 0..200 {
+    drawn = draw_description(edit rng)
+    code = Code(Description { ..drawn, gap: model.shortest_gap(drawn) })
+    message = draw_message(edit rng)
+
+    // The slowest sender's lows come nearest to the gap. The quiet after its frame is long.
+    capture = Code(drawn).encode(message).map(width => u32(Int(width) * (100 + drawn.drift) / 100))
+    if not (code.decode(capture) is [:frame(plain)] and plain.bits == message) { continue }
+
+    match code.decode(lull + with_bounces(capture, model.glitch_limit(drawn), edit rng)) {
+      [:frame(frame)] => expect frame.bits == message
+      [:fault(fault)] => expect fault.reason == :ambiguous
+      else => panic("expected one reading")
+    }
+  }
 }

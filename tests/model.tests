@@ -68,6 +68,18 @@ pub fn glitch_limit(description: Description) -> Int {
   (shortest * (100 - description.tolerance) * (100 - description.drift)).ceil_div(10_000) / 3
 }
 
+// Returns the shortest gap that no low in a frame is near.
+pub fn shortest_gap(description: Description) -> u32 {
+  var longest = 0
+  for first in [false, true] {
+    widths = waveform(description, [first, false, true, false, true])
+    for at in 1..widths.size by 2 { longest = max(longest, widths[at]) }
+  }
+
+  slowest = longest * (100 + description.tolerance) * (100 + description.drift) / 10_000
+  u32(slowest * 10_000 / ((100 - description.tolerance) * (100 - description.drift)) + 1)
+}
+
 // Returns every message of up to this many bits.
 pub fn messages_up_to(most: Int) -> List<List<Bool>> {
   var messages = List<List<Bool>>()
