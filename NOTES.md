@@ -41,6 +41,7 @@
 - Glitches in a row are merged only if together they're shorter than any pulse that could be accepted.
   Longer noise is a fault. Glitches on an edge blur it: the edge may be anywhere among them, and is
   put where the pulses on both sides fit.
+- A blurred low that could be a gap, or any low inside a frame, is an `:ambiguous` fault.
 - A low at either end of a capture is never a glitch, and zeros at its end are ignored.
 - A gap-width lead-in that ends on a high serves as the pulse before the first bit. A pulse-width
   lead-in has to end on a low. A mid-bit lead-in joins the first half bit if their levels match.

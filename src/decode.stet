@@ -67,7 +67,7 @@ fn Code.read_all(self, pulses: Pulses) -> List<Reading> {
 
     Attempt { reader, failure } = @read_at(pulses, start)
     if failure is some(reason) {
-      start = @next_start(pulses, start, reader.at)
+      start = @next_start(pulses, start, reader.at, reason)
       readings.push(:fault(reader.into_fault(reason, pulses)))
     } else {
       start = reader.at + 1
@@ -100,7 +100,7 @@ fn Reader.into_fault(take self, take reason: Reason, pulses: Pulses) -> Fault {
 
 // Returns where to pick up after the frame that began at `start` broke at `broken`: at the next
 // valid lead-in, or else after the next gap.
-fn Code.next_start(self, pulses: Pulses, start: Size, broken: Size) -> Size {
+fn Code.next_start(self, pulses: Pulses, start: Size, broken: Size, reason: Reason) -> Size {
   require start <= broken
   claim result > start or result == pulses.durations.size
   claim result == pulses.durations.size or @is_valid_start(pulses, result)
@@ -117,7 +117,7 @@ fn Code.next_start(self, pulses: Pulses, start: Size, broken: Size) -> Size {
 
     // Given the leeway of a blurred edge, a lead-in's end and the bits after it could pass for
     // another lead-in.
-    is_in_own_lead_in = at - start < @lead_in_size <= broken - start
+    is_in_own_lead_in = at - start < @lead_in_size and reason is not :no_lead_in(_)
     if is_in_own_lead_in and not pulses.are_sharp(at, @lead_in_size) { continue }
     if @has_lead_in_at(pulses, at) { return at }
   }
@@ -182,16 +182,18 @@ fn Code.reads_lead_in(self, pulses: Pulses, start: Size, reference: Reference?) 
 fn Code.could_be_in_bits(self, level: Level, span: Window) -> Bool {
   claim if span.shortest <= span.longest { result == @is_like_a_bit(level, span) }
 
-  @alphabet.places().any(place => {
-    place.level == level and meanings.any(meaning => {
-      @alphabet.move(place, meaning) is some(move)
-        and @margins.widest_window(move.width).overlaps(span)
-    })
+  @alphabet.places().any(place => @could_be_at(place, level, span))
+}
+
+fn Code.could_be_at(self, place: Place, level: Level, span: Window) -> Bool {
+  place.level == level and meanings.any(meaning => {
+    @alphabet.move(place, meaning) is some(move)
+      and @margins.widest_window(move.width).overlaps(span)
   })
 }
 
 // Returns true if the low at this position ends a frame. One that's blurred does if it could be
-// long enough, and couldn't be among the bits.
+// long enough, and couldn't be inside a frame.
 fn Code.is_gap_at(self, pulses: Pulses, at: Int) -> Bool {
   require 0 <= at < pulses.durations.size
 
@@ -200,5 +202,14 @@ fn Code.is_gap_at(self, pulses: Pulses, at: Int) -> Bool {
   claim if result { pulses.span(at).longest * 10_000 >= least }
 
   span = pulses.span(at)
-  @is_gap(span.longest) and (@is_gap(span.shortest) or not @could_be_in_bits(:low, span))
+  @is_gap(span.longest) and (@is_gap(span.shortest) or not @could_be_low_in_frame(span))
+}
+
+// Returns true if a low could be anywhere inside a frame, at any allowed clock.
+fn Code.could_be_low_in_frame(self, span: Window) -> Bool {
+  for at in 1..@opening.size by 2 {
+    if @margins.widest_window(u32(@opening[at])).overlaps(span) { return true }
+  }
+
+  @could_be_at(first_place(@opening), :low, span) or @could_be_in_bits(:low, span)
 }
