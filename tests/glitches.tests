@@ -378,3 +378,10 @@ test "under any code with its shortest gap, glitches never end a frame early" (s
     }
   }
 }
+
+test "a glitch doesn't hide a lead-in whose sender started over" {
+  description = Description { ..sony(), lead_in: [2400, 600, 2400, 600] }
+  capture: List<u32> = [2400, 600] + send(description, "01")
+  expect receive(description, capture) == "misfit at 4, 01"
+  expect receive(description, with_glitch_at(capture, 4, 5, 5)) == "misfit at 4, 01"
+}
