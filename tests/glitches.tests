@@ -385,3 +385,26 @@ test "a glitch doesn't hide a lead-in whose sender started over" {
   expect receive(description, capture) == "misfit at 4, 01"
   expect receive(description, with_glitch_at(capture, 4, 5, 5)) == "misfit at 4, 01"
 }
+
+test "under any code, glitches cost a frame no more when it cuts in than when it's alone" (
+  seed: u64,
+) {
+  var rng = random.new(seed)
+  for _ in 0..50 {
+    // Each of the lead-in's highs stands out, however it's blurred.
+    drawn = Description { ..draw_description(edit rng), lead_in: [] }
+    low = model.waveform(drawn, [true, true])[1]
+    size = 2 + rng.below(5)
+    lead_in = List.filled_by(size, at => pulses.Width(if at % 2 == 0 { 20_000 } else { low }))
+    code = Code(Description { ..drawn, lead_in }) catch _ { continue }
+    message = draw_message(edit rng)
+    next = with_bounces(code.encode(message), model.glitch_limit(drawn), edit rng)
+    if code.decode(lull + next) is not [:frame(_)] { continue }
+
+    first = code.encode(draw_message(edit rng))
+    for cut in 2..first.size by 2 {
+      expect code.decode(first[..cut] + next).last() is some(:frame(frame))
+        and frame.bits == message
+    }
+  }
+}
