@@ -116,9 +116,14 @@ fn Code.next_start(self, pulses: Pulses, start: Size, broken: Size, reason: Reas
     if at > broken and @is_gap_at(pulses, at - 1) { return at }
 
     // Given the leeway of a blurred edge, a lead-in's end and the bits after it could pass for
-    // another lead-in.
+    // another lead-in. So one of those later pulses has to show that they aren't bits.
     is_in_own_lead_in = at - start < @lead_in_size and reason is not :no_lead_in(_)
-    if is_in_own_lead_in and not pulses.are_sharp(at, @lead_in_size) { continue }
+    if is_in_own_lead_in
+        and not pulses.are_sharp(at, @lead_in_size)
+        and not @has_pulse_unlike_bits(pulses, start + @lead_in_size, at + @lead_in_size) {
+      continue
+    }
+
     if @has_lead_in_at(pulses, at) { return at }
   }
 
@@ -141,15 +146,7 @@ fn Code.has_lead_in_at(self, pulses: Pulses, start: Size) -> Bool {
     if not @margins.widest_window(u32(@opening[0])).overlaps(pulses.span(start)) { return false }
   }
 
-  var stands_out = false
-  for at in start..start + @lead_in_size {
-    invariant stands_out
-      == any earlier in start..at { not @is_like_a_bit(level_at(earlier), pulses.span(earlier)) }
-
-    stands_out = stands_out or not @could_be_in_bits(level_at(at), pulses.span(at))
-  }
-
-  stands_out
+  @has_pulse_unlike_bits(pulses, start, start + @lead_in_size)
     and (@reads_lead_in(pulses, start, none)
       or @references(pulses, start).any(reference => @reads_lead_in(pulses, start, reference)))
 }
@@ -176,6 +173,19 @@ fn Code.reads_lead_in(self, pulses: Pulses, start: Size, reference: Reference?) 
   }
 
   true
+}
+
+fn Code.has_pulse_unlike_bits(self, pulses: Pulses, start: Int, end: Int) -> Bool {
+  require start >= 0
+  claim result == any at in start..min(end, pulses.durations.size) {
+    not @is_like_a_bit(level_at(at), pulses.span(at))
+  }
+
+  for at in start..min(end, pulses.durations.size) {
+    if not @could_be_in_bits(level_at(at), pulses.span(at)) { return true }
+  }
+
+  false
 }
 
 // Returns true if a pulse could be among a frame's bits, at any allowed clock.
