@@ -408,3 +408,31 @@ test "under any code, glitches cost a frame no more when it cuts in than when it
     }
   }
 }
+
+test "an ambiguous frame isn't reported twice" {
+  scheme = pulses.Scheme.mid_bit(Transitions { half_bit: 1000, one: :falling })
+  description = Description {
+    name: "overlapping",
+    lead_in: [1600, 1000, 1400],
+    scheme,
+    tolerance: 26,
+    drift: 0,
+  }
+
+  capture = with_glitch_at(send(description, "010"), 5, 1509, 246)
+  expect receive(description, capture) == "ambiguous at 6"
+}
+
+test "the rest of an ambiguous frame isn't read as another message" {
+  description = Description {
+    name: "overlapping",
+    lead_in: [1052, 1400, 1052],
+    scheme: :gap_width(GapWidths { pulse: 1000, zero: 1400, one: 700 }),
+    tolerance: 5,
+    drift: 0,
+    gap: 1600,
+  }
+
+  capture = with_glitch_at(send(description, "011"), 0, 852, 100)
+  expect receive(description, capture) == "ambiguous at 1"
+}
