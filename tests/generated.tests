@@ -87,3 +87,18 @@ pub fn draw_confusable(edit rng: Rng) -> Description {
     drift: tolerance + 5 + rng.below(10),
   }
 }
+
+// Draws a code whose lead-in is a run of ones, with highs that are just too long for them.
+pub fn draw_bit_like_lead_in(edit rng: Rng) -> Description {
+  loop {
+    var description = Description { ..draw_description(edit rng), lead_in: [], drift: 0 }
+    ones = Code(description).encode([true, true, true, true])
+    for at, width in ones[..3 + rng.below(4)] {
+      excess = if at % 2 == 0 { width * description.tolerance / 100 + 1 } else { 0 }
+      description.lead_in.push(width + excess)
+    }
+
+    _ = Code(description) catch _ { continue }
+    return description
+  }
+}

@@ -1,6 +1,6 @@
 import pulses { Code, Description, GapWidths, PulseWidths, Transitions, Window }
 import random { Rng }
-import ./generated { Message, draw_description, draw_message }
+import ./generated { Message, draw_bit_like_lead_in, draw_description, draw_message }
 import ./model
 import ./samples { nec, receive, samples, send, sony }
 
@@ -360,23 +360,27 @@ test "a lead-in that a glitch makes ambiguous isn't found again, two pulses late
   expect receive(description, capture) == "ambiguous at 1"
 }
 
+// Sends a frame with bouncing edges to a code that has its shortest gap. There has to be one
+// reading, which is the message or else is refused as ambiguous.
+fn try_shortest_gap(description: Description, edit rng: Rng) {
+  code = Code(Description { ..description, gap: model.shortest_gap(description) })
+  message = draw_message(edit rng)
+
+  // The slowest sender's lows come nearest to the gap. The quiet after its frame is long.
+  clean = Code(description).encode(message)
+  capture = clean.map(width => u32(Int(width) * (100 + description.drift) / 100))
+  if not (code.decode(capture) is [:frame(plain)] and plain.bits == message) { return }
+
+  match code.decode(lull + with_bounces(capture, model.glitch_limit(description), edit rng)) {
+    [:frame(frame)] => expect frame.bits == message
+    [:fault(fault)] => expect fault.reason == :ambiguous
+    else => panic("expected one reading")
+  }
+}
+
 test "under any code with its shortest gap, glitches never end a frame early" (seed: u64) {
   var rng = random.new(seed)
-  for _ in 0..200 {
-    drawn = draw_description(edit rng)
-    code = Code(Description { ..drawn, gap: model.shortest_gap(drawn) })
-    message = draw_message(edit rng)
-
-    // The slowest sender's lows come nearest to the gap. The quiet after its frame is long.
-    capture = Code(drawn).encode(message).map(width => u32(Int(width) * (100 + drawn.drift) / 100))
-    if not (code.decode(capture) is [:frame(plain)] and plain.bits == message) { continue }
-
-    match code.decode(lull + with_bounces(capture, model.glitch_limit(drawn), edit rng)) {
-      [:frame(frame)] => expect frame.bits == message
-      [:fault(fault)] => expect fault.reason == :ambiguous
-      else => panic("expected one reading")
-    }
-  }
+  for _ in 0..200 { try_shortest_gap(draw_description(edit rng), edit rng) }
 }
 
 test "a glitch doesn't hide a lead-in whose sender started over" {
@@ -435,4 +439,11 @@ test "the rest of an ambiguous frame isn't read as another message" {
 
   capture = with_glitch_at(send(description, "011"), 0, 852, 100)
   expect receive(description, capture) == "ambiguous at 1"
+}
+
+test "under a code whose lead-in is nearly its bits, glitches never make a second reading" (
+  seed: u64,
+) {
+  var rng = random.new(seed)
+  for _ in 0..200 { try_shortest_gap(draw_bit_like_lead_in(edit rng), edit rng) }
 }
