@@ -35,8 +35,8 @@
   quarter of `tolerance`. If no clock reads the frame, the fault is from the one that got furthest.
 - With no gap before it, a lead-in is valid only if one of its pulses couldn't be among the code's
   bits at any allowed clock. Of two valid ones that overlap, the first is taken, and the second only
-  if that frame breaks. If the first could be whole and the second is blurred, the second's pulse
-  that's like no bit's has to come after the first one ends.
+  if that frame breaks. If the second could be the first one's end and its bits, it mustn't be
+  blurred, and after an `:ambiguous` fault its whole frame has to be clean.
 - Pulses after a gap that don't begin with the lead-in get one fault. After any fault, nothing more is
   reported until the next valid lead-in or gap.
 - Glitches in a row are merged only if together they're shorter than any pulse that could be accepted.

@@ -11,6 +11,8 @@ data Reference { width: u32, duration: u32 } where width > 0
 // A reader that has stopped, and why, if it didn't read a frame.
 data Attempt { reader: Reader, failure: Reason? }
 
+fn Attempt.is_clean_frame(self) -> Bool { @failure is none and @reader.is_clean }
+
 // Reads the frame at `start`. If no clock reads it, the fault is that of the one that got furthest.
 fn Code.read_at(self, pulses: Pulses, start: Size) -> Attempt {
   proved require start < pulses.durations.size and start % 2 == 0
@@ -26,7 +28,7 @@ fn Code.read_at(self, pulses: Pulses, start: Size) -> Attempt {
 
   // Clean pulses mean what they say, even if other bits would give them at another clock.
   var best = @attempt(pulses, start, none)
-  if best.failure is none and best.reader.is_clean { return best }
+  if best.is_clean_frame() { return best }
 
   // An edge that's ambiguous at one clock isn't settled by another, which may be the wrong one.
   if best.failure is some(:ambiguous) { return best }

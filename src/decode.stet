@@ -115,13 +115,16 @@ fn Code.next_start(self, pulses: Pulses, start: Size, broken: Size, reason: Reas
     if level_at(at) is :low { continue }
     if at > broken and @is_gap_at(pulses, at - 1) { return at }
 
-    // Given the leeway of a blurred edge, a lead-in's end and the bits after it could pass for
-    // another lead-in. So one of those later pulses has to show that they aren't bits.
-    is_in_own_lead_in = at - start < @lead_in_size and reason is not :no_lead_in(_)
-    if is_in_own_lead_in
-        and not pulses.are_sharp(at, @lead_in_size)
-        and not @has_pulse_unlike_bits(pulses, start + @lead_in_size, at + @lead_in_size) {
-      continue
+    // The end of the broken frame's lead-in and its first bits could pass for another lead-in,
+    // given the leeway of a blurred edge. If that frame is only ambiguous, it may be just as it was
+    // sent, so nothing less than a clean frame outweighs it.
+    could_be_same_frame = at - start < @lead_in_size
+      and reason is not :no_lead_in(_)
+      and not @has_pulse_unlike_bits(pulses, start + @lead_in_size, at + @lead_in_size)
+
+    if could_be_same_frame {
+      if not pulses.are_sharp(at, @lead_in_size) { continue }
+      if reason is :ambiguous and not @attempt(pulses, at, none).is_clean_frame() { continue }
     }
 
     if @has_lead_in_at(pulses, at) { return at }
