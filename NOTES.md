@@ -6,8 +6,20 @@
   another. Here that's an `:ambiguous` fault. But pulses that are exactly clean are read as that
   message, by rule 1, even if a sender at another clock meant the other. Only refusing such codes
   would close this, and that would refuse RC-5 at a drift of 40. A lead-in of two pulses avoids it.
+- **How much jitter must be read?** Here it's a quarter of `tolerance`, and usually more. With the
+  default margins, jitter of 15% loses up to 6% of frames, and 20% loses 20 to 40%, though every
+  duration is within 25% of its width. Sony's `[2550, 450, 750, 450, 1350]` is a fault, and is 01 with
+  a `drift` of 0. Also trying a fixed clock would read these, but would accept a sudden change of
+  clock too. Where heavy jitter makes the pulses fit a second message, that one may be returned with
+  no fault: up to 4 frames in 10,000 of the sample codes at 24%, and 2 in 10,000 of drawn codes at
+  half their tolerance. Refusing them all would refuse some steady frames too.
 - **What if a glitch could belong to either of two bits?** That's an `:ambiguous` fault too, even if
   one reading is closer. It takes glitches on an edge that reach from one width's window to another's.
+- **Is a 0 inside a capture a glitch?** Here it's one that was too brief to measure, so with a brief
+  duration beside it, it blurs an edge. Sony's high of `700, 0, 100` is read as a zero, though 800 is
+  a fault. The alternative is to join a 0's neighbors exactly.
+- **How much of a pulse may be glitches?** Here there's no limit if they're apart, so Sony's
+  `121, 120, 121, 120, 121` is one high, and a zero. A smaller `glitch` refuses it.
 - **What ends a frame?** The spec doesn't say. Here it's a long low, the code's `gap`. So a frame
   that runs straight into the next lead-in is a fault, and the next frame is read.
 - **Is the end of a capture the end of a frame?** Most recorders stop at the last falling edge, so a
@@ -15,7 +27,16 @@
   low shorter than the gap is cut off. The line is also taken to be quiet before a capture. Only
   `bit_counts` can catch a capture that was cut during a high, or a dropout as long as a gap.
 - **Where does decoding pick up if a code has no lead-in,** or has one that its own bits could
-  spell? After the next gap, since anywhere sooner would be a guess.
+  spell? After the next gap, since anywhere sooner would be a guess. Pulses are judged one at a time
+  and at any clock, so with no gap before them these are missed too: a lead-in of bits' widths in an
+  order that no bits have, Sony's at 75% of its width, and a frame of no bits whose gap replaces its
+  lead-in's last low.
+- **Is a lead-in valid if damage made it?** Here it is, so the rest of a broken frame can follow its
+  fault as a shorter message, as when Sony loses the low between two ones. `bit_counts` refuses that,
+  unless the rest has an allowed size. The alternative is always to wait for a gap.
+- **Should a ranking count the pulses after a fault?** Here it doesn't. So one tripled duration in a
+  capture's only frame puts another sample code first 4 to 11% of the time, and a frame that's two
+  messages at two clocks matches no pulses. The alternative is to count each pulse that's near a width.
 
 ## Rules that must always hold
 1. Clean pulses decode to exactly the bits that I sent, under every code that the package accepts.
@@ -46,6 +67,7 @@
 - A low at either end of a capture is never a glitch, and zeros at its end are ignored.
 - A gap-width lead-in that ends on a high serves as the pulse before the first bit. A pulse-width
   lead-in has to end on a low. A mid-bit lead-in joins the first half bit if their levels match.
-- A frame of no bits, such as NEC's repeat, needs a 0 in `bit_counts`.
+- A frame of no bits needs a 0 in `bit_counts`. NEC's repeat also needs a code of its own, since its
+  lead-in differs.
 - A width is at most 2^27 units, so that the default gap fits in a u32.
 - Codes that tie in a ranking stay in the order given.

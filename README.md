@@ -56,7 +56,7 @@ If your line rests high, as an infrared receiver's output does, read "high" as "
 |-|-|-|
 | `lead_in` | none | The durations before the bits, starting with a high. |
 | `bit_counts` | one or more | The sizes that a frame may have. **Set it if you know it,** since nothing else can show that a frame lost whole bits from one end. |
-| `tolerance` | 25 | How many percent a duration may be from its width, at the sender's current clock. |
+| `tolerance` | 25 | How many percent a duration may be from its width, at the sender's current clock. That clock is estimated from the same durations, so **allow about four times the jitter that you expect.** More jitter can lose a frame, or rarely change its bits. |
 | `drift` | 20 | How many percent the sender's clock may be from your widths. With 0, the clock is fixed. |
 | `gap` | eight bits, or more after a long lead-in | The low that ends a frame. Tolerance and drift apply, so by default 60% of it is enough. |
 | `glitch` | a third of the shortest pulse accepted | The longest duration that's merged into its neighbors. With 0, only zeros are. |
@@ -71,7 +71,8 @@ and one more bit for that high.
 ## What's proved
 These hold for every code that `Code(…)` accepts. Those about a capture are about its pulses once
 glitches are merged. Glitches on an edge *blur* it, and a pulse beside that edge counts as having
-any duration that they allow. A *clean* or *steady* frame has no blurred edge.
+any duration that they allow. A *clean* frame is exactly what `encode` returns. A clean or *steady*
+frame has no blurred edge, and includes its gap.
 - Any number of frames from `encode`, joined, decode to exactly the bits sent, with no faults.
 - Bits are never made up. Each pulse of a decoded frame is within tolerance, at some allowed clock,
   of the pulse that `encode` sends for those bits.
@@ -79,20 +80,20 @@ any duration that they allow. A *clean* or *steady* frame has no blurred edge.
   frame or a fault. Each pulse before the fault is within tolerance, at some allowed clock, of the
   pulse for the bits read so far.
 - A fault for a duration that doesn't fit reports the pulse at its position, and that duration is in
-  none of the windows that the fault lists.
+  none of the windows that the fault lists. That it lists the right ones is only tested.
 - At any one clock, no duration is within tolerance of two widths that could come next, and no low
   that's accepted inside a frame is long enough to be a gap.
 - A clean frame that follows a gap is read, whatever came before.
-- So is a steady frame, whose pulses are all the same whole percentage of their widths, anywhere in
-  the drift. This leaves out a frame whose first pulse is also within the drift, and a quarter of the
-  tolerance, of another first width. That can't happen with gap widths, or with a lead-in of two or
-  more pulses.
+- So is a steady frame, whose pulses are all exactly the same whole percentage of their widths,
+  anywhere in the drift. This leaves out a frame whose first pulse is also within the drift, and a
+  quarter of the tolerance, of another first width. That can't happen with gap widths, or with a
+  lead-in of two or more pulses.
 - A clean frame with no gap before it is read if one of its lead-in's pulses is like no bit's, unless
   an earlier valid frame was read through it. A frame of no bits needs its whole lead-in for this.
   A reading begins only at the first pulse, after a gap, or where a lead-in would have such a pulse.
 - A blurred pulse isn't given another meaning, provided that its real duration and the next pulse's
-  are within tolerance of the reader's clock, and its real start hasn't been ruled out. This is
-  proved for one pulse at a time. For whole frames it's only tested.
+  are within tolerance of the reader's clock, and its real start hasn't been ruled out. It may be
+  refused instead. This is proved for one pulse at a time. For whole frames it's only tested.
 - A ranking lists each code once, in order of pulses matched and then of faults.
 - Checking a code, encoding, decoding and ranking always end and never panic, given enough memory.
 
@@ -107,11 +108,13 @@ Drawn codes have any scheme, up to five pulses of lead-in, and a tolerance and a
   200 bits is followed, given a `drift` that allows it.
 - That the tolerance is applied at the sender's current clock, and not just at some allowed one.
 - Merging glitches, how far they blur an edge, and mapping positions back to the capture.
+- How a capture's ends are read, including that a last frame is read without its gap.
+- A frame's `end`, and that a damaged capture's readings are in order, with none repeated.
 - That glitches don't change a frame's bits, under drawn codes at any allowed clock, from one glitch
   to one on every edge. They can make it an `:ambiguous` fault, which one glitch does to fewer than
-  one frame in 200.
+  one frame in 200, averaged over those codes with their default gaps.
 - Picking up with no gap at a lead-in that isn't clean, and which reason a fault gives.
 - The numbers in a `Fit`, that they put the right code first, and ties settled by width.
 
 All of the tests' signals are synthetic. test/large.stet decodes captures of four million durations,
-each in under half a second in an optimized build.
+each in about half a second or less in an optimized build.
