@@ -42,6 +42,17 @@ pub fn is_near(description: Description, width: Int, duration: Int) -> Bool {
     <= width * (100 + description.tolerance) * (100 + description.drift)
 }
 
+// Returns true if a frame's durations, apart from any gap, are near those of these bits.
+pub fn is_near_frame(description: Description, frame: [u32], bits: [Bool]) -> Bool {
+  widths = waveform(description, bits)
+  if not (widths.size <= frame.size <= widths.size + 1) { return false }
+  for at, width in widths {
+    if not is_near(description, width, frame[at]) { return false }
+  }
+
+  true
+}
+
 // Returns true if one of a frame's lead-in pulses couldn't be among any bits.
 pub fn lead_in_stands_out(description: Description, frame: [u32]) -> Bool {
   // Past the opening, these bits have every pulse that bits can have.
