@@ -6,13 +6,6 @@
   another. Here that's an `:ambiguous` fault. But pulses that are exactly clean are read as that
   message, by rule 1, even if a sender at another clock meant the other. Only refusing such codes
   would close this, and that would refuse RC-5 at a drift of 40. A lead-in of two pulses avoids it.
-- **How much jitter must be read?** Here it's a quarter of `tolerance`, and usually more. With the
-  default margins, jitter of 15% loses up to 6% of frames, and 20% loses 20 to 40%, though every
-  duration is within 25% of its width. Sony's `[2550, 450, 750, 450, 1350]` is a fault, and is 01 with
-  a `drift` of 0. Also trying a fixed clock would read these, but would accept a sudden change of
-  clock too. Where heavy jitter makes the pulses fit a second message, that one may be returned with
-  no fault: up to 4 frames in 10,000 of the sample codes at 24%, and 2 in 10,000 of drawn codes at
-  half their tolerance. Refusing them all would refuse some steady frames too.
 - **What if a glitch could belong to either of two bits?** That's an `:ambiguous` fault too, even if
   one reading is closer. It takes glitches on an edge that reach from one width's window to another's.
 - **Is a 0 inside a capture a glitch?** Here it's one that was too brief to measure, so with a brief
@@ -47,13 +40,19 @@
 5. Jitter, a slowly changing clock and brief glitches don't change the bits that I get.
 6. A ranking lists each of my codes once, with the best fit first.
 7. No capture crashes or hangs my program.
+8. If every duration of my frame is within tolerance of the width that was sent, I get my bits or an
+   `:ambiguous` fault.
 
 ## Other rules that a user would notice
 - Each frame finds its own clock. The estimate starts at the code's widths, and follows an average of
   about the last eight bits. It never goes past `drift`, so a sender that does ends in a fault.
 - A frame is also tried from each clock that its first pulse could set, or if glitches blur that pulse,
   the next one that they don't. Where two widths are in reach, each counts only within `drift` and a
-  quarter of `tolerance`. If no clock reads the frame, the fault is from the one that got furthest.
+  quarter of `tolerance`.
+- Last, it's tried at a clock that's fixed at the code's widths, as is a lead-in with no gap before
+  it. So a sudden change of clock is a fault only if it leaves their tolerance. If no other clock
+  reads the frame, its `clock` is 1.
+- If no clock reads a frame, the fault is from the one that got furthest, or the first that did.
 - With no gap before it, a lead-in is valid only if one of its pulses couldn't be among the code's
   bits at any allowed clock. Of two valid ones that overlap, the first is taken, and the second only
   if that frame breaks. If the second could be the first one's end and its bits, it mustn't be

@@ -56,7 +56,7 @@ If your line rests high, as an infrared receiver's output does, read "high" as "
 |-|-|-|
 | `lead_in` | none | The durations before the bits, starting with a high. |
 | `bit_counts` | one or more | The sizes that a frame may have. **Set it if you know it,** since nothing else can show that a frame lost whole bits from one end. |
-| `tolerance` | 25 | How many percent a duration may be from its width, at the sender's current clock. That clock is estimated from the same durations, so **allow about four times the jitter that you expect.** More jitter can lose a frame, or rarely change its bits. |
+| `tolerance` | 25 | How many percent a duration may be from its width, either as you gave it or at the sender's current clock. A sender that keeps to your widths may jitter by all of it. Any other's clock is estimated from the same durations, so **if it's off your clock, allow about four times the jitter that you expect.** More jitter can lose its frame, or rarely change its bits. |
 | `drift` | 20 | How many percent the sender's clock may be from your widths. With 0, the clock is fixed. |
 | `gap` | eight bits, or more after a long lead-in | The low that ends a frame. Tolerance and drift apply, so by default 60% of it is enough. |
 | `glitch` | a third of the shortest pulse accepted | The longest duration that's merged into its neighbors. With 0, only zeros are. |
@@ -101,12 +101,14 @@ frame has no blurred edge, and includes its gap.
 Drawn codes have any scheme, up to five pulses of lead-in, and a tolerance and a drift of up to 30.
 - That a code's pulses, margins and bit counts are those of its description, and which descriptions
   are refused.
-- Jitter, and a clock that changes. Drawn codes are read at any allowed clock through jitter of a
-  quarter of their tolerance, unless the pulses also spell another message (see NOTES.md). With the
-  default margins, five sample codes are read through 10% jitter. Those with a lead-in are read
-  through that at any allowed clock, and those without through 4%. A clock that slides by half over
-  200 bits is followed, given a `drift` that allows it.
-- That the tolerance is applied at the sender's current clock, and not just at some allowed one.
+- That a frame within tolerance of the code's own widths is read, unless it could be another message.
+- Jitter at other clocks, and a clock that changes. Drawn codes are read at any allowed clock through
+  jitter of a quarter of their tolerance, unless the pulses also spell another message (see NOTES.md).
+  With the default margins, five sample codes are read through 10% jitter. Those with a lead-in are
+  read through that at any allowed clock, and those without through 4%. A clock that slides by half
+  over 200 bits is followed, given a `drift` that allows it.
+- That the tolerance is applied at the sender's current clock or the code's own, and not just at some
+  allowed one.
 - Merging glitches, how far they blur an edge, and mapping positions back to the capture.
 - How a capture's ends are read, including that a last frame is read without its gap.
 - A frame's `end`, and that a damaged capture's readings are in order, with none repeated.

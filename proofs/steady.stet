@@ -2,10 +2,10 @@
 
 part of pulses
 
-// Whether a reader that starts from this reference is within tolerance of an allowed pace.
-spec fn Code.finds_pace(self, reference: Reference?, pace: Int) -> Bool {
+// Whether a reader that starts with this timing is within tolerance of an allowed pace.
+spec fn Code.finds_pace(self, timing: Timing, pace: Int) -> Bool {
   @margins.allows(pace)
-    and if reference is some(pulse) {
+    and if timing is :from_pulse(pulse) {
       pulse.duration * 100 == pulse.width * pace
     } else {
       100 - @margins.tolerance <= pace <= 100 + @margins.tolerance
@@ -85,7 +85,7 @@ spec fn Code.names_this_pace(
       and @margins.allows(pace)
       and duration * 100 == move.width * pace
       and @has_no_rival(move.width, duration) {
-    references.size == 1 and @finds_pace(references[0], pace)
+    references.size == 1 and @finds_pace(:from_pulse(references[0]), pace)
   }
 }
 
@@ -133,7 +133,7 @@ proof fn steady_frame_opens(code: Code, pulses: Pulses, start: Size) {
     every pace: Int {
       if code.is_plainly_steady_at(pulses, start, sent, pace) {
         pulses.is_sharp(start)
-          and (code.finds_pace(none, pace) or not code.opens_with(duration))
+          and (code.finds_pace(:from_widths, pace) or not code.opens_with(duration))
           and any meaning in meanings {
             code.move(0, code.starting_place(), meaning) is some(move)
               and duration * 100 == move.width * pace

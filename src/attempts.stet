@@ -8,6 +8,15 @@ const searched_pulses = 5
 // A pulse, and the width that it's taken to have, which together give a clock.
 data Reference { width: u32, duration: u32 } where width > 0
 
+// A clock to read a frame by.
+type Timing =
+  // These follow the sender, starting from the code's widths or from the clock of one pulse.
+  | from_widths
+  | from_pulse(Reference)
+
+  // This stays at the code's widths, since heavy jitter can lead the others astray.
+  | fixed
+
 // A reader that has stopped, and why, if it didn't read a frame.
 data Attempt { reader: Reader, failure: Reason? }
 
@@ -27,15 +36,15 @@ fn Code.read_at(self, pulses: Pulses, start: Size) -> Attempt {
   proof steady_frame_opens(self, pulses, start)
 
   // Clean pulses mean what they say, even if other bits would give them at another clock.
-  var best = @attempt(pulses, start, none)
+  var best = @attempt(pulses, start, :from_widths)
   if best.is_clean_frame() { return best }
 
   // An edge that's ambiguous at one clock isn't settled by another, which may be the wrong one.
   if best.failure is some(:ambiguous) { return best }
 
   // The code's own clock may have read a frame and still be the wrong one, so the rest are tried.
-  references = @references(pulses, start)
-  for tried, reference in references {
+  timings = @other_timings(pulses, start)
+  for tried, timing in timings {
     invariant every sent: List<Bool> {
       every pace: Int {
         if @is_plainly_steady_at(pulses, start, sent, pace) {
@@ -44,8 +53,8 @@ fn Code.read_at(self, pulses: Pulses, start: Size) -> Attempt {
       }
     }
 
-    if reference.duration == reference.width { continue }
-    other = @attempt(pulses, start, reference)
+    if timing is :from_pulse(reference) and reference.duration == reference.width { continue }
+    other = @attempt(pulses, start, timing)
     if other.failure is some(:ambiguous) { return other }
     if best.failure is not none {
       if other.failure is none or other.reader.at > best.reader.at { best = other }
@@ -57,28 +66,28 @@ fn Code.read_at(self, pulses: Pulses, start: Size) -> Attempt {
   best
 }
 
-// Reads a frame from the clock of a reference, or else from the code's own.
-fn Code.attempt(self, pulses: Pulses, start: Size, reference: Reference?) -> Attempt {
+// Reads a frame by one clock.
+fn Code.attempt(self, pulses: Pulses, start: Size, timing: Timing) -> Attempt {
   proved require start < pulses.durations.size and start % 2 == 0
   claim result.is_true_to(self, pulses, start)
-  claim if reference is none { result.reads_clean_frame(self, pulses, start) }
+  claim if timing is :from_widths { result.reads_clean_frame(self, pulses, start) }
   claim every sent: List<Bool> {
     every pace: Int {
-      if @is_plainly_steady_at(pulses, start, sent, pace) and @finds_pace(reference, pace) {
+      if @is_plainly_steady_at(pulses, start, sent, pace) and @finds_pace(timing, pace) {
         result.is_frame_of(sent)
       }
     }
   }
 
-  claim if reference is none
+  claim if timing is :from_widths
       and pulses.is_sharp(start)
       and not @opens_with(pulses.durations[start]) {
     result.failure is some(reason) and reason is not :ambiguous
   }
 
-  var reader = Reader(self, pulses, start, reference)
+  var reader = Reader(self, pulses, start, timing)
   prove every sent: List<Bool> {
-    if reference is none
+    if timing is :from_widths
         and @is_sharp_and_clean_at(pulses, start, sent)
         and @allows_bit_count(sent.size) {
       reader.is_reading(self, pulses, sent, 100)
@@ -87,6 +96,17 @@ fn Code.attempt(self, pulses: Pulses, start: Size, reference: Reference?) -> Att
 
   failure = reader.read_frame(self, pulses)
   Attempt { reader, failure }
+}
+
+// Returns the clocks to try besides `:from_widths`. With no drift, that one is already fixed.
+fn Code.other_timings(self, pulses: Pulses, start: Size) -> List<Timing> {
+  require start < pulses.durations.size
+
+  var timings = @references(pulses, start).map(reference => Timing.from_pulse(reference))
+
+  // This comes last, so that a frame reports the sender's clock if another one can follow it.
+  if @margins.drift > 0 { timings.push(:fixed) }
+  timings
 }
 
 // Returns each way in which a frame's first sharp pulse could set the clock.

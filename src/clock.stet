@@ -80,12 +80,15 @@ pub type SenderClock {
   // How much time the estimate stands for, and the most that it may.
   weight: u32,
   memory: u32,
+
+  // A fixed clock stays where it is, whatever the pulses show.
+  pub is_fixed: Bool = false,
 }
   claim @margins.fastest() <= @stretch <= @margins.slowest()
 
 // Starts at the code's own widths, with so little weight that the first pulses soon take over.
 pub fn SenderClock.new(margins: Margins, bit_time: BitTime) -> SenderClock {
-  claim result.is_exact() and result.margins == margins
+  claim result.is_exact() and result.margins == margins and not result.is_fixed
 
   SenderClock {
     margins,
@@ -145,7 +148,7 @@ pub proof fn windows_are_apart(clock: SenderClock, a: u32, b: u32, duration: u32
 
 // Starts over at the allowed clock that's nearest to what one pulse shows.
 pub fn SenderClock.set_by(edit self, width: u32, duration: u32) {
-  require width > 0
+  require width > 0, not @is_fixed
   claim @margins == old @margins
   claim every pace: Int {
     if @margins.allows(pace) and duration * 100 == width * pace { @keeps_up_with(pace) }
@@ -161,6 +164,8 @@ pub fn SenderClock.follow(edit self, width: u32, duration: u32) {
   claim every pace: Int {
     if (old self).keeps_up_with(pace) and duration * 100 == width * pace { @keeps_up_with(pace) }
   }
+
+  if @is_fixed { return }
 
   total = Int(@weight) + width
   average = (@stretch * @weight + nominal * Int(duration) + total / 2) / total

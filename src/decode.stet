@@ -124,7 +124,9 @@ fn Code.next_start(self, pulses: Pulses, start: Size, broken: Size, reason: Reas
 
     if could_be_same_frame {
       if not pulses.are_sharp(at, @lead_in_size) { continue }
-      if reason is :ambiguous and not @attempt(pulses, at, none).is_clean_frame() { continue }
+      if reason is :ambiguous and not @attempt(pulses, at, :from_widths).is_clean_frame() {
+        continue
+      }
     }
 
     if @has_lead_in_at(pulses, at) { return at }
@@ -150,23 +152,23 @@ fn Code.has_lead_in_at(self, pulses: Pulses, start: Size) -> Bool {
   }
 
   @has_pulse_unlike_bits(pulses, start, start + @lead_in_size)
-    and (@reads_lead_in(pulses, start, none)
-      or @references(pulses, start).any(reference => @reads_lead_in(pulses, start, reference)))
+    and (@reads_lead_in(pulses, start, :from_widths)
+      or @other_timings(pulses, start).any(timing => @reads_lead_in(pulses, start, timing)))
 }
 
-fn Code.reads_lead_in(self, pulses: Pulses, start: Size, reference: Reference?) -> Bool {
+fn Code.reads_lead_in(self, pulses: Pulses, start: Size, timing: Timing) -> Bool {
   proved require start <= pulses.durations.size
   claim every bits: List<Bool> {
-    if reference is none and @is_clean_and_stands_out(pulses, start, bits) { result }
+    if timing is :from_widths and @is_clean_and_stands_out(pulses, start, bits) { result }
   }
 
-  var reader = Reader(self, pulses, start, reference)
+  var reader = Reader(self, pulses, start, timing)
   for offset in 0..@lead_in_size {
     invariant reader.has_read(self, pulses)
       and reader.start == start
       and reader.at == start + offset
     invariant every bits: List<Bool> {
-      if reference is none and @is_clean_and_stands_out(pulses, start, bits) {
+      if timing is :from_widths and @is_clean_and_stands_out(pulses, start, bits) {
         reader.is_reading(self, pulses, bits, 100)
       }
     }

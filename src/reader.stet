@@ -17,20 +17,24 @@ type Reader {
   is_clean: Bool = true,
 } where start <= at
 
-fn Reader.new(code: Code, pulses: Pulses, start: Size, reference: Reference? = none) -> Reader {
+fn Reader.new(code: Code, pulses: Pulses, start: Size, timing: Timing = :from_widths) -> Reader {
   claim result.start == start and result.at == start and result.clock.margins == code.margins
   claim code.is_progress(result.bits, 0, result.place)
   claim every sent: List<Bool> {
     if code.allows_bit_count(sent.size) { code.is_on_course(sent, result.bits, result.place) }
   }
 
-  claim result.is_clean and if reference is none { result.clock.is_exact() }
+  claim result.is_clean and if timing is :from_widths { result.clock.is_exact() }
   claim every pace: Int {
-    if code.finds_pace(reference, pace) { result.clock.keeps_up_with(pace) }
+    if code.finds_pace(timing, pace) { result.clock.keeps_up_with(pace) }
   }
 
   var sender = SenderClock(code.margins, code.alphabet.longest_bit())
-  if reference is some(pulse) { sender.set_by(pulse.width, pulse.duration) }
+  match timing {
+    :from_widths => {}
+    :from_pulse(reference) => sender.set_by(reference.width, reference.duration)
+    :fixed => sender.is_fixed = true
+  }
 
   Reader {
     start,

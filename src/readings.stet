@@ -11,7 +11,8 @@ pub data Frame {
   start: Size,
   end: Size,
 
-  // The sender's clock at the end of the frame. At 1.1, its durations are a tenth too long.
+  // The sender's clock at the end of the frame. At 1.1, its durations are a tenth too long. It's 1
+  // if the frame could only be read at the code's own widths.
   clock: F64,
 
   // How far its pulses are from the code's widths, on average, by jitter and drift together.

@@ -94,9 +94,11 @@ test "the clock isn't followed past the allowed drift" {
   expect receive(sony(), capture) == "misfit at 501"
 }
 
-test "a sudden change of clock is a fault" {
-  capture = scaled(send(sony(), "0000"), index => if index < 6 { 85.0 } else { 115.0 })
-  expect receive(sony(), capture) == "misfit at 6"
+test "a sudden change of clock is a fault, unless it stays within tolerance of the widths" {
+  for (after, expected) in [(115.0, "0000"), (125.0, "0000"), (126.0, "misfit at 6")] {
+    capture = scaled(send(sony(), "0000"), index => if index < 6 { 85.0 } else { after })
+    expect receive(sony(), capture) == expected
+  }
 }
 
 test "a lead-in can set a clock that's further off than the tolerance" {
