@@ -88,6 +88,9 @@ frame has no blurred edge, and includes its gap.
   anywhere in the drift. This leaves out a frame whose first pulse is also within the drift, and a
   quarter of the tolerance, of another first width. That can't happen with gap widths, or with a
   lead-in of two or more pulses.
+- A frame whose pulses are all within tolerance of the code's own widths gets its bits or an
+  `:ambiguous` fault, if it's first or follows a gap, and has no blurred edge. The capture may end in
+  place of its gap. That it's ambiguous only if it could be another message is only tested.
 - A clean frame with no gap before it is read if one of its lead-in's pulses is like no bit's, unless
   an earlier valid frame was read through it. A frame of no bits needs its whole lead-in for this.
   A reading begins only at the first pulse, after a gap, or where a lead-in would have such a pulse.
@@ -101,7 +104,6 @@ frame has no blurred edge, and includes its gap.
 Drawn codes have any scheme, up to five pulses of lead-in, and a tolerance and a drift of up to 30.
 - That a code's pulses, margins and bit counts are those of its description, and which descriptions
   are refused.
-- That a frame within tolerance of the code's own widths is read, unless it could be another message.
 - Jitter at other clocks, and a clock that changes. Drawn codes are read at any allowed clock through
   jitter of a quarter of their tolerance, unless the pulses also spell another message (see NOTES.md).
   With the default margins, five sample codes are read through 10% jitter. Those with a lead-in are
@@ -110,7 +112,7 @@ Drawn codes have any scheme, up to five pulses of lead-in, and a tolerance and a
 - That the tolerance is applied at the sender's current clock or the code's own, and not just at some
   allowed one.
 - Merging glitches, how far they blur an edge, and mapping positions back to the capture.
-- How a capture's ends are read, including that a last frame is read without its gap.
+- How a capture's ends are read, including that any last frame is read without its gap.
 - A frame's `end`, and that a damaged capture's readings are in order, with none repeated.
 - That glitches don't change a frame's bits, under drawn codes at any allowed clock, from one glitch
   to one on every edge. They can make it an `:ambiguous` fault, which one glitch does to fewer than

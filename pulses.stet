@@ -7,7 +7,7 @@
 pub module
 
 part src/code, src/encode, src/readings, src/reader, src/edges, src/attempts, src/decode
-part src/rank, src/text, src/waveform, proofs/reading, proofs/clean, proofs/steady
+part src/rank, src/text, src/waveform, proofs/reading, proofs/clean, proofs/steady, proofs/tolerance
 
 import ./src/clock { Margins, SenderClock }
 import ./src/glitches { Blur, GlitchFilter, Pulses }

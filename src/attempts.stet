@@ -33,6 +33,12 @@ fn Code.read_at(self, pulses: Pulses, start: Size) -> Attempt {
     }
   }
 
+  claim every sent: List<Bool> {
+    if @is_in_tolerance_at(pulses, start, sent) {
+      result.is_frame_of(sent) or result.failure is some(:ambiguous)
+    }
+  }
+
   proof steady_frame_opens(self, pulses, start)
 
   // Clean pulses mean what they say, even if other bits would give them at another clock.
@@ -44,12 +50,29 @@ fn Code.read_at(self, pulses: Pulses, start: Size) -> Attempt {
 
   // The code's own clock may have read a frame and still be the wrong one, so the rest are tried.
   timings = @other_timings(pulses, start)
+  prove every sent: List<Bool> {
+    every pace: Int {
+      if @is_plainly_steady_at(pulses, start, sent, pace) {
+        timings.size > 0
+          and timings[0] is :from_pulse(_)
+          and @finds_pace(timings[0], pace)
+          and every later in 1..timings.size { timings[later] is :fixed }
+      }
+    }
+  }
+
   for tried, timing in timings {
     invariant every sent: List<Bool> {
       every pace: Int {
         if @is_plainly_steady_at(pulses, start, sent, pace) {
           best.is_frame_of(sent) or (tried == 0 and pace != 100 and best.failure is not none)
         }
+      }
+    }
+
+    invariant every sent: List<Bool> {
+      if @is_in_tolerance_at(pulses, start, sent) {
+        best.is_frame_of(sent) or (tried < timings.size and timings[timings.size - 1] is :fixed)
       }
     }
 
@@ -79,7 +102,13 @@ fn Code.attempt(self, pulses: Pulses, start: Size, timing: Timing) -> Attempt {
     }
   }
 
-  claim if timing is :from_widths
+  claim every sent: List<Bool> {
+    if @is_in_tolerance_at(pulses, start, sent) and @keeps_to_widths(timing) {
+      result.is_frame_of(sent)
+    }
+  }
+
+  claim if timing is not :from_pulse(_)
       and pulses.is_sharp(start)
       and not @opens_with(pulses.durations[start]) {
     result.failure is some(reason) and reason is not :ambiguous

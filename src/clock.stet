@@ -34,6 +34,11 @@ pub spec fn Margins.is_near(self, width: Int, duration: Int) -> Bool {
     <= width * (100 + @drift) * (100 + @tolerance)
 }
 
+// Whether a duration is within tolerance of a width, with no allowance for drift.
+pub spec fn Margins.is_in_tolerance(self, width: Int, duration: Int) -> Bool {
+  width * (100 - @tolerance) <= duration * 100 <= width * (100 + @tolerance)
+}
+
 pub fn Margins.widest_window(self, width: u32) -> Window {
   claim every duration in -(1 << 40)..1 << 40 { result.has(duration) == @is_near(width, duration) }
   claim result.has(width)
@@ -101,6 +106,9 @@ pub fn SenderClock.new(margins: Margins, bit_time: BitTime) -> SenderClock {
 // Whether the clock runs at just the code's widths.
 pub spec fn SenderClock.is_exact(self) -> Bool { @stretch == nominal }
 
+// Whether no pulse can move the clock.
+pub spec fn SenderClock.stands_still(self) -> Bool { @is_fixed or @margins.drift == 0 }
+
 // Whether a sender whose durations are all `pace` percent of their widths is allowed, and is within
 // tolerance of this clock.
 pub spec fn SenderClock.keeps_up_with(self, pace: Int) -> Bool {
@@ -115,6 +123,11 @@ pub spec fn Margins.allows(self, pace: Int) -> Bool { 100 - @drift <= pace <= 10
 pub proof fn steady_pulse_fits(clock: SenderClock, width: u32, duration: u32, pace: Int) {
   require width > 0, clock.margins.allows(pace), duration * 100 == width * pace
   claim clock.window(width).has(duration) == clock.keeps_up_with(pace)
+}
+
+pub proof fn pulse_in_tolerance_fits(clock: SenderClock, width: u32, duration: u32) {
+  require clock.is_exact(), clock.margins.is_in_tolerance(width, duration)
+  claim clock.window(width).has(duration) and clock.margins.widest_window(width).has(duration)
 }
 
 // Returns the durations that are within tolerance of a width at this clock.
@@ -161,6 +174,7 @@ pub fn SenderClock.set_by(edit self, width: u32, duration: u32) {
 // Moves the estimate toward a pulse that was accepted, but never past the drift that's allowed.
 pub fn SenderClock.follow(edit self, width: u32, duration: u32) {
   require width > 0
+  claim if (old self).is_exact() and (@stands_still() or duration == width) { @is_exact() }
   claim every pace: Int {
     if (old self).keeps_up_with(pace) and duration * 100 == width * pace { @keeps_up_with(pace) }
   }

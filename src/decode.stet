@@ -25,6 +25,9 @@ pub fn Code.decode(self, capture: [u32]) -> List<Reading> {
   claim @misses_no_lead_in(pulses, result, pulses.durations.size)
   claim every reading in result { @begins_validly(pulses, reading) }
 
+  // A frame after a gap that's within tolerance of the code's widths is read, or is ambiguous.
+  claim @misses_no_frame_in_tolerance(pulses, result, pulses.durations.size)
+
   // Nothing after a gap goes unreported, so a damaged frame there gets a fault.
   claim @reports_every_burst(pulses, result, pulses.durations.size)
 
@@ -45,6 +48,7 @@ fn Code.read_all(self, pulses: Pulses) -> List<Reading> {
 
   claim @misses_no_frame(pulses, result, pulses.durations.size)
   claim @misses_no_steady_frame(pulses, result, pulses.durations.size)
+  claim @misses_no_frame_in_tolerance(pulses, result, pulses.durations.size)
   claim @misses_no_lead_in(pulses, result, pulses.durations.size)
   claim every reading in result { @begins_validly(pulses, reading) }
   claim @reports_every_burst(pulses, result, pulses.durations.size)
@@ -57,6 +61,7 @@ fn Code.read_all(self, pulses: Pulses) -> List<Reading> {
     // A frame that begins before `start` has been read, if it's clean and follows a gap.
     invariant @misses_no_frame(pulses, readings, start)
     invariant @misses_no_steady_frame(pulses, readings, start)
+    invariant @misses_no_frame_in_tolerance(pulses, readings, start)
     invariant @misses_no_lead_in(pulses, readings, start)
     invariant @reports_every_burst(pulses, readings, start)
     invariant every messages: List<List<Bool>> {

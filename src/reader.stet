@@ -24,7 +24,8 @@ fn Reader.new(code: Code, pulses: Pulses, start: Size, timing: Timing = :from_wi
     if code.allows_bit_count(sent.size) { code.is_on_course(sent, result.bits, result.place) }
   }
 
-  claim result.is_clean and if timing is :from_widths { result.clock.is_exact() }
+  claim result.is_clean and if timing is not :from_pulse(_) { result.clock.is_exact() }
+  claim if code.keeps_to_widths(timing) { result.clock.stands_still() }
   claim every pace: Int {
     if code.finds_pace(timing, pace) { result.clock.keeps_up_with(pace) }
   }
@@ -78,6 +79,13 @@ fn Reader.read_frame(edit self, code: Code, pulses: Pulses) -> Reason? {
     }
   }
 
+  // So is one that's within tolerance, if the clock stays at the code's widths.
+  claim every sent: List<Bool> {
+    if (old self).is_reading_in_tolerance(code, pulses, sent) and @has_kept_its_clock() {
+      result is none and @bits == sent
+    }
+  }
+
   while not @is_at_end_of_frame(code, pulses) {
     invariant if (old self).is_stuck(code, pulses) { identical(self, old self) }
     invariant every sent: List<Bool> {
@@ -86,11 +94,19 @@ fn Reader.read_frame(edit self, code: Code, pulses: Pulses) -> Reason? {
       }
     }
 
+    invariant every sent: List<Bool> {
+      if (old self).is_reading_in_tolerance(code, pulses, sent) and @has_kept_its_clock() {
+        @is_reading_in_tolerance(code, pulses, sent)
+      }
+    }
+
     proof steady_frame_goes_on(self, code, pulses)
+    proof frame_in_tolerance_goes_on(self, code, pulses)
     if @read_pulse(code, pulses) is some(reason) { return reason }
   }
 
   proof steady_frame_goes_on(self, code, pulses)
+  proof frame_in_tolerance_goes_on(self, code, pulses)
   if code.allows_bit_count(@bits.size) { none } else { :wrong_bit_count }
 }
 
@@ -116,6 +132,9 @@ fn Reader.read_pulse(edit self, code: Code, pulses: Pulses) -> Reason? {
   }
 
   claim if (old self).has_read(code, pulses) { @has_read(code, pulses) }
+  claim if @has_kept_its_clock() {
+    (old self).has_kept_its_clock() and if (old @clock).is_exact() { @clock.is_exact() }
+  }
 
   claim if (old self).is_stuck(code, pulses) { result is some(reason) and reason is not :ambiguous }
 
@@ -123,7 +142,7 @@ fn Reader.read_pulse(edit self, code: Code, pulses: Pulses) -> Reason? {
   claim every meaning: Bool? {
     if (old self).has_read(code, pulses)
         and (old self).move(code, meaning) is some(move)
-        and old @at + 1 < pulses.durations.size
+        and (old self).is_at_whole_pulse(pulses)
         and pulses.is_sharp(old @at)
         and (old @clock).window(move.width).has(pulses.durations[old @at]) {
       result is none and @has_made(move, pulses.durations[old @at], old self)

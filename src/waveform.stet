@@ -267,3 +267,42 @@ spec fn Code.misses_no_steady_frame(self, pulses: Pulses, readings: [Reading], e
     }
   }
 }
+
+// Whether a frame begins at `start` whose pulses are all sharp, and within tolerance of the code's
+// own widths. The capture may end in place of the gap.
+spec fn Code.is_in_tolerance_at(self, pulses: Pulses, start: Int, bits: [Bool]) -> Bool {
+  widths = @waveform(bits)
+  gap_at = start + widths.size - 1
+  @allows_bit_count(bits.size)
+    and 0 <= start
+    and gap_at <= pulses.durations.size
+    and (every at in start..gap_at { pulses.is_sharp(at) })
+    and (gap_at == pulses.durations.size or @is_gap_at(pulses, gap_at))
+    and every offset in 0..widths.size - 1 {
+      @margins.is_in_tolerance(widths[offset], pulses.durations[start + offset])
+    }
+}
+
+spec fn has_ambiguity(readings: [Reading], start: Size) -> Bool {
+  any reading in readings {
+    reading is :fault(fault) and fault.start == start and fault.reason is :ambiguous
+  }
+}
+
+// Whether each such frame that's first or follows a gap, and begins before `end`, has been read or
+// found to be ambiguous.
+spec fn Code.misses_no_frame_in_tolerance(
+  self,
+  pulses: Pulses,
+  readings: [Reading],
+  end: Int,
+) -> Bool {
+  every start in 0..min(end, pulses.durations.size) {
+    every bits: List<Bool> {
+      if (start == 0 or @is_after_gap(pulses, start)) and @is_in_tolerance_at(pulses, start, bits) {
+        has_frame(readings, pulses.index_of(start), bits)
+          or has_ambiguity(readings, pulses.index_of(start))
+      }
+    }
+  }
+}
