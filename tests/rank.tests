@@ -1,7 +1,7 @@
 import pulses { Code, Description, Fit, GapWidths }
 import random
 import ./generated { Message, Recipe, draw_message }
-import ./samples { fob, nec, samples, send, sony }
+import ./samples { fob, nec, rc5, samples, send, sony }
 
 fn ranked(descriptions: [Description], capture: [u32]) -> List<Fit> {
   pulses.rank(descriptions.map(description => Code(description)), capture)
@@ -134,4 +134,17 @@ test "codes that are much alike are ordered by all three measures, and then as g
   keys =
     ranked(alike, capture).map(fit => (-fit.matched, fit.faults, fit.deviation, fit.code_index))
   for at in 1..keys.size { expect keys[at - 1] < keys[at] }
+}
+
+test "a frame whose lead-in was clipped still puts its code first" {
+  expect ranked([rc5(), sony()], [1200, 600, 1200, 600, 600, 600, 1200, 600, 600]) == [
+    Fit { code_index: 1, name: "Sony", matched: 8, frames: 0, faults: 1, deviation: 0.0 },
+    Fit { code_index: 0, name: "RC-5", matched: 0, frames: 0, faults: 1, deviation: 0.0 },
+  ]
+}
+
+test "after a fault, the pulses that are within tolerance of a bit's are matched" {
+  fit = ranked([sony()], [2400, 600, 600, 2000, 1320, 600, 800, 600, 600, 30_000])[0]
+  expect (fit.matched, fit.frames, fit.faults) == (7, 0, 1)
+  expect (fit.deviation - 0.1 / 7.0).abs() < 0.000_001
 }
