@@ -71,6 +71,27 @@ pub fn lead_in_stands_out(description: Description, frame: [u32]) -> Bool {
   false
 }
 
+// Returns the widths that bits have at one level.
+fn bit_widths(description: Description, is_high: Bool) -> List<Int> {
+  match description.scheme {
+    :pulse_width(widths) if is_high => [widths.zero, widths.one]
+    :pulse_width(widths) => [widths.after_zero, widths.after_one]
+    :gap_width(widths) if is_high => [widths.pulse]
+    :gap_width(widths) => [widths.zero, widths.one]
+    :mid_bit(transitions) => [transitions.half_bit, 2 * transitions.half_bit]
+  }
+}
+
+// Returns how far a duration is from the nearest of those widths that it's within tolerance of.
+pub fn deviation_from_bits(description: Description, is_high: Bool, duration: Int) -> F64? {
+  near = bit_widths(description, is_high).filter(width => {
+    is_near(Description { ..description, drift: 0 }, width, duration)
+  })
+
+  nearest = try near.min_by(width => ((duration - width).abs(), -width))
+  (F64(duration) / F64(nearest) - 1.0).abs()
+}
+
 // Returns the longest glitch that's merged by default.
 pub fn glitch_limit(description: Description) -> Int {
   widths = description.lead_in.map(width => Int(width))

@@ -1,6 +1,7 @@
 import pulses { Code, Description, Fit, GapWidths }
-import random
-import ./generated { Message, Recipe, draw_message }
+import random { Rng }
+import ./generated { Message, Recipe, draw_bit_like_lead_in, draw_description, draw_message }
+import ./model
 import ./samples { fob, nec, rc5, samples, send, sony }
 
 fn ranked(descriptions: [Description], capture: [u32]) -> List<Fit> {
@@ -147,4 +148,71 @@ test "after a fault, the pulses that are within tolerance of a bit's are matched
   fit = ranked([sony()], [2400, 600, 600, 2000, 1320, 600, 800, 600, 600, 30_000])[0]
   expect (fit.matched, fit.frames, fit.faults) == (7, 0, 1)
   expect (fit.deviation - 0.1 / 7.0).abs() < 0.000_001
+}
+
+test "wherever a frame has one bad duration, its code comes first" (rest: Message) {
+  for index, description in samples() {
+    frame = send(description, "01100101" + pulses.format_bits(rest))
+    for at in 0..frame.size - 1 {
+      var damaged = copy frame
+      damaged[at] *= 3
+      expect ranked(samples(), damaged)[0].code_index == index
+    }
+  }
+}
+
+// Draws three frames with no glitches. Some are cut short, and some durations are far too long.
+fn draw_damaged(edit rng: Rng, code: Code) -> List<u32> {
+  var capture = List<u32>()
+  for _ in 0..3 {
+    frame = code.encode(draw_message(edit rng))
+    size = if rng.below(2) == 0 { frame.size } else { 2 * rng.below(frame.size / 2) }
+    for width in frame[..size] {
+      percent = match rng.below(8) {
+        0 => 300
+        1 | 2 => 65 + rng.below(71)
+        else => 100
+      }
+
+      capture.push(u32(Int(width) * percent / 100))
+    }
+  }
+
+  capture
+}
+
+test "under any code, each pulse is matched once if it was read, or is passed over and like a bit's" (
+  seed: u64,
+) {
+  var rng = random.new(seed)
+  for _ in 0..50 {
+    for description in [draw_description(edit rng), draw_bit_like_lead_in(edit rng)] {
+      code = Code(description)
+      capture = draw_damaged(edit rng, code)
+      readings = code.decode(capture)
+
+      // Each step overrules the one before, and the first reading of a pulse overrules the rest.
+      var deviations = List.filled_by(capture.size, at => {
+        model.deviation_from_bits(description, at % 2 == 0, capture[at])
+      })
+
+      for reading in readings {
+        if reading is :fault(fault) and fault.index < capture.size {
+          deviations[fault.index] = none
+        }
+      }
+
+      for reading in readings.reversed() {
+        match reading {
+          :frame(frame) => for at in frame.start..frame.end { deviations[at] = frame.deviation }
+          :fault(fault) => for at in fault.start..fault.index { deviations[at] = fault.deviation }
+        }
+      }
+
+      matched = deviations.filter_map(deviation => deviation)
+      fit = ranked([description], capture)[0]
+      expect fit.matched == matched.size
+      expect (fit.deviation * F64(fit.matched) - matched.sum()).abs() < 0.000_001
+    }
+  }
 }
