@@ -27,9 +27,6 @@
 - **Is a lead-in valid if damage made it?** Here it is, so the rest of a broken frame can follow its
   fault as a shorter message, as when Sony loses the low between two ones. `bit_counts` refuses that,
   unless the rest has an allowed size. The alternative is always to wait for a gap.
-- **Should a ranking count the pulses after a fault?** Here it doesn't. So one tripled duration in a
-  capture's only frame puts another sample code first 4 to 11% of the time, and a frame that's two
-  messages at two clocks matches no pulses. The alternative is to count each pulse that's near a width.
 
 ## Rules that must always hold
 1. Clean pulses decode to exactly the bits that I sent, under every code that the package accepts.
@@ -69,4 +66,8 @@
 - A frame of no bits needs a 0 in `bit_counts`. NEC's repeat also needs a code of its own, since its
   lead-in differs.
 - A width is at most 2^27 units, so that the default gap fits in a u32.
+- In a ranking, a pulse that's passed over after a fault is matched if it's within tolerance, with no
+  drift, of a width that bits have at its level. Its deviation is from the nearest such width, or the
+  longer of two that are as near. A blurred one has the nearest duration that its glitches allow.
+- The pulse at a fault is matched only if another reading read it, and no pulse counts twice.
 - Codes that tie in a ranking stay in the order given.

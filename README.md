@@ -42,7 +42,7 @@ If your line rests high, as an infrared receiver's output does, read "high" as "
 | `Code(description)` | Checks a description. It fails with a `BadCode` if, for instance, a duration could mean two things. |
 | `code.encode(bits)` | Returns one frame and the gap after it, so frames can be joined with `+`. It fails if the code doesn't allow that many bits. |
 | `code.decode(capture)` | Returns a `:frame` or a `:fault` for each frame, in order. A frame has its bits, its place in the capture and the sender's clock. A fault has a reason and the index of the duration that caused it. Pulses that could be read as either of two messages are an `:ambiguous` fault. |
-| `rank(codes, capture)` | Returns a `Fit` for each code, best first: by the most pulses matched, then the fewest faults, then the closest widths. Some code is first even if none fits, so look at its `frames`. |
+| `rank(codes, capture)` | Returns a `Fit` for each code, best first: by the most pulses matched, then the fewest faults, then the closest widths. Pulses after a fault are matched if they have a bit's width. Some code is first even if none fits, so look at its `frames`. |
 | `parse_bits(text)`, `format_bits(bits)` | Convert between bits and text such as "1011". |
 
 ## Describing a code
@@ -118,7 +118,8 @@ Drawn codes have any scheme, up to five pulses of lead-in, and a tolerance and a
   to one on every edge. They can make it an `:ambiguous` fault, which one glitch does to fewer than
   one frame in 200, averaged over those codes with their default gaps.
 - Picking up with no gap at a lead-in that isn't clean, and which reason a fault gives.
-- The numbers in a `Fit`, that they put the right code first, and ties settled by width.
+- The numbers in a `Fit`, that they put the right code first even if its frame has a bad duration, and
+  ties settled by width.
 
 All of the tests' signals are synthetic. test/large.stet decodes captures of four million durations,
 each in about half a second or less in an optimized build.

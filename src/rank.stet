@@ -8,8 +8,9 @@ pub data Fit {
   code_index: Size,
   name: Text,
 
-  // How many pulses are in a frame, or were read before a fault. A merged glitch doesn't count, or
-  // a slow code would get credit for all of a fast one's frames.
+  // How many pulses are in a frame, were read before a fault, or were passed over after one and are
+  // within tolerance of a bit's width. A merged glitch doesn't count, or a slow code would get
+  // credit for all of a fast one's frames.
   matched: Size,
   frames: Size,
   faults: Size,
@@ -48,10 +49,13 @@ pub fn rank(codes: [Code], capture: [u32]) -> List<Fit> {
   fits
 }
 
+// Some matched pulses, and the sum of their deviations.
+data Matches { count: Size = 0, total_deviation: F64 = 0.0 }
+
 fn Code.fit(self, code_index: Size, capture: [u32]) -> Fit {
   pulses = @filter.apply(capture)
   readings = @read_all(pulses)
-  var matched = 0, weighted_deviation = 0.0, counted_to = 0
+  var matches = Matches {}, counted_to = 0
   for reading in readings {
     (start, end, deviation) = match reading {
       :frame(frame) => (frame.start, frame.end, frame.deviation)
@@ -60,18 +64,54 @@ fn Code.fit(self, code_index: Size, capture: [u32]) -> Fit {
 
     // A lead-in can begin before the fault that it caused, and its pulses count only once.
     from = max(pulses.count_before(start), counted_to)
+    matches.add_passed_over(self, pulses, counted_to, from)
     counted_to = max(pulses.count_before(end), from)
-    count = counted_to - from
-    matched += count
-    weighted_deviation += deviation * F64(count)
+    matches.add(counted_to - from, deviation)
   }
+
+  matches.add_passed_over(self, pulses, counted_to, pulses.durations.size)
 
   Fit {
     code_index,
     name: @name,
-    matched,
+    matched: matches.count,
     frames: readings.count(reading => reading is :frame(_)),
     faults: readings.count(reading => reading is :fault(_)),
-    deviation: if matched == 0 { 0.0 } else { weighted_deviation / F64(matched) },
+    deviation: if matches.count == 0 { 0.0 } else { matches.total_deviation / F64(matches.count) },
   }
+}
+
+fn Matches.add(edit self, count: Size, deviation: F64) {
+  @count += count
+  @total_deviation += deviation * F64(count)
+}
+
+// Adds the pulses between a fault and the next reading that are like a bit's. The fault's own pulse
+// is left out. A frame is followed at once by the next reading, so it has none to add.
+fn Matches.add_passed_over(edit self, code: Code, pulses: Pulses, fault: Size, next: Size) {
+  require next <= pulses.durations.size
+
+  for at in fault + 1..next {
+    if code.deviation_from_bits(level_at(at), pulses.span(at)) is some(deviation) {
+      @add(1, deviation)
+    }
+  }
+}
+
+// Returns how far a pulse is from the nearest of the bits' widths that it's within tolerance of, as
+// a fraction of that width. Drift doesn't apply, since no clock is being followed.
+fn Code.deviation_from_bits(self, level: Level, span: Window) -> F64? {
+  var nearest: (Int, F64)? = none
+  for place in @alphabet.places() {
+    if place.level != level { continue }
+    for meaning in meanings {
+      move = @alphabet.move(place, meaning) else continue
+      distance = (span.nearest_to(move.width) - move.width).abs()
+      if distance * 100 > Int(move.width) * @margins.tolerance { continue }
+      found = (distance, F64(distance) / F64(move.width))
+      if nearest is not some(best) or found < best { nearest = found }
+    }
+  }
+
+  nearest.map(((_, deviation)) => deviation)
 }

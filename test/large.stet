@@ -35,6 +35,9 @@ fn main() {
   timed("many frames", () => code.decode(frames).count(each => each is :frame(_)) == size / 80)
   timed("ranking", () => pulses.rank([code, code], frames)[0].matched == size)
 
+  clipped: List<u32> = [1000] + jittered[1..]
+  timed("ranking a clipped frame", () => pulses.rank([code], clipped)[0].matched == size + 1)
+
   // Each lead-in breaks the frame before it. The final pulse ends the last one's low.
   lead_ins = repeated([9000, 4500]) + [100_000]
   timed("only lead-ins", () => code.decode(lead_ins).size == size / 2)

@@ -1,4 +1,4 @@
-import pulses { Code, Description, Fit, GapWidths }
+import pulses { Code, Description, Fit, GapWidths, PulseWidths }
 import random { Rng }
 import ./generated { Message, Recipe, draw_bit_like_lead_in, draw_description, draw_message }
 import ./model
@@ -45,13 +45,13 @@ test "a damaged frame counts for more than a stray pulse that another code can r
   var damaged = send(nec(), "01100101")
   damaged[13] = 1000
   fits = ranked([fob(), nec()], [350, 30_000] + damaged)
-  expect fits.map(fit => (fit.code_index, fit.matched, fit.frames)) == [(1, 13, 0), (0, 2, 1)]
+  expect fits.map(fit => (fit.code_index, fit.matched, fit.frames)) == [(1, 18, 0), (0, 3, 1)]
 }
 
 test "of two codes that match as much, the one with fewer faults comes first" {
   // The short gap makes a separate burst of each pulse that isn't a lead-in.
   short_gap = Description { ..sony(), gap: 2000 }
-  fits = ranked([short_gap, sony()], send(sony(), "1") + [600, 3000, 600, 3000, 600])
+  fits = ranked([short_gap, sony()], send(sony(), "1") + [800, 3000, 800, 3000, 800])
   expect fits.map(fit => (fit.code_index, fit.matched, fit.faults)) == [(1, 4, 1), (0, 4, 3)]
 }
 
@@ -112,6 +112,13 @@ test "a fit's numbers are those of the frames that were sent, whole or broken" (
         total_deviation += (F64(frame[at]) / F64(clean[at]) - 1.0).abs() * F64(count) / F64(good)
       }
 
+      // The pulses between a fault and the gap are still within tolerance of their widths.
+      for at in good + 1..frame.size - 1 {
+        if clean[at] == 4500 { continue }  // NEC's lead-in has the only one that's like no bit's.
+        total_deviation += (F64(frame[at]) / F64(clean[at]) - 1.0).abs()
+        matched += 1
+      }
+
       matched += count
       capture += frame
     }
@@ -148,6 +155,18 @@ test "after a fault, the pulses that are within tolerance of a bit's are matched
   fit = ranked([sony()], [2400, 600, 600, 2000, 1320, 600, 800, 600, 600, 30_000])[0]
   expect (fit.matched, fit.frames, fit.faults) == (7, 0, 1)
   expect (fit.deviation - 0.1 / 7.0).abs() < 0.000_001
+}
+
+test "a pulse that's passed over is measured from the nearest width, or the longer of two" {
+  widths = PulseWidths { zero: 600, one: 1200, after_zero: 500, after_one: 600 }
+  description = Description { ..sony(), scheme: :pulse_width(widths) }
+  expect ranked([description], [5000, 548, 5000])[0].deviation == 48.0 / 500.0
+  expect ranked([description], [5000, 550, 5000])[0].deviation == 50.0 / 600.0
+}
+
+test "a blurred pulse that's passed over may have any duration that its glitches allow" {
+  fit = ranked([Description { ..sony(), tolerance: 5 }], [5000, 600, 50, 100, 450])[0]
+  expect (fit.matched, fit.deviation) == (2, 0.0)
 }
 
 test "wherever a frame has one bad duration, its code comes first" (rest: Message) {
