@@ -1,6 +1,9 @@
 // A 0 inside a capture, which is no time at all.
 
-import pulses { Code }
+import pulses { Code, Description, Fault, Frame, Reading }
+import random { Rng }
+import ./generated { draw_description, draw_message }
+import ./model
 import ./samples { bits, sony }
 
 test "a 0 doesn't make a bit of a duration that's out of tolerance" {
@@ -15,4 +18,62 @@ test "a 0 doesn't make a bit of a duration that's out of tolerance" {
 test "a frame with a 0 inside it keeps its place in the capture" {
   expect Code(sony()).decode([2400, 600, 1100, 0, 100, 600, 600]) is [:frame(frame)]
     and (frame.bits, frame.start, frame.end) == (bits("10"), 0, 7)
+}
+
+// Draws a stretch of two frames. Some durations are too long, and some have glitches or zeros
+// first.
+fn draw_capture(edit rng: Rng, description: Description) -> List<u32> {
+  code = Code(description)
+  limit = model.glitch_limit(description)
+  first = code.encode(draw_message(edit rng))
+  var capture = List<u32>()
+  for width in first + code.encode(draw_message(edit rng)) {
+    if rng.below(4) == 0 {
+      for _ in 0..2 { capture.push(u32(rng.below(3) * rng.below(limit))) }
+    }
+
+    capture.push(if rng.below(8) == 0 { width + u32(rng.below(width)) } else { width })
+  }
+
+  capture.truncate(1 + rng.below(capture.size))
+  capture
+}
+
+// Returns a reading as it would be with two more durations before `index`.
+fn moved(reading: Reading, index: Size) -> Reading {
+  match reading {
+    :frame(frame) =>
+      :frame(Frame { ..frame, start: shifted(frame.start, index), end: shifted(frame.end, index) })
+    :fault(fault) => :fault(Fault {
+      ..fault,
+      start: shifted(fault.start, index),
+      index: shifted(fault.index, index),
+    })
+  }
+}
+
+fn shifted(position: Size, index: Size) -> Size {
+  if position < index { position } else { position + 2 }
+}
+
+test "under any code, splitting any duration with a 0 changes nothing but positions" (seed: u64) {
+  var rng = random.new(seed)
+  for _ in 0..10 {
+    description = draw_description(edit rng)
+    code = Code(description)
+    capture = draw_capture(edit rng, description)
+    readings = code.decode(capture)
+    fits = pulses.rank([code], capture)
+    for index, whole in capture {
+      brief = min(whole, u32(1 + rng.below(model.glitch_limit(description))))
+      for before in [0, brief, whole / 2, whole - brief, whole] {
+        split = capture[..index] + [before, 0, whole - before] + capture[index + 1..]
+
+        // A duration is located at its first piece that isn't 0.
+        first_moved = if before == 0 { index } else { index + 1 }
+        expect code.decode(split) == readings.map(reading => moved(reading, first_moved))
+        expect pulses.rank([code], split) == fits
+      }
+    }
+  }
 }
