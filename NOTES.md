@@ -8,9 +8,6 @@
   would close this, and that would refuse RC-5 at a drift of 40. A lead-in of two pulses avoids it.
 - **What if a glitch could belong to either of two bits?** That's an `:ambiguous` fault too, even if
   one reading is closer. It takes glitches on an edge that reach from one width's window to another's.
-- **Is a 0 inside a capture a glitch?** Here it's one that was too brief to measure, so with a brief
-  duration beside it, it blurs an edge. Sony's high of `700, 0, 100` is read as a zero, though 800 is
-  a fault. The alternative is to join a 0's neighbors exactly.
 - **How much of a pulse may be glitches?** Here there's no limit if they're apart, so Sony's
   `121, 120, 121, 120, 121` is one high, and a zero. A smaller `glitch` refuses it.
 - **What ends a frame?** The spec doesn't say. Here it's a long low, the code's `gap`. So a frame
@@ -39,6 +36,7 @@
 7. No capture crashes or hangs my program.
 8. If every duration of my frame is within tolerance of the width that was sent, I get my bits or an
    `:ambiguous` fault.
+9. Splitting a duration with a 0 changes nothing but positions.
 
 ## Other rules that a user would notice
 - Each frame finds its own clock. The estimate starts at the code's widths, and follows an average of
@@ -56,6 +54,8 @@
   blurred, and after an `:ambiguous` fault its whole frame has to be clean.
 - Pulses after a gap that don't begin with the lead-in get one fault. After any fault, nothing more is
   reported until the next valid lead-in or gap.
+- A 0 inside a capture is no time at all. Its neighbors are one duration before glitches are judged,
+  so it blurs no edge. That duration is located at its first piece that isn't 0.
 - Glitches in a row are merged only if together they're shorter than any pulse that could be accepted.
   Longer noise is a fault. Glitches on an edge blur it: the edge may be anywhere among them, and is
   put where the pulses on both sides fit.

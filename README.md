@@ -36,6 +36,7 @@ demo/main.stet goes on to rank three codes against a damaged recording. Build it
 A signal is a list of `u32` durations that alternate between high and low, **starting with a high**.
 Use any unit, as long as the code uses it too. If your capture starts with a low, put a 0 in front.
 If your line rests high, as an infrared receiver's output does, read "high" as "active".
+A 0 inside a capture is no time at all, so its two neighbors are one duration.
 
 | Call | What it does |
 |-|-|
@@ -59,7 +60,7 @@ If your line rests high, as an infrared receiver's output does, read "high" as "
 | `tolerance` | 25 | How many percent a duration may be from its width, either as you gave it or at the sender's current clock. A sender that keeps to your widths may jitter by all of it. Any other's clock is estimated from the same durations, so **if it's off your clock, allow about four times the jitter that you expect.** More jitter can lose its frame, or rarely change its bits. |
 | `drift` | 20 | How many percent the sender's clock may be from your widths. With 0, the clock is fixed. |
 | `gap` | eight bits, or more after a long lead-in | The low that ends a frame. Tolerance and drift apply, so by default 60% of it is enough. |
-| `glitch` | a third of the shortest pulse accepted | The longest duration that's merged into its neighbors. With 0, only zeros are. |
+| `glitch` | a third of the shortest pulse accepted | The longest duration that's merged into its neighbors. With 0, none is. |
 
 A mid-bit code with no lead-in opens with a high of one half bit, since a first bit that starts low
 would otherwise be lost in the quiet. In RC-5 that's the first start bit, so a frame has 13 more.
@@ -70,9 +71,9 @@ and one more bit for that high.
 
 ## What's proved
 These hold for every code that `Code(…)` accepts. Those about a capture are about its pulses once
-glitches are merged. Glitches on an edge *blur* it, and a pulse beside that edge counts as having
-any duration that they allow. A *clean* frame is exactly what `encode` returns. A clean or *steady*
-frame has no blurred edge, and includes its gap.
+zeros and glitches are merged. Glitches on an edge *blur* it, and a pulse beside that edge counts as
+having any duration that they allow. A *clean* frame is exactly what `encode` returns. A clean or
+*steady* frame has no blurred edge, and includes its gap.
 - Any number of frames from `encode`, joined, decode to exactly the bits sent, with no faults.
 - Bits are never made up. Each pulse of a decoded frame is within tolerance, at some allowed clock,
   of the pulse that `encode` sends for those bits.
@@ -112,6 +113,7 @@ Drawn codes have any scheme, up to five pulses of lead-in, and a tolerance and a
 - That the tolerance is applied at the sender's current clock or the code's own, and not just at some
   allowed one.
 - Merging glitches, how far they blur an edge, and mapping positions back to the capture.
+- That splitting a duration with a 0 changes nothing but positions, in readings and in rankings.
 - How a capture's ends are read, including that any last frame is read without its gap.
 - A frame's `end`, and that a damaged capture's readings are in order, with none repeated.
 - That glitches don't change a frame's bits, under drawn codes at any allowed clock, from one glitch

@@ -52,13 +52,27 @@ pub fn GlitchFilter.apply(self, capture: [u32]) -> Pulses {
       and every at in 0..capture.size + 1 { result.index_of(at) == at }
   }
 
+  if not capture.has(0) { return @merge(capture) }
+
+  // A 0 is no time at all, so its neighbors are one duration before glitches are judged.
+  var joined = Pulses { durations: [], indexes: [], capture_size: capture.size }
+  for index, duration in capture { joined.add(level_at(index), duration, index) }
+
+  var pulses = @merge(joined.durations)
+  for edit index in pulses.indexes { index = joined.index_of(index) }
+  pulses.capture_size = capture.size
+  pulses
+}
+
+// Merges the glitches of a capture that has no zeros.
+fn GlitchFilter.merge(self, capture: [u32]) -> Pulses {
   // A low at either end went on for longer than was recorded, so it's never a glitch.
-  last = capture.find_last_where(duration => duration > 0) else -1
+  last = capture.size - 1
   ends_low = last > 0 and level_at(last) is :low
   measured = capture[..if ends_low { last } else { last + 1 }]
 
   var pulses = Pulses { durations: [], indexes: [], capture_size: capture.size }
-  var at = first_high(measured)
+  var at = 0
   while at < measured.size {
     invariant if every duration in capture { duration > @glitch } {
       pulses.durations == capture[..at]
@@ -81,18 +95,6 @@ pub fn GlitchFilter.apply(self, capture: [u32]) -> Pulses {
   if ends_low { pulses.add(:low, capture[last], last) } else { pulses.end_in_quiet(@shortest_gap) }
 
   pulses
-}
-
-// Returns where the first high that isn't 0 is, or else the capture's size.
-fn first_high(capture: [u32]) -> Size {
-  claim result <= capture.size
-  claim if capture.first() != 0 { result == 0 }
-
-  for at in 0..capture.size by 2 {
-    if capture[at] > 0 { return at }
-  }
-
-  capture.size
 }
 
 // Returns where a pulse begins in the capture. Past the last pulse, that's the capture's size.

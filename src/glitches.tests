@@ -15,6 +15,12 @@ test "a bouncing edge is shared out by level" {
 
 test "a duration of zero joins its neighbors" { expect merged([200, 0, 300, 900]) == [500, 900] }
 
+test "a 0 blurs no edge, and glitches are judged once its neighbors are joined" {
+  expect spans([500, 0, 50, 850, 400]) == [(550, 550), (850, 850), (400, 400)]
+  expect merged([500, 60, 0, 40, 500]) == [1100]
+  expect merged([500, 60, 0, 41, 500]) == [500, 101, 500]
+}
+
 test "noise as long as a pulse is left alone" {
   expect merged([500, 100, 99, 100, 500]) == [1299]
   expect merged([500, 100, 100, 100, 500]) == [500, 100, 100, 100, 500]
@@ -77,7 +83,7 @@ test "wherever one glitch falls, each pulse's real duration is at an end of its 
   clean: List<u32> = [500, 900, 400]
   for index, width in clean {
     for glitch in [u32(1), 50, 100] {
-      for before in 0..=width - glitch {
+      for before in 1..width - glitch {
         cut: List<u32> = [before, glitch, width - glitch - before]
         found = spans([1, 9000] + clean[..index] + cut + clean[index + 1..] + [9000])
         expect found.size == clean.size + 1

@@ -47,6 +47,11 @@ fn main() {
     code.decode(bouncing) is [:frame(frame)] and frame.bits == bits[..size / 6 - 1]
   })
 
+  split = jittered[..size / 3 / 2 * 2 + 1].flat_map(duration => [20, 0, duration - 20])
+  timed("a 0 in every pulse", () => {
+    code.decode(split) is [:frame(frame)] and frame.bits == bits[..size / 6 - 1]
+  })
+
   glitches = repeated([10])
   timed("only glitches", () => code.decode(glitches) is [:fault(_)])
 

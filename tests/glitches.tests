@@ -18,6 +18,9 @@ fn with_glitch_at(capture: [u32], index: Size, offset: Int, glitch: Int) -> List
   capture[..index] + pieces + capture[index + 1..]
 }
 
+// Draws how far a glitch is from an edge that it blurs. At 0 it would only move that edge.
+fn draw_sliver(edit rng: Rng, limit: Int) -> Int { 1 + rng.below(limit - 1) }
+
 test "a glitch anywhere in a frame doesn't change its bits" {
   for description in samples() {
     clean = send(description, "1100101")
@@ -185,7 +188,7 @@ test "under any code at a fixed clock, one glitch is merged unless other bits ex
 
     // The glitch is as long as may be, and so near an edge that the sliver between is one too.
     for at in 0..clean.size - 1 {
-      for sliver in [0, rng.below(limit), limit - 1] {
+      for sliver in [1, draw_sliver(edit rng, limit), limit - 1] {
         burst = limit + sliver
         early = with_glitch_at(clean, at, clean[at] - burst, limit)
         late = with_glitch_at(clean, at + 1, sliver, limit)
@@ -221,9 +224,13 @@ fn try_single_glitches(seed: u64, codes: Int) -> F64 {
 
     limit = model.glitch_limit(description)
     for index, width in steady {
-      glitch = if rng.below(2) == 0 { limit } else { 1 + rng.below(limit) }
+      glitch = if rng.below(2) == 0 { limit } else { 1 + draw_sliver(edit rng, limit) }
       room = width - glitch
-      for offset in [rng.below(limit), rng.below(room + 1), room - rng.below(limit)] {
+      for offset in [
+        draw_sliver(edit rng, limit),
+        1 + rng.below(room - 1),
+        room - draw_sliver(edit rng, limit),
+      ] {
         total += 1
         is_all_noise = max(offset, room - offset) <= limit
         match code.decode(lull + with_glitch_at(steady, index, offset, glitch)) {
@@ -257,7 +264,12 @@ fn with_bounces(take capture: List<u32>, limit: Int, edit rng: Rng) -> List<u32>
   odds = 1 + rng.below(3)
   for index in reverse 0..capture.size {
     if rng.below(odds) == 0 {
-      capture = with_glitch_at(capture, index, rng.below(limit), 1 + rng.below(limit))
+      capture = with_glitch_at(
+        capture,
+        index,
+        draw_sliver(edit rng, limit),
+        1 + draw_sliver(edit rng, limit),
+      )
     }
   }
 
@@ -302,7 +314,7 @@ test "a sliding clock is followed through a bounce on every edge" (seed: u64, sl
     for index, width in clean {
       slide = 300 * index / clean.size
       duration = u32(Int(width) * (if slows { 1000 + slide } else { 1000 - slide }) / 1000)
-      capture += with_glitch_at([duration], 0, rng.below(40), 1 + rng.below(40))
+      capture += with_glitch_at([duration], 0, draw_sliver(edit rng, 40), 1 + rng.below(40))
     }
 
     [:frame(frame)] = Code(description).decode(capture) else panic("expected a frame")
@@ -314,7 +326,10 @@ test "a sliding clock is followed through a bounce on every edge" (seed: u64, sl
 test "a lead-in with no gap before it is found through a glitch on either edge" {
   description = Description { ..nec(), tolerance: 1 }
   slow = send(description, "010").map(width => width * 11 / 10)
-  capture = send(description, "111")[..6] + with_glitch(slow, each(0, 1), each(0, 1, 99, 100), 140)
+  index = each(0, 1)
+  room = Int(slow[index]) - 140
+  offset = each(1, room / 100, room * 99 / 100, room - 1)
+  capture = send(description, "111")[..6] + with_glitch_at(slow, index, offset, 140)
   expect Code(description).decode(capture) is [:fault(_), :frame(frame)]
     and frame.bits == [false, true, false]
 }

@@ -4,7 +4,7 @@ import pulses { Code, Description, Fault, Frame, Reading }
 import random { Rng }
 import ./generated { draw_description, draw_message }
 import ./model
-import ./samples { bits, sony }
+import ./samples { bits, receive, sony }
 
 test "a 0 doesn't make a bit of a duration that's out of tolerance" {
   high: List<u32> = each([700, 0, 100], [100, 0, 700])
@@ -18,6 +18,13 @@ test "a 0 doesn't make a bit of a duration that's out of tolerance" {
 test "a frame with a 0 inside it keeps its place in the capture" {
   expect Code(sony()).decode([2400, 600, 1100, 0, 100, 600, 600]) is [:frame(frame)]
     and (frame.bits, frame.start, frame.end) == (bits("10"), 0, 7)
+}
+
+test "a brief duration that only a 0 parts from a pulse is part of that pulse" {
+  description = Description { ..sony(), tolerance: 10 }
+  expect receive(description, [2400, 600, 600, 0, 60, 540, 1200]) == "01"
+  expect receive(description, [2400, 600, 600, 0, 61, 539, 1200]) == "misfit at 2"
+  expect receive(description, [2400, 600, 539, 61, 0, 600, 1200]) == "misfit at 2"
 }
 
 // Draws a stretch of two frames. Some durations are too long, and some have glitches or zeros
