@@ -1,29 +1,11 @@
 # Notes
 
 ## Open questions about the spec
-- **What if the same pulses could be two messages?** Rule 5 can't hold for both. If `drift` lets one
-  first width reach another, as 500 reaches 600 with no lead-in, zeros at one clock can be ones at
-  another. Here that's an `:ambiguous` fault. But pulses that are exactly clean are read as that
-  message, by rule 1, even if a sender at another clock meant the other. Only refusing such codes
-  would close this, and that would refuse RC-5 at a drift of 40. A lead-in of two pulses avoids it.
-- **What if a glitch could belong to either of two bits?** That's an `:ambiguous` fault too, even if
-  one reading is closer. It takes glitches on an edge that reach from one width's window to another's.
-- **How much of a pulse may be glitches?** Here there's no limit if they're apart, so Sony's
-  `121, 120, 121, 120, 121` is one high, and a zero. A smaller `glitch` refuses it.
-- **What ends a frame?** The spec doesn't say. Here it's a long low, the code's `gap`. So a frame
-  that runs straight into the next lead-in is a fault, and the next frame is read.
-- **Is the end of a capture the end of a frame?** Most recorders stop at the last falling edge, so a
-  capture that ends on a high, even a glitch, is taken to be followed by quiet. One that ends on a
-  low shorter than the gap is cut off. The line is also taken to be quiet before a capture. Only
-  `bit_counts` can catch a capture that was cut during a high, or a dropout as long as a gap.
-- **Where does decoding pick up if a code has no lead-in,** or has one that its own bits could
-  spell? After the next gap, since anywhere sooner would be a guess. Pulses are judged one at a time
-  and at any clock, so with no gap before them these are missed too: a lead-in of bits' widths in an
-  order that no bits have, Sony's at 75% of its width, and a frame of no bits whose gap replaces its
-  lead-in's last low.
-- **Is a lead-in valid if damage made it?** Here it is, so the rest of a broken frame can follow its
-  fault as a shorter message, as when Sony loses the low between two ones. `bit_counts` refuses that,
-  unless the rest has an allowed size. The alternative is always to wait for a gap.
+- **Should a glitch be `:ambiguous` if it fits two bits only at the fixed clock?** Here it is, as at
+  any other clock that's tried, even if one of those readings would break later. So a sender that's
+  off the clock loses more frames to glitches. With one on an edge, the sample codes lose about 3
+  frames in 1,000 across the drift, where they'd lose fewer than 1 without that clock. Ignoring it
+  would let a glitch change the bits of a frame that's within tolerance.
 
 ## Rules that must always hold
 1. Clean pulses decode to exactly the bits that I sent, under every code that the package accepts.
@@ -47,11 +29,23 @@
 - Last, it's tried at a clock that's fixed at the code's widths, as is a lead-in with no gap before
   it. So a sudden change of clock is a fault only if it leaves their tolerance. If no other clock
   reads the frame, its `clock` is 1.
+- Pulses that are two messages at two of those clocks are an `:ambiguous` fault, and a code that
+  allows this isn't refused. Exactly clean pulses are read as they are, whatever a sender at another
+  clock meant by them, so there rule 1 outranks rule 5.
+- A sender that's off the code's clock is promised only a quarter of `tolerance` in jitter.
 - If no clock reads a frame, the fault is from the one that got furthest, or the first that did.
+- A gap ends a frame. One that runs straight into the next lead-in is a fault, and the next is read.
+- The line is taken to be quiet before a capture, and after one that ends on a high, even a glitch.
+  One that ends on a low shorter than the gap is cut off. Only `bit_counts` can catch a capture that
+  was cut during a high, or a dropout as long as a gap.
 - With no gap before it, a lead-in is valid only if one of its pulses couldn't be among the code's
   bits at any allowed clock. Of two valid ones that overlap, the first is taken, and the second only
   if that frame breaks. If the second could be the first one's end and its bits, it mustn't be
   blurred, and after an `:ambiguous` fault its whole frame has to be clean.
+- Any other lead-in counts only after a gap, which is also where a code with none picks up. That
+  includes a lead-in of bits' widths in an order that no bits have, Sony's at 75% of its width, and a
+  frame of no bits whose gap replaces its lead-in's last low.
+- A lead-in is valid even if damage made it, so the rest of a broken frame can be a shorter message.
 - Pulses after a gap that don't begin with the lead-in get one fault. After any fault, nothing more is
   reported until the next valid lead-in or gap.
 - A 0 inside a capture is no time at all. Its neighbors are one duration before glitches are judged,
@@ -59,6 +53,8 @@
 - Glitches in a row are merged only if together they're shorter than any pulse that could be accepted.
   Longer noise is a fault. Glitches on an edge blur it: the edge may be anywhere among them, and is
   put where the pulses on both sides fit.
+- There's no limit on how much of a pulse may be glitches, if they're apart.
+- A glitch that fits two bits is an `:ambiguous` fault, even if one reading is closer.
 - A blurred low that could be a gap, or any low inside a frame, is an `:ambiguous` fault.
 - A low at either end of a capture is never a glitch, and zeros at its end are ignored.
 - A gap-width lead-in that ends on a high serves as the pulse before the first bit. A pulse-width

@@ -69,6 +69,17 @@ Every frame has to end with a gap, or with the end of the capture. Some key fobs
 only a short high and a long low in between. Describe those with no lead-in, that low as the `gap`,
 and one more bit for that high.
 
+## Damage can make a lead-in
+After a fault, decoding picks up at any valid lead-in, even one that damage made. If Sony loses a low
+beside a one, the two highs join into a lead-in, and the rest of the frame is read as a message. With
+`bit_counts: [12, 15, 20]`, **one lost low turns about 8% of 20-bit Sony frames into a fault and a
+shorter message.** With no `bit_counts`, it's about 70%.
+
+Such a frame has no gap before it. To spot one, look for a frame that comes right after a fault, and
+whose `capture[frame.start - 1]` is too short for a gap. By default that's less than 60% of `gap`, or
+8640 for Sony. If a glitch or a 0 has split that low, add up its pieces first. A real frame that
+interrupted another looks the same.
+
 ## What's proved
 These hold for every code that `Code(…)` accepts. Those about a capture are about its pulses once
 zeros and glitches are merged. Glitches on an edge *blur* it, and a pulse beside that edge counts as

@@ -12,6 +12,38 @@ test "a frame that's interrupted by the next one's lead-in doesn't cost that fra
   expect receive(tag(), send(tag(), "111")[..4] + send(tag(), "010")) == "misfit at 4, 010"
 }
 
+// Sends 20-bit Sony frames that lose each low in turn, between each pair of bits. Returns the share
+// that give a shorter message, which has to be one that README.md says how to spot.
+fn try_lost_lows(bit_counts: [Size]) -> F64 {
+  code = Code(Description { ..sony(), bit_counts })
+  var shortened = 0
+  for before in 0..19 {
+    rest = 18 - before
+    for pair in ["00", "01", "10", "11"] {
+      clean = send(sony(), "0".repeat(before) + pair + "0".repeat(rest))
+      at = 2 + 2 * before
+      capture = clean[..at] + [u32(clean[at..at + 3].sum())] + clean[at + 3..]
+      match code.decode(capture) {
+        [:fault(_)] => expect pair == "00" or rest == 0
+        [:fault(_), :fault(second)] =>
+          expect second.reason == :wrong_bit_count and not code.allows_bit_count(rest)
+        [:fault(_), :frame(frame)] => {
+          expect frame.bits.size == rest and capture[frame.start - 1] < 8640
+          shortened += 1
+        }
+        else => panic("expected a fault first")
+      }
+    }
+  }
+
+  F64(shortened) / (19.0 * 4.0)
+}
+
+test "a lost low can make a lead-in, and so a shorter message with no gap before it" {
+  expect try_lost_lows([12, 15, 20]).to_fixed(2) == "0.08"
+  expect try_lost_lows([]).to_fixed(2) == "0.71"
+}
+
 test "a lead-in is found after noise, with no gap before it" {
   expect receive(nec(), [700, 300, 9000, 900, 200, 400] + send(nec(), "10"))
     == "no lead-in at 0, 10"
