@@ -3,6 +3,7 @@ import random { Rng }
 import ./generated { Message, draw_bit_like_lead_in, draw_description, draw_message }
 import ./model
 import ./samples { nec, receive, samples, send, sony }
+import ./tolerance { shaken }
 
 // A blip and then quiet. Without it, a glitch at the very start of a frame would be the low that
 // its capture begins with.
@@ -295,6 +296,22 @@ test "under any code, jitter, drift and many glitches together never change a bi
       [:frame(frame)] => expect frame.bits == message
       [:fault(fault)] => expect fault.reason == :ambiguous
       else => panic("expected one reading")
+    }
+  }
+}
+
+test "under any code, glitches never change a bit of a frame that's within tolerance" (seed: u64) {
+  var rng = random.new(seed)
+  for _ in 0..30 {
+    for description in samples() + [draw_description(edit rng)] {
+      message = draw_message(edit rng)
+      sent = shaken(description, message, edit rng)
+      capture = lull + with_bounces(sent, model.glitch_limit(description), edit rng)
+      match Code(description).decode(capture) {
+        [:frame(frame)] => expect frame.bits == message
+        [:fault(fault)] => expect fault.reason == :ambiguous
+        else => panic("expected one reading")
+      }
     }
   }
 }

@@ -32,7 +32,7 @@ test "a lead-in that's within tolerance is found with no gap before it" {
 }
 
 // Puts each duration anywhere within tolerance of its width, and half of them at a limit.
-fn shaken(description: Description, message: [Bool], edit rng: Rng) -> List<u32> {
+pub fn shaken(description: Description, message: [Bool], edit rng: Rng) -> List<u32> {
   Code(description).encode(message).map(width => {
     most = Int(width) * description.tolerance / 100
     u32(Int(width) + (rng.below(4 * most + 1) - 2 * most).clamp(-most, most))
