@@ -47,7 +47,6 @@ proof fn step_in_tolerance(reader: Reader, code: Code, pulses: Pulses, sent: [Bo
   spec meaning = code.meaning_sent(sent, reader.bits.size, offset, reader.place)
   if offset + 1 < code.waveform(sent).size and reader.move(code, meaning) is some(move) {
     prove code.margins.is_in_tolerance(move.width, pulses.durations[reader.start + offset])
-    clock.pulse_in_tolerance_fits(reader.clock, move.width, pulses.durations[reader.at])
   }
 }
 

@@ -50,6 +50,8 @@ fn Code.read_at(self, pulses: Pulses, start: Size) -> Attempt {
 
   // The code's own clock may have read a frame and still be the wrong one, so the rest are tried.
   timings = @other_timings(pulses, start)
+
+  // A steady frame's first pulse sets just one clock, which is its sender's.
   prove every sent: List<Bool> {
     every pace: Int {
       if @is_plainly_steady_at(pulses, start, sent, pace) {

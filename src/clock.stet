@@ -125,11 +125,6 @@ pub proof fn steady_pulse_fits(clock: SenderClock, width: u32, duration: u32, pa
   claim clock.window(width).has(duration) == clock.keeps_up_with(pace)
 }
 
-pub proof fn pulse_in_tolerance_fits(clock: SenderClock, width: u32, duration: u32) {
-  require clock.is_exact(), clock.margins.is_in_tolerance(width, duration)
-  claim clock.window(width).has(duration) and clock.margins.widest_window(width).has(duration)
-}
-
 // Returns the durations that are within tolerance of a width at this clock.
 pub fn SenderClock.window(self, width: u32) -> Window {
   claim every duration: u32 {
