@@ -1,11 +1,11 @@
 # Notes
 
 ## Open questions about the spec
-- **Should a glitch be `:ambiguous` if it fits two bits only at the fixed clock?** Here it is, as at
-  any other clock that's tried, even if one of those readings would break later. So a sender that's
-  off the clock loses more frames to glitches. With one on an edge, the sample codes lose about 3
-  frames in 1,000 across the drift, where they'd lose fewer than 1 without that clock. Ignoring it
-  would let a glitch change the bits of a frame that's within tolerance.
+- **May one code's fault hold up the other codes' readings for longer than a gap?** A fault gives the
+  length of the pulse that didn't fit, so it waits for that pulse to end under its own code. If a much
+  faster code's frames are only glitches to that code, the pulse goes on through them and their gaps.
+  A receiver can't then be prompt, in order and true to each code at once. Here it keeps the last two:
+  later readings wait, and take memory, until that pulse ends. A fault that's dropped holds up nothing.
 
 ## Rules that must always hold
 1. Clean pulses decode to exactly the bits that I sent, under every code that the package accepts.
@@ -19,6 +19,15 @@
 8. If every duration of my frame is within tolerance of the width that was sent, I get my bits or an
    `:ambiguous` fault.
 9. Splitting a duration with a 0 changes nothing but positions.
+10. However I cut a signal into pieces, a receiver gives me the same readings.
+11. With one code, they're what decoding the whole capture gives, except for where frames end. With
+    several, each code reads the signal as it would alone, and rules 1 to 8 are about that reading.
+12. No pulse is in two of the frames that a receiver gives me.
+13. A receiver returns readings in order of their starts, and never while later durations could change
+    them. Once a low with no glitch in it is a gap under every code, I have every reading that began
+    before it, except a fault that's located at that low and any reading after that fault.
+14. A receiver's memory grows only with a frame that's still being read, and its time is in proportion
+    to the signal.
 
 ## Other rules that a user would notice
 - Each frame finds its own clock. The estimate starts at the code's widths, and follows an average of
@@ -54,7 +63,8 @@
   Longer noise is a fault. Glitches on an edge blur it: the edge may be anywhere among them, and is
   put where the pulses on both sides fit.
 - There's no limit on how much of a pulse may be glitches, if they're apart.
-- A glitch that fits two bits is an `:ambiguous` fault, even if one reading is closer.
+- A glitch that fits two bits is an `:ambiguous` fault, even if one reading is closer. That holds at
+  any clock that's tried, including the fixed one, and even if one of those readings would break later.
 - A blurred low that could be a gap, or any low inside a frame, is an `:ambiguous` fault.
 - A low at either end of a capture is never a glitch, and zeros at its end are ignored.
 - A gap-width lead-in that ends on a high serves as the pulse before the first bit. A pulse-width
@@ -67,3 +77,15 @@
   longer of two that are as near. A blurred one has the nearest duration that its glitches allow.
 - The pulse at a fault is matched only if another reading read it, and no pulse counts twice.
 - Codes that tie in a ranking stay in the order given.
+- A low that I say has lasted so long is counted from the last high that isn't 0, even if that's a
+  glitch. If zeros split that low, it's their sum that counts as at least what I said. It's located at
+  its first piece that isn't 0, or where a low was due when I said so, if that's sooner.
+- If a signal ends on a glitch after a low that's too short for a gap, a receiver's last frame has no
+  gap, so it ends at the signal's end.
+- Between codes, a frame is exactly clean if each pulse before its gap has just its width once glitches
+  are merged, and no edge is blurred. The gap may have any length, or be missing.
+- Only readings of different codes drop, displace or join each other. A code's `:ambiguous` fault and
+  its own next frame may overlap, and are joined only if other codes' frames link them.
+- A reading that a step removes still counts in that step and those before it. So a frame that's
+  displaced has already dropped the faults that begin inside it.
+- A code that's given to a receiver twice is two codes, so all of its frames are `:ambiguous`.
