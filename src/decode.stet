@@ -117,27 +117,41 @@ fn Code.next_start(self, pulses: Pulses, start: Size, broken: Size, reason: Reas
 
   // The next frame may have begun long before this one broke, if its pulses passed for this one's.
   for at in start + 1..pulses.durations.size {
-    if level_at(at) is :low { continue }
-    if at > broken and @is_gap_at(pulses, at - 1) { return at }
-
-    // The end of the broken frame's lead-in and its first bits could pass for another lead-in,
-    // given the leeway of a blurred edge. If that frame is only ambiguous, it may be just as it was
-    // sent, so nothing less than a clean frame outweighs it.
-    could_be_same_frame = at - start < @lead_in_size
-      and reason is not :no_lead_in(_)
-      and not @has_pulse_unlike_bits(pulses, start + @lead_in_size, at + @lead_in_size)
-
-    if could_be_same_frame {
-      if not pulses.are_sharp(at, @lead_in_size) { continue }
-      if reason is :ambiguous and not @attempt(pulses, at, :from_widths).is_clean_frame() {
-        continue
-      }
-    }
-
-    if @has_lead_in_at(pulses, at) { return at }
+    if level_at(at) is :high and @picks_up_at(pulses, at, start, broken, reason) { return at }
   }
 
   pulses.durations.size
+}
+
+// Returns true if a reading begins at this high, given that none has since the broken frame did.
+// That frame's positions are negative if its pulses have been forgotten.
+fn Code.picks_up_at(
+  self,
+  pulses: Pulses,
+  at: Size,
+  start: Int,
+  broken: Int,
+  reason: Reason,
+) -> Bool {
+  proved require 0 < at < pulses.durations.size and at % 2 == 0
+
+  if at > broken and @is_gap_at(pulses, at - 1) { return true }
+
+  // The end of the broken frame's lead-in and its first bits could pass for another lead-in, given
+  // the leeway of a blurred edge. If that frame is only ambiguous, it may be just as it was sent,
+  // so nothing less than a clean frame outweighs it.
+  could_be_same_frame = at - @lead_in_size < start
+    and reason is not :no_lead_in(_)
+    and not @has_pulse_unlike_bits(pulses, start + @lead_in_size, at + @lead_in_size)
+
+  if could_be_same_frame {
+    if not pulses.are_sharp(at, @lead_in_size) { return false }
+    if reason is :ambiguous and not @attempt(pulses, at, :from_widths).is_clean_frame() {
+      return false
+    }
+  }
+
+  @has_lead_in_at(pulses, at)
 }
 
 // With no gap before it, a lead-in counts only if it has a pulse that can't be part of a frame's
