@@ -97,6 +97,98 @@ fn GlitchFilter.merge(self, capture: [u32]) -> Pulses {
   pulses
 }
 
+// A duration, with any that zeros have joined to it, and where it begins in the signal.
+data Stretch { duration: u32, index: Size }
+
+// Merges glitches as `apply` does, in a signal that's still arriving. Only the last of its pulses
+// can still change. Their capture is the part of the signal that has been merged, so no pulse
+// that's yet to come begins inside it.
+pub type LiveFilter {
+  filter: GlitchFilter,
+  pub readonly pulses: Pulses,
+
+  // This is left out of the pulses for as long as it could be a glitch.
+  latest: Stretch? = none,
+
+  // The glitches in a row before that, and their total. Once they're noise, they aren't held here.
+  burst: List<Stretch> = [],
+  burst_total: u32 = 0,
+}
+
+pub fn LiveFilter.new(filter: GlitchFilter) -> LiveFilter {
+  LiveFilter { filter, pulses: Pulses { durations: [], indexes: [], capture_size: 0 } }
+}
+
+// Adds time to the signal, at the level that this index has.
+pub fn LiveFilter.add(edit self, duration: u32, index: Size) {
+  if duration == 0 or (@latest is none and level_at(index) is :low) { return }
+
+  var before = @latest else Stretch { duration: 0, index }
+  if level_at(before.index) != level_at(index) {
+    if before.duration <= @filter.glitch { @add_glitch(before) }
+    before = Stretch { duration: 0, index }
+  }
+
+  joined = Stretch { ..before, duration: before.duration.saturating_add(duration) }
+  @latest = joined
+  if joined.duration <= @filter.glitch { return }
+
+  @end_burst()
+  @pulses.add_stretch(
+    if before.duration <= @filter.glitch { joined } else { Stretch { duration, index } }
+  )
+  @pulses.capture_size = index + 1
+}
+
+// Reads the end of a signal of this size as a capture's.
+pub fn LiveFilter.finish(edit self, size: Size) {
+  if @latest is some(last) {
+    is_held = last.duration <= @filter.glitch
+    if level_at(last.index) is :low {
+      @end_burst()
+      if is_held { @pulses.add_stretch(last) }
+    } else {
+      if is_held { @add_glitch(last) }
+      @end_burst()
+      @pulses.end_in_quiet(@filter.shortest_gap)
+    }
+  }
+
+  @pulses.capture_size = size
+}
+
+// Drops the first pulses, so that the positions of the rest go down by `count`.
+pub fn LiveFilter.forget(edit self, count: Size) {
+  require count % 2 == 0, count < @pulses.durations.size
+
+  // These are new lists, so that a long frame's memory is given back.
+  @pulses = Pulses {
+    durations: copy @pulses.durations[count..],
+    indexes: copy @pulses.indexes[count..],
+    capture_size: @pulses.capture_size,
+    blurs: copy @pulses.blurs[min(count, @pulses.blurs.size)..],
+  }
+}
+
+fn LiveFilter.add_glitch(edit self, glitch: Stretch) {
+  @burst.push(glitch)
+  @burst_total = @burst_total.saturating_add(glitch.duration)
+  if @burst_total < @filter.shortest_pulse { return }
+
+  for noise in @burst { @pulses.add_stretch(noise) }
+  @pulses.capture_size = glitch.index + 1
+  @burst.clear()
+}
+
+fn LiveFilter.end_burst(edit self) {
+  if @burst.first() is some(first) {
+    @pulses.add_burst(@burst.map(glitch => glitch.duration), first.index)
+    @burst.clear()
+  }
+
+  @burst_total = 0
+}
+
 // Returns where a pulse begins in the capture. Past the last pulse, that's the capture's size.
 pub fn Pulses.index_of(self, position: Int) -> Size {
   require position >= 0
@@ -177,6 +269,10 @@ fn Pulses.end_in_quiet(edit self, shortest_gap: Int) {
     @durations.truncate(last)
     @indexes.truncate(last)
   }
+}
+
+fn Pulses.add_stretch(edit self, stretch: Stretch) {
+  @add(level_at(stretch.index), stretch.duration, stretch.index)
 }
 
 fn Pulses.add(edit self, level: Level, duration: u32, index: Size) {

@@ -1,3 +1,5 @@
+import random { Rng }
+
 const filter = GlitchFilter { glitch: 100, shortest_pulse: 300, shortest_gap: 5000 }
 
 fn merged(capture: [u32]) -> List<u32> { filter.apply(capture).durations }
@@ -91,6 +93,53 @@ test "wherever one glitch falls, each pulse's real duration is at an end of its 
           expect clean[at] == if at == index { longest } else { shortest }
         }
       }
+    }
+  }
+}
+
+const edge_cases: [u32] = [0, 0, 1, 50, 99, 100, 101, 300, 4990, 5000, 0xffff_ffff]
+
+fn draw_signal(edit rng: Rng) -> List<u32> {
+  size = rng.below(24)
+  List.filled_by(size, _ => edge_cases[rng.below(edge_cases.size)])
+}
+
+// Returns all that a reader can learn of these pulses.
+fn described(pulses: Pulses, from: Size, to: Int) -> List<(Size, u32, Blur, Blur)> {
+  List.filled_by(max(to - from, 0), offset => {
+    at = from + offset
+    (pulses.index_of(at), pulses.durations[at], pulses.edge(at), pulses.edge(at + 1))
+  })
+}
+
+test "a live filter ends with the pulses of the whole capture" (seed: u64) {
+  var rng = random.new(seed)
+  for _ in 0..300 {
+    signal = draw_signal(edit rng)
+    var live = LiveFilter(filter)
+    for index, duration in signal { live.add(duration, index) }
+    live.finish(signal.size)
+    expect live.pulses == filter.apply(signal)
+  }
+}
+
+test "only a live filter's last pulse changes, whatever it has forgotten" (seed: u64) {
+  var rng = random.new(seed)
+  for _ in 0..100 {
+    signal = draw_signal(edit rng)
+    whole = filter.apply(signal)
+    var live = LiveFilter(filter), forgotten = 0
+    for index, duration in signal {
+      live.add(duration, index)
+      if live.pulses.durations.size > 2 and rng.below(3) == 0 {
+        live.forget(2)
+        forgotten += 2
+      }
+
+      size = live.pulses.durations.size
+      expect described(live.pulses, 0, size - 1)
+        == described(whole, forgotten, forgotten + size - 1)
+      expect live.pulses.index_of(size) <= whole.index_of(forgotten + size)
     }
   }
 }
