@@ -7,10 +7,11 @@
 pub module
 
 part src/code, src/encode, src/readings, src/reader, src/edges, src/attempts, src/decode
-part src/rank, src/text, src/waveform, proofs/reading, proofs/clean, proofs/steady, proofs/tolerance
+part src/rank, src/listener, src/text, src/waveform
+part proofs/reading, proofs/clean, proofs/steady, proofs/tolerance
 
 import ./src/clock { Margins, SenderClock }
-import ./src/glitches { Blur, GlitchFilter, Pulses }
+import ./src/glitches { Blur, GlitchFilter, LiveFilter, Pulses }
 import ./src/symbols { Alphabet, Move, Place, Symbol, level_at, meanings }
 
 pub type Level = symbols.Level

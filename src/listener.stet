@@ -1,0 +1,181 @@
+// Reads a signal that's still arriving under one code. It takes the same steps as `decode`, each as
+// soon as no later duration could change it.
+
+part of pulses
+
+// Fewer pulses than this aren't worth the copy that it takes to forget them.
+const forgotten_together = 32
+
+// One code's reading, before it's weighed against the other codes'. A frame ends where its gap
+// begins.
+data Candidate {
+  reading: Reading,
+  is_clean: Bool = false,
+
+  // Whether this is a fault at a pulse that's still going on. Only its misfit's duration can
+  // change.
+  is_unfinished: Bool = false,
+}
+
+fn Candidate.start(self) -> Size {
+  match @reading {
+    :frame(frame) => frame.start
+    :fault(fault) => fault.start
+  }
+}
+
+// Where a frame began, and where and why it broke.
+data Break { start: Int, at: Int, reason: Reason }
+
+// Its positions are among the pulses that it hasn't forgotten.
+type Listener {
+  code: Code,
+  line: LiveFilter,
+
+  // The next reading begins at this high. After a break, this is only the next high to try.
+  at: Size = 0,
+  broken: Break? = none,
+
+  // A frame that's still going on is read again once there are this many pulses.
+  retry_size: Size = 0,
+
+  // Where each unfinished fault begins.
+  unfinished: List<Size> = [],
+}
+
+fn Listener.new(take code: Code) -> Listener { Listener { line: LiveFilter(code.filter), code } }
+
+// Returns an index in the signal that no reading that's yet to be found begins before.
+fn Listener.horizon(self) -> Size { @line.pulses.index_of(@at) }
+
+// Adds time to the signal at this index, and adds the readings that it settles to `found`.
+fn Listener.hear(edit self, duration: u32, index: Size, edit found: Deque<Candidate>) {
+  size = @line.pulses.durations.size
+  @line.add(duration, index)
+  if @line.pulses.durations.size > size {
+    @finish_faults(edit found)
+    @forget()
+  }
+
+  @read_on(edit found, has_ended: false)
+}
+
+// Ends a signal of this size, and adds the rest of its readings to `found`.
+fn Listener.finish(edit self, size: Size, edit found: Deque<Candidate>) {
+  @line.finish(size)
+  @finish_faults(edit found)
+  @read_on(edit found, has_ended: true)
+}
+
+fn Listener.read_on(edit self, edit found: Deque<Candidate>, has_ended: Bool) {
+  size = @line.pulses.durations.size
+  while @at < size {
+    is_sealed = has_ended or @is_in_gap()
+    if not is_sealed and (size < @retry_size or not @has_passed(@at + @opening_reach())) { return }
+
+    if @broken is some(broken) {
+      // This high may have to begin a whole clean frame, to outweigh the broken one.
+      needs_frame = broken.reason is :ambiguous and @at - @code.lead_in_size < broken.start
+      if needs_frame and not is_sealed and not @has_passed(@furthest_stop()) { return @put_off() }
+
+      if @code.picks_up_at(@line.pulses, @at, broken.start, broken.at, broken.reason) {
+        @broken = none
+      } else {
+        @at += 2
+      }
+    } else {
+      // Any other outcome is that of the clock that got furthest.
+      attempt = @code.read_at(@line.pulses, @at)
+      stop = if attempt.failure is some(:ambiguous) { @furthest_stop() } else { attempt.reader.at }
+      if not is_sealed and not @has_passed(stop) { return @put_off() }
+
+      is_unfinished = not has_ended and attempt.is_misfit_at(size - 1)
+      if is_unfinished { @unfinished.push(@at) }
+      @move_past(attempt)
+      found.push_back(attempt.into_candidate(@line.pulses, is_unfinished))
+    }
+  }
+}
+
+// Returns true if the last pulse is a gap already. No frame or lead-in is read across one, so it
+// seals all that came before.
+fn Listener.is_in_gap(self) -> Bool {
+  require not @line.pulses.durations.is_empty()
+
+  last = @line.pulses.durations.size - 1
+  level_at(last) is :low and @code.is_gap(@line.pulses.span(last).shortest)
+}
+
+// Returns true if a reader that stops at this pulse has seen nothing that could still change. It
+// may have looked at the pulse after it, and the last pulse is still going on.
+fn Listener.has_passed(self, stop: Int) -> Bool { stop + 2 < @line.pulses.durations.size }
+
+// Returns the furthest offset that's looked at to find a lead-in, or the clocks to try.
+fn Listener.opening_reach(self) -> Size { max(@code.lead_in_size, searched_pulses) - 1 }
+
+// Returns where a frame at the next high stops, at the clock that gets furthest.
+fn Listener.furthest_stop(self) -> Size {
+  proved require @at < @line.pulses.durations.size and @at % 2 == 0
+
+  var stop = @code.attempt(@line.pulses, @at, :from_widths).reader.at
+  for timing in @code.other_timings(@line.pulses, @at) {
+    stop = max(stop, @code.attempt(@line.pulses, @at, timing).reader.at)
+  }
+
+  stop
+}
+
+// Waits until the frame has twice the pulses, so that reading it again and again takes linear time.
+fn Listener.put_off(edit self) { @retry_size = 2 * @line.pulses.durations.size - @at }
+
+fn Listener.move_past(edit self, attempt: Attempt) {
+  @retry_size = 0
+  if attempt.failure is some(reason) {
+    @broken = Break { start: @at, at: attempt.reader.at, reason }
+    @at += 2
+  } else {
+    @at = attempt.reader.at + 1
+  }
+}
+
+// Reads the unfinished faults again, now that their pulse has ended. Some may have left `found`.
+fn Listener.finish_faults(edit self, edit found: Deque<Candidate>) {
+  for start in @unfinished {
+    finished = @code.read_at(@line.pulses, start).into_candidate(@line.pulses, is_unfinished: false)
+    var end = found.size
+    while end > 0 and found[end - 1].start() > finished.start() { end -= 1 }
+    if end > 0 and found[end - 1].start() == finished.start() { found[end - 1] = finished }
+  }
+
+  @unfinished.clear()
+}
+
+// Forgets the pulses that no reading needs, once they're half of those that are kept. The low
+// before the next high is needed, since it may be a gap.
+fn Listener.forget(edit self) {
+  count = @at - 2
+  if count < forgotten_together or 2 * count < @line.pulses.durations.size { return }
+
+  @line.forget(count)
+  @at -= count
+  @retry_size = max(@retry_size - count, 0)
+  if edit @broken is some(broken) {
+    broken.start -= count
+    broken.at -= count
+  }
+}
+
+fn Attempt.is_misfit_at(self, at: Int) -> Bool {
+  @reader.at == at and @failure is some(:no_lead_in(_) | :out_of_tolerance(_))
+}
+
+fn Attempt.into_candidate(take self, pulses: Pulses, is_unfinished: Bool) -> Candidate {
+  Attempt { reader, failure } = take self
+  if failure is some(reason) {
+    return Candidate { reading: :fault(reader.into_fault(reason, pulses)), is_unfinished }
+  }
+
+  end = pulses.index_of(reader.at)
+  is_clean = reader.is_clean
+  Candidate { reading: :frame(Frame { ..reader.into_frame(pulses), end }), is_clean }
+}
