@@ -73,3 +73,10 @@ Fault is Shown {
     }
   }
 }
+
+// One of a receiver's codes, and its position among them.
+pub data Source { code_index: Size, name: Text }
+
+// A receiver's reading, and the code that it's from. Only the `:ambiguous` fault that stands for
+// overlapping frames has several, which are in the order that the codes were given.
+pub data Report { reading: Reading, sources: List<Source> }
