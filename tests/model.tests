@@ -92,6 +92,18 @@ pub fn deviation_from_bits(description: Description, is_high: Bool, duration: In
   (F64(duration) / F64(nearest) - 1.0).abs()
 }
 
+// Returns the shortest duration that's near a width.
+pub fn least_for(description: Description, width: Int) -> Int {
+  (width * (100 - description.tolerance) * (100 - description.drift)).ceil_div(10_000)
+}
+
+pub fn shortest_pulse(description: Description) -> Int {
+  widths = description.lead_in.map(width => Int(width))
+    + bit_widths(description, is_high: true)
+    + bit_widths(description, is_high: false)
+  least_for(description, widths.min() else panic("a frame has pulses"))
+}
+
 // Returns the longest glitch that's merged by default.
 pub fn glitch_limit(description: Description) -> Int {
   widths = description.lead_in.map(width => Int(width))

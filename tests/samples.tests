@@ -10,6 +10,19 @@ pub fn nec() -> Description {
   }
 }
 
+// What NEC sends while a key is held.
+pub fn repeat() -> Description {
+  Description { ..nec(), name: "Repeat", lead_in: [9000, 2250], bit_counts: [0] }
+}
+
+pub fn jvc() -> Description {
+  Description {
+    name: "JVC",
+    lead_in: [8400, 4200],
+    scheme: :gap_width(GapWidths { pulse: 526, zero: 526, one: 1578 }),
+  }
+}
+
 pub fn sony() -> Description {
   Description {
     name: "Sony",
@@ -52,7 +65,7 @@ pub fn receive(description: Description, capture: [u32]) -> Text {
   Code(description).decode(capture).map(summary).join(", ")
 }
 
-fn summary(reading: Reading) -> Text {
+pub fn summary(reading: Reading) -> Text {
   match reading {
     :frame(frame) => pulses.format_bits(frame.bits)
     :fault(fault) => match fault.reason {

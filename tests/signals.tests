@@ -82,3 +82,32 @@ fn draw_damage(edit rng: Rng, duration: Int, limit: Int) -> List<u32> {
 
   pieces.map(piece => u32(piece))
 }
+
+// Draws up to four codes. Some are so like the first that they read its frames.
+pub fn draw_codes(edit rng: Rng) -> List<Description> {
+  var descriptions: List<Description> = [draw_code(edit rng)]
+  for number in 0..rng.below(4) {
+    var other = if rng.below(2) == 0 {
+      draw_code(edit rng)
+    } else {
+      draw_like(edit rng, descriptions[0])
+    }
+
+    other.name = "other {number}"
+    descriptions.insert(rng.below(descriptions.size + 1), other)
+  }
+
+  descriptions
+}
+
+fn draw_like(edit rng: Rng, description: Description) -> Description {
+  var like = Description { ..description, gap: none }
+  match rng.below(4) {
+    0 => like.lead_in = like.lead_in.map(width => pulses.Width(width + 1))
+    1 => like.lead_in = copy like.lead_in[min(2, like.lead_in.size)..]
+    2 => like.bit_counts = [1, 2, 4]
+    else => like.drift /= 2
+  }
+
+  like
+}

@@ -1,0 +1,64 @@
+// Listens to a live line under several codes.
+
+part of pulses
+
+// Reports frames as they happen, in order of their starts. Positions count from the signal's first
+// duration, and a frame ends where its gap begins.
+pub type Receiver {
+  listeners: List<Listener>,
+  arbiter: Arbiter,
+
+  // How many durations have been given.
+  size: Size = 0,
+}
+
+pub fn Receiver.new(codes: [Code]) -> Receiver {
+  Receiver {
+    listeners: codes.map(code => Listener(code)),
+    arbiter: Arbiter(codes.map(code => code.name)),
+  }
+}
+
+// Adds durations to the signal, and returns the readings that they settle.
+pub fn Receiver.feed(edit self, durations: [u32]) -> List<Report> {
+  var reports = List<Report>()
+
+  // Taking them one at a time means that it can't matter how the signal was cut.
+  for duration in durations {
+    @hear(duration, edit reports)
+    @size += 1
+  }
+
+  reports
+}
+
+// Reads the signal's end as a capture's, and returns the readings that are left. The receiver is
+// then as new.
+pub fn Receiver.finish(edit self) -> List<Report> {
+  var reports = List<Report>()
+  for index in 0..@listeners.size {
+    @listeners[index].finish(@size, edit @arbiter.waiting[index])
+  }
+
+  @arbiter.settle(@size + 1, edit reports)
+  self = Receiver(@listeners.map(listener => listener.code))
+  reports
+}
+
+// Returns what a receiver reports of a whole capture.
+pub fn receive(codes: [Code], capture: [u32]) -> List<Report> {
+  var receiver = Receiver(codes)
+  reports = receiver.feed(capture)
+  reports + receiver.finish()
+}
+
+// Adds time to the line, at the level that's due.
+fn Receiver.hear(edit self, duration: u32, edit reports: List<Report>) {
+  var horizon = @size + 1
+  for index in 0..@listeners.size {
+    @listeners[index].hear(duration, @size, edit @arbiter.waiting[index])
+    horizon = min(horizon, @listeners[index].horizon())
+  }
+
+  @arbiter.settle(horizon, edit reports)
+}
