@@ -1,5 +1,5 @@
 import random
-import ../tests/samples { nec, rc5, send, sony }
+import ../tests/samples { nec, rc5, send, sony, without_end }
 import ../tests/signals { draw_code, draw_signal }
 
 // Returns what a listener has found once it has heard these durations.
@@ -7,10 +7,6 @@ fn found_in(description: Description, signal: [u32]) -> List<Candidate> {
   var listener = Listener(Code(description)), found = Deque<Candidate>()
   for index, duration in signal { listener.hear(duration, index, edit found) }
   found.into_list()
-}
-
-fn without_end(reading: Reading) -> Reading {
-  if reading is :frame(frame) { :frame(Frame { ..frame, end: 0 }) } else { reading }
 }
 
 test "a frame is found once its gap is long enough, and ends where that begins" {

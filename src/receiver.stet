@@ -10,6 +10,11 @@ pub type Receiver {
 
   // How many durations have been given.
   size: Size = 0,
+
+  // How long the low since the last high is by the durations given, and how long it counts as,
+  // which is more if more was said. As in a capture, zeros join it and it stops at a u32's limit.
+  low_given: u32 = 0,
+  low_heard: u32 = 0,
 }
 
 pub fn Receiver.new(codes: [Code]) -> Receiver {
@@ -25,10 +30,27 @@ pub fn Receiver.feed(edit self, durations: [u32]) -> List<Report> {
 
   // Taking them one at a time means that it can't matter how the signal was cut.
   for duration in durations {
-    @hear(duration, edit reports)
+    if level_at(@size) is :low {
+      @low_given = @low_given.saturating_add(duration)
+      @hear_low(@low_given, edit reports)
+    } else if duration > 0 {
+      @low_given = 0
+      @low_heard = 0
+      @hear(duration, edit reports)
+    }
+
     @size += 1
   }
 
+  reports
+}
+
+// Says how long the line has been low since its last high, and returns the readings that this
+// settles. The whole low is still to be fed, and counts as at least this long. While a high is due,
+// this does nothing.
+pub fn Receiver.low_for(edit self, duration: u32) -> List<Report> {
+  var reports = List<Report>()
+  if level_at(@size) is :low { @hear_low(duration, edit reports) }
   reports
 }
 
@@ -50,6 +72,13 @@ pub fn receive(codes: [Code], capture: [u32]) -> List<Report> {
   var receiver = Receiver(codes)
   reports = receiver.feed(capture)
   reports + receiver.finish()
+}
+
+// Makes the low since the last high at least this long.
+fn Receiver.hear_low(edit self, length: u32, edit reports: List<Report>) {
+  if length <= @low_heard { return }
+  @hear(length - @low_heard, edit reports)
+  @low_heard = length
 }
 
 // Adds time to the line, at the level that's due.

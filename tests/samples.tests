@@ -1,6 +1,6 @@
 // Real codes, in microseconds, and helpers that the tests share.
 
-import pulses { Code, Description, GapWidths, PulseWidths, Reading, Transitions }
+import pulses { Code, Description, Frame, GapWidths, PulseWidths, Reading, Transitions }
 
 pub fn nec() -> Description {
   Description {
@@ -63,6 +63,11 @@ pub fn samples() -> List<Description> { [nec(), sony(), rc5(), fob(), tag()] }
 // Decodes a capture, and writes each frame as its bits and each fault as its kind and index.
 pub fn receive(description: Description, capture: [u32]) -> Text {
   Code(description).decode(capture).map(summary).join(", ")
+}
+
+// A receiver's frames end where their gaps begin, and a capture's include them.
+pub fn without_end(reading: Reading) -> Reading {
+  if reading is :frame(frame) { :frame(Frame { ..frame, end: 0 }) } else { reading }
 }
 
 pub fn summary(reading: Reading) -> Text {
