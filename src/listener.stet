@@ -32,6 +32,9 @@ type Listener {
   code: Code,
   line: LiveFilter,
 
+  // No longer high is accepted anywhere in a frame, at any clock.
+  longest_high: Int,
+
   // The next reading begins at this high. After a break, this is only the next high to try.
   at: Size = 0,
   broken: Break? = none,
@@ -43,7 +46,11 @@ type Listener {
   unfinished: List<Size> = [],
 }
 
-fn Listener.new(take code: Code) -> Listener { Listener { line: LiveFilter(code.filter), code } }
+fn Listener.new(take code: Code) -> Listener {
+  widest = u32((code.opening.max() else 0) + code.alphabet.longest_bit())
+  longest_high = code.margins.widest_window(widest).longest
+  Listener { line: LiveFilter(code.filter), longest_high, code }
+}
 
 // Returns an index in the signal that no reading that's yet to be found begins before.
 fn Listener.horizon(self) -> Size { @line.pulses.index_of(@at) }
@@ -70,7 +77,7 @@ fn Listener.finish(edit self, size: Size, edit found: Deque<Candidate>) {
 fn Listener.read_on(edit self, edit found: Deque<Candidate>, has_ended: Bool) {
   size = @line.pulses.durations.size
   while @at < size {
-    is_sealed = has_ended or @is_in_gap()
+    is_sealed = has_ended or @is_sealed()
     if not is_sealed and (size < @retry_size or not @has_passed(@at + @opening_reach())) { return }
 
     if @broken is some(broken) {
@@ -97,13 +104,22 @@ fn Listener.read_on(edit self, edit found: Deque<Candidate>, has_ended: Bool) {
   }
 }
 
-// Returns true if the last pulse is a gap already. No frame or lead-in is read across one, so it
-// seals all that came before.
-fn Listener.is_in_gap(self) -> Bool {
-  require not @line.pulses.durations.is_empty()
+// Returns true if the last pulse is already too long to be in a frame or a lead-in, so that nothing
+// after it can matter at the next high.
+fn Listener.is_sealed(self) -> Bool {
+  require @at < @line.pulses.durations.size
 
   last = @line.pulses.durations.size - 1
-  level_at(last) is :low and @code.is_gap(@line.pulses.span(last).shortest)
+  so_far = @line.pulses.span(last).shortest
+  if level_at(last) is :low { return @code.is_gap(so_far) }
+  if so_far <= @longest_high { return false }
+
+  // The search for a pulse that sets the clock stops at a gap, but could go past a high.
+  for at in @at..last {
+    if @line.pulses.is_sharp(at) or at + 1 == @at + searched_pulses { return true }
+  }
+
+  @at == last
 }
 
 // Returns true if a reader that stops at this pulse has seen nothing that could still change. It

@@ -1,6 +1,6 @@
 // When a receiver returns its readings, and what it makes of a low that's still going on.
 
-import pulses { Code, Description, Fault, PulseWidths, Receiver, Report }
+import pulses { Code, Description, GapWidths, Receiver, Report }
 import random { Rng }
 import ./alone
 import ./mixing { start_of }
@@ -129,4 +129,27 @@ test "readings are returned once they're due, and no later duration changes them
       expect returned >= count_due(descriptions, so_far, reports)
     }
   }
+}
+
+// To this code, NEC's lows are glitches, and so is a whole frame of Sony's.
+fn slow() -> Description {
+  Description {
+    name: "slow",
+    lead_in: [400_000, 200_000],
+    scheme: :gap_width(GapWidths { pulse: 40_000, zero: 40_000, one: 120_000 }),
+  }
+}
+
+test "a high that never ends under one code doesn't hold up another's readings" {
+  var receiver = Receiver(codes_of([slow(), nec()]))
+  before: List<u32> = each([], [9000, 20_000, 9000, 20_000])
+  var count = receiver.feed(before).size
+  for _ in 0..1000 { count += receiver.feed([9000, 4500]).size }
+  expect count > 990
+}
+
+test "a fault that's kept holds up later readings until its pulse ends under its own code" {
+  var receiver = Receiver(codes_of([slow(), sony()]))
+  expect receiver.feed([400_000, 900_000, 2400, 600, 600, 900_000]).is_empty()
+  expect shown(receiver.feed([400_000])) == "slow: no lead-in at 1 from 0, Sony: '0' from 2 to 5"
 }
