@@ -25,6 +25,26 @@ test "a fault at a gap is unfinished until the gap ends" {
     and misfit.duration == 25_030
 }
 
+// Returns the start of each reading that a listener has found, and whether it's a frame.
+fn starts_in(description: Description, signal: [u32]) -> List<(Size, Bool)> {
+  found_in(description, signal).map(each => (each.start(), each.reading is :frame(_)))
+}
+
+test "a lead-in with no gap before it is waited for, however long it is" {
+  lead_in = List.filled(2 * each(1..=6), Width(600)) + [600, 3000]
+  description = Description { ..sony(), lead_in }
+  expect starts_in(description, [5000, 600] + send(description, "01")) == [(0, false), (2, true)]
+}
+
+test "a frame that overlaps an ambiguous one's lead-in is waited for, to see if it's clean" {
+  description = Description { ..sony(), lead_in: [1600, 600, 1400, 600], drift: 0, gap: 1100 }
+  var signal: List<u32> = [1600, 100, 100, 700] + send(description, "0".repeat(each(1..=8)))
+  expect starts_in(description, signal) == [(0, false), (4, true)]
+
+  signal[signal.size - 2] += 1
+  expect starts_in(description, signal) == [(0, false)]
+}
+
 test "a listener finds what decoding does, and nothing before its horizon" (seed: u64) {
   var rng = random.new(seed)
   for _ in 0..30 {
