@@ -114,6 +114,7 @@ pub type LiveFilter {
   burst: List<Stretch> = [],
   burst_total: u32 = 0,
 }
+  claim @burst.sum(glitch => glitch.duration) <= @burst_total
 
 pub fn LiveFilter.new(filter: GlitchFilter) -> LiveFilter {
   LiveFilter { filter, pulses: Pulses { durations: [], indexes: [], capture_size: 0 } }

@@ -44,7 +44,7 @@ type Listener {
 
   // Where each unfinished fault begins.
   unfinished: List<Size> = [],
-}
+} where at % 2 == 0 and (broken is none or at > 0)
 
 fn Listener.new(take code: Code) -> Listener {
   widest = u32((code.opening.max() else 0) + code.alphabet.longest_bit())
@@ -75,8 +75,8 @@ fn Listener.finish(edit self, size: Size, edit found: Deque<Candidate>) {
 }
 
 fn Listener.read_on(edit self, edit found: Deque<Candidate>, has_ended: Bool) {
-  size = @line.pulses.durations.size
-  while @at < size {
+  while @at < @line.pulses.durations.size {
+    size = @line.pulses.durations.size
     is_sealed = has_ended or @is_sealed()
     if not is_sealed and (size < @retry_size or not @has_passed(@at + @opening_reach())) { return }
 
@@ -131,7 +131,7 @@ fn Listener.opening_reach(self) -> Size { max(@code.lead_in_size, searched_pulse
 
 // Returns where a frame at the next high stops, at the clock that gets furthest.
 fn Listener.furthest_stop(self) -> Size {
-  proved require @at < @line.pulses.durations.size and @at % 2 == 0
+  require @at < @line.pulses.durations.size
 
   var stop = @code.attempt(@line.pulses, @at, :from_widths).reader.at
   for timing in @code.other_timings(@line.pulses, @at) {
@@ -147,8 +147,9 @@ fn Listener.put_off(edit self) { @retry_size = 2 * @line.pulses.durations.size -
 fn Listener.move_past(edit self, attempt: Attempt) {
   @retry_size = 0
   if attempt.failure is some(reason) {
-    @broken = Break { start: @at, at: attempt.reader.at, reason }
+    start = @at
     @at += 2
+    @broken = Break { start, at: attempt.reader.at, reason }
   } else {
     @at = attempt.reader.at + 1
   }
@@ -157,13 +158,19 @@ fn Listener.move_past(edit self, attempt: Attempt) {
 // Reads the unfinished faults again, now that their pulse has ended. Some may have left `found`.
 fn Listener.finish_faults(edit self, edit found: Deque<Candidate>) {
   for start in @unfinished {
-    finished = @code.read_at(@line.pulses, start).into_candidate(@line.pulses, is_unfinished: false)
+    finished = @finished_fault(start)
     var end = found.size
     while end > 0 and found[end - 1].start() > finished.start() { end -= 1 }
     if end > 0 and found[end - 1].start() == finished.start() { found[end - 1] = finished }
   }
 
   @unfinished.clear()
+}
+
+fn Listener.finished_fault(self, start: Size) -> Candidate {
+  require start < @line.pulses.durations.size and start % 2 == 0
+
+  @code.read_at(@line.pulses, start).into_candidate(@line.pulses, is_unfinished: false)
 }
 
 // Forgets the pulses that no reading needs, once they're half of those that are kept. The low
