@@ -7,7 +7,7 @@
 pub module
 
 part src/code, src/encode, src/readings, src/reader, src/edges, src/attempts, src/decode
-part src/rank, src/listener, src/arbiter, src/receiver, src/text, src/waveform
+part src/rank, src/listener, src/arbiter, src/lineup, src/receiver, src/text, src/waveform
 part proofs/reading, proofs/clean, proofs/steady, proofs/tolerance
 
 import ./src/clock { Margins, SenderClock }

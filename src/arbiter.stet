@@ -20,34 +20,29 @@ fn Candidate.end(self) -> Int {
 // The furthest ends among one code's readings so far. The faults are those that passed step 1.
 data Reach { frames: Int = 0, clean_frames: Int = 0, faults: Int = 0 }
 
-// A code in a group, and the furthest end of its frames there. A fault that's no frame has 0.
-data Member { code_index: Size, end: Int }
-
-// A reading that has passed the first three steps, or the fault that stands for several. It doesn't
-// grow with their number, since noise could keep them overlapping for ever.
-data Group { reading: Reading, start: Size, members: List<Member> }
-
 type Arbiter {
-  names: List<Text>,
-
   // Each code's readings that haven't been weighed yet, in order.
   waiting: List<Deque<Candidate>>,
   reaches: List<Reach>,
 
-  // What's left of the others, from the first that a later frame could still overlap.
-  groups: List<Group> = [],
-} where waiting.size == names.size and reaches.size == names.size
+  // The readings that have passed the first three steps.
+  lineup: Lineup,
+} where reaches.size == waiting.size
 
 fn Arbiter.new(take names: List<Text>) -> Arbiter {
   waiting = List.filled_by(names.size, _ => Deque<Candidate>())
-  Arbiter { waiting, reaches: List.filled(names.size, Reach {}), names }
+  Arbiter { waiting, reaches: List.filled(names.size, Reach {}), lineup: Lineup { names } }
 }
 
 // Reports all that's settled, given that no reading that's yet to be found begins before `horizon`.
 fn Arbiter.settle(edit self, horizon: Int, edit reports: List<Report>) {
+  claim @lineup.continues(old @lineup, old reports, reports)
+
   while @next_code() is some(code_index) {
+    invariant @lineup.continues(old @lineup, old reports, reports)
+
     next = @waiting[code_index][0]
-    @release(min(next.start(), horizon), edit reports)
+    @lineup.release(min(next.start(), horizon), edit reports)
 
     // A fault's fate depends on what begins no later, and a frame's on all that it overlaps.
     if next.is_frame() {
@@ -60,7 +55,7 @@ fn Arbiter.settle(edit self, horizon: Int, edit reports: List<Report>) {
     }
   }
 
-  @release(horizon, edit reports)
+  @lineup.release(horizon, edit reports)
 }
 
 // Returns the code whose reading is to be weighed next. Of those that begin together, each comes
@@ -81,10 +76,7 @@ fn Arbiter.weigh_fault(edit self, code_index: Size) {
   if @begins_in_frame(code_index, fault) { return }
 
   @reaches[code_index].faults = max(@reaches[code_index].faults, fault.end())
-  if not @is_covered(code_index, fault) {
-    members: List<Member> = [Member { code_index, end: 0 }]
-    @groups.push(Group { start: fault.start(), reading: fault.reading, members })
-  }
+  if not @is_covered(code_index, fault) { @lineup.add(code_index, fault) }
 }
 
 fn Arbiter.weigh_frame(edit self, code_index: Size) {
@@ -93,7 +85,9 @@ fn Arbiter.weigh_frame(edit self, code_index: Size) {
   reach.frames = max(reach.frames, frame.end())
   if frame.is_clean { reach.clean_frames = max(reach.clean_frames, frame.end()) }
 
-  if frame.is_clean or not @overlaps_clean_frame(code_index, frame) { @join(code_index, frame) }
+  if frame.is_clean or not @overlaps_clean_frame(code_index, frame) {
+    @lineup.add(code_index, frame)
+  }
 }
 
 fn Arbiter.drops(self, code_index: Size, fault: Candidate) -> Bool {
@@ -120,59 +114,9 @@ fn Arbiter.overlaps_clean_frame(self, code_index: Size, frame: Candidate) -> Boo
 }
 
 fn Arbiter.any_other(self, code_index: Size, holds: fn(Size) -> Bool) -> Bool {
-  for other in 0..@names.size {
+  for other in 0..@reaches.size {
     if other != code_index and holds(other) { return true }
   }
 
   false
-}
-
-// Makes one group of this frame and every group that has another code's frame that overlaps it.
-fn Arbiter.join(edit self, code_index: Size, take frame: Candidate) {
-  start = frame.start()
-  members: List<Member> = [Member { code_index, end: frame.end() }]
-  group = Group { start, reading: frame.reading, members }
-  first =
-    @groups.find_where(held => held.overlaps(code_index, start)) else return @groups.push(group)
-
-  for later in take @groups.split_off(first + 1) {
-    if later.overlaps(code_index, start) {
-      @groups[first].absorb(later)
-    } else {
-      @groups.push(later)
-    }
-  }
-
-  @groups[first].absorb(group)
-}
-
-// Reports the first groups, up to one that a frame from `horizon` on could overlap.
-fn Arbiter.release(edit self, horizon: Int, edit reports: List<Report>) {
-  while @groups.first() is some(first) and first.members.all(member => member.end <= horizon) {
-    Group { reading, members, .. } = @groups.remove(0)
-    sources = members.map(member => {
-      Source { code_index: member.code_index, name: @names[member.code_index] }
-    })
-
-    reports.push(Report { reading, sources })
-  }
-}
-
-// Returns true if a frame that begins here overlaps one of another code's in this group.
-fn Group.overlaps(self, code_index: Size, start: Size) -> Bool {
-  @members.any(member => member.code_index != code_index and member.end > start)
-}
-
-fn Group.absorb(edit self, later: Group) {
-  @reading = :fault(Fault {
-    reason: :ambiguous,
-    start: @start,
-    index: @start,
-    bits_so_far: [],
-    deviation: 0.0,
-  })
-
-  @members.extend(later.members)
-  @members.sort_by(member => (member.code_index, -member.end))
-  @members.dedup_by(member => member.code_index)
 }

@@ -67,7 +67,7 @@ test "frames that overlap without end are held as one" {
     arbiter.waiting[start % 2].push_back(fault_at(start, start + 1, :ambiguous))
     arbiter.settle(start + 1, edit reports)
     expect arbiter.waiting.sum(candidates => candidates.size) <= 1
-    expect arbiter.groups.sum(group => group.members.size) <= 2
+    expect arbiter.lineup.groups.sum(group => group.members.size) <= 2
   }
 
   arbiter.settle(2000, edit reports)
