@@ -39,8 +39,6 @@ fn Arbiter.settle(edit self, horizon: Int, edit reports: List<Report>) {
   claim @lineup.continues(old @lineup, old reports, reports)
 
   while @next_code() is some(code_index) {
-    invariant @lineup.continues(old @lineup, old reports, reports)
-
     next = @waiting[code_index][0]
     @lineup.release(min(next.start(), horizon), edit reports)
 

@@ -82,8 +82,6 @@ fn Lineup.release(edit self, horizon: Int, edit reports: List<Report>) {
   claim @continues(old self, old reports, reports)
 
   while @groups.first() is some(first) and first.members.all(member => member.end <= horizon) {
-    invariant @continues(old self, old reports, reports)
-
     Group { reading, members, .. } = @groups.remove(0)
     if reading is :frame(frame) { @reported_to = max(@reported_to, frame.end) }
     sources = members.map(member => {

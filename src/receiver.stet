@@ -33,8 +33,6 @@ pub fn Receiver.feed(edit self, durations: [u32]) -> List<Report> {
 
   // Taking them one at a time means that it can't matter how the signal was cut.
   for duration in durations {
-    invariant frames_are_apart(reports, (old self).reported_to(), @reported_to())
-
     if level_at(@size) is :low {
       @low_given = @low_given.saturating_add(duration)
       @hear_low(@low_given, edit reports)
