@@ -5,7 +5,7 @@
   length of the pulse that didn't fit, so it waits for that pulse to end under its own code. If a much
   faster code's frames are only glitches to that code, the pulse goes on through them and their gaps.
   A receiver can't then be prompt, in order and true to each code at once. Here it keeps the last two:
-  later readings wait, and take memory, until that pulse ends. A fault that's dropped holds up nothing.
+  later readings wait, and take memory, until that pulse ends. That's an exception to rules 13 and 14.
 
 ## Rules that must always hold
 1. Clean pulses decode to exactly the bits that I sent, under every code that the package accepts.

@@ -1,7 +1,7 @@
 # pulses
 A Stet package that converts bits to timed high and low pulses and back, as remote controls, tags
 and simple wires carry them. It merges brief glitches, follows a drifting clock, says where a frame
-broke, and ranks your codes against an unknown capture.
+broke, ranks your codes against an unknown capture, and listens to a live line under several at once.
 
 Add it to a program with `stet add DIR you/pulses`, where DIR is this folder.
 
@@ -80,6 +80,75 @@ whose `capture[frame.start - 1]` is too short for a gap. By default that's less 
 8640 for Sony. If a glitch or a 0 has split that low, add up its pieces first. A real frame that
 interrupted another looks the same.
 
+## Listening to a live line
+A `Receiver` is made from a list of codes, and reports frames as they happen.
+
+```stet
+import you/pulses { Code, Receiver, Report }
+
+// The durations that have ended since your driver was last asked, and the time since the last edge.
+data Sample { durations: List<u32>, since_edge: u32 }
+
+fn listen(codes: [Code], poll: fn() -> Sample?) {
+  var receiver = Receiver(codes)
+  while poll() is some(sample) {
+    show(receiver.feed(sample.durations))
+
+    // Without this, a frame would wait for the pulse that ends its gap.
+    show(receiver.low_for(sample.since_edge))
+  }
+
+  show(receiver.finish())
+}
+
+fn show(reports: [Report]) {
+  for report in reports {
+    names = report.sources.map(source => source.name).join(" or ")
+    match report.reading {
+      :frame(frame) => Console.print("{names}: {pulses.format_bits(frame.bits)}")
+      :fault(fault) => Console.print("{names}: {fault}")
+    }
+  }
+}
+```
+
+| Call | What it does |
+|-|-|
+| `receiver.feed(durations)` | Adds any number of durations. Levels alternate across calls, and positions count from the first duration. |
+| `receiver.low_for(duration)` | Says how long the line has been low since its last high. That takes no position, so feed the whole low when it ends. It counts as at least the longest that you said. While a high is due, this does nothing. |
+| `receiver.finish()` | Reads the signal's end as a capture's, and leaves the receiver as new. |
+| `receive(codes, capture)` | Does all of that for a whole capture. |
+
+Each returns a `Report` for each newly settled reading, in order of their starts. Its `sources` give
+the code's position and name. A frame's `end` is where its gap begins, or else the signal's end.
+
+Each code reads the signal as it would alone. Between different codes, these steps then apply in
+order. An `:ambiguous` fault counts as a frame that isn't clean, and runs through its `index`.
+1. A fault that begins inside another code's frame is dropped.
+2. Of the rest, one is dropped if another code's begins no later and is located no earlier. If both
+   positions are the same, the earlier code's is kept.
+3. An exactly clean frame displaces any frame that overlaps it and isn't clean.
+4. Frames that still overlap, directly or through others, become one `:ambiguous` fault at their
+   earliest start. It has no bits, and its `sources` have each of their codes.
+
+Once a low with no glitch in it is long enough to be a gap under every code, you have every reading
+that began before it. Only a fault that's located at that low, and what follows that fault, may wait
+for the low to end. Memory grows only with a frame that's still being read.
+
+### The limits of mixing codes
+- **A damaged frame can spell another code's message.** A Sony frame of zeros that loses its lead-in
+  is a row of RC-5 ones. You then get that message, and step 1 drops Sony's fault. Set `bit_counts`,
+  above all for a code with no lead-in.
+- **One code's gap may be too short for the next.** A code with no lead-in, or with one that doesn't
+  stand out from its bits, picks up only after a gap of its own. RC-5 needs a low of 8535, so its
+  frame is lost if it comes sooner after a key fob's, which needs only 6720. Nor does a frame end
+  without its own gap. Give your codes the same `gap` if their lows allow it.
+- **Codes within tolerance of each other,** such as NEC and JVC, make nearly every measured frame
+  `:ambiguous`, unless `bit_counts` tell them apart.
+- **A much slower code can hold up the others.** If their frames are only glitches to it, its last
+  pulse goes on through them. A fault at that pulse waits for it to end, and so do later readings,
+  which take memory meanwhile. Give such a code a shorter `glitch`, or a receiver of its own.
+
 ## What's proved
 These hold for every code that `Code(…)` accepts. Those about a capture are about its pulses once
 zeros and glitches are merged. Glitches on an edge *blur* it, and a pulse beside that edge counts as
@@ -110,6 +179,9 @@ having any duration that they allow. A *clean* frame is exactly what `encode` re
   are within tolerance of the reader's clock, and its real start hasn't been ruled out. It may be
   refused instead. This is proved for one pulse at a time. For whole frames it's only tested.
 - A ranking lists each code once, in order of pulses matched and then of faults.
+- No pulse is in two of a receiver's frames, in one call or across calls. What's proved is the step
+  between codes. That a code's own frames are apart, and that none is found too late, is checked on
+  every call. That each frame's `start` and `end` are right is only tested.
 - Checking a code, encoding, decoding and ranking always end and never panic, given enough memory.
 
 ## What's only tested
@@ -133,6 +205,12 @@ Drawn codes have any scheme, up to five pulses of lead-in, and a tolerance and a
 - Picking up with no gap at a lead-in that isn't clean, and which reason a fault gives.
 - The numbers in a `Fit`, that they put the right code first even if its frame has a bad duration, and
   ties settled by width.
+- All else about a receiver, including that it never panics. Under up to four drawn codes, damaged
+  signals in any pieces, with lows said ahead, are compared with a model that decodes the whole capture
+  under each code and takes the four steps. Each reading has to come by the time that it's due. So
+  what's proved of decoding is only tested of a receiver.
 
 All of the tests' signals are synthetic. test/large.stet decodes captures of four million durations,
-each in about half a second or less in an optimized build.
+each in about half a second or less in an optimized build. test/listening.stet gives a receiver ten
+million durations of noise, one at a time, in about as long. Measured by hand, that program takes
+1.2 MB for one million durations, and the same for a hundred million.

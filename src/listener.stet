@@ -12,8 +12,8 @@ data Candidate {
   reading: Reading,
   is_clean: Bool = false,
 
-  // Whether this is a fault at a pulse that's still going on. Only its misfit's duration can
-  // change.
+  // Whether this is a fault at a pulse that's still going on. Its positions are final, but its
+  // reason isn't, since that gives the pulse's length.
   is_unfinished: Bool = false,
 }
 

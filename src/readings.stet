@@ -7,7 +7,8 @@ pub type Reading = frame(Frame) | fault(Fault)
 pub data Frame {
   bits: List<Bool>,
 
-  // The frame is `capture[start..end]`, which includes its gap.
+  // The frame is `capture[start..end]`, which includes its gap. A receiver's leaves the gap out,
+  // since it may still be going on.
   start: Size,
   end: Size,
 

@@ -4,7 +4,7 @@ import pulses { Code, Description, Fault, Receiver, Report, Source }
 import random { Rng }
 import ./alone
 import ./mixing { start_of }
-import ./samples { bits, jvc, nec, rc5, repeat, send, sony, summary }
+import ./samples { bits, fob, jvc, nec, rc5, repeat, send, sony, summary }
 import ./signals { draw_codes, draw_signal }
 
 pub fn codes_of(descriptions: [Description]) -> List<Code> { descriptions.map(each => Code(each)) }
@@ -80,6 +80,22 @@ test "noise gets one fault, from the first code, and doesn't hide the frame afte
   for index in 0..10_000 { reports.append(receiver.feed([u32(200 + index % 2 * 50)])) }
   for duration in send(nec(), "1") { reports.append(receiver.feed([duration])) }
   expect shown(reports) == "Sony: no lead-in at 0 from 0, NEC: '1' from 10000 to 10005"
+}
+
+test "a damaged frame can spell another code's message, unless bit counts rule it out" {
+  clipped = send(sony(), "000000000000")[2..]
+  expect received([sony(), rc5()], clipped) == "RC-5: '11111111111' from 0 to 23"
+  expect received([sony(), Description { ..rc5(), bit_counts: [13] }], clipped)
+    == "RC-5: wrong count at 23 from 0"
+}
+
+test "one code's gap can be too short for the next code" {
+  first: List<u32> = [350, 1050, 1050]
+  second = send(rc5(), "01")
+  expect received([fob(), rc5()], first + [8535] + second)
+    == "fob: '01' from 0 to 3, RC-5: '01' from 4 to 7"
+  expect received([fob(), rc5()], first + [8534] + second)
+    == "fob: '01' from 0 to 3, fob: misfit at 4 from 4"
 }
 
 test "a code that's given twice can't be told from itself" {
