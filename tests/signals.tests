@@ -109,5 +109,7 @@ fn draw_like(edit rng: Rng, description: Description) -> Description {
     else => like.drift /= 2
   }
 
+  // Another lead-in can bring a mid-bit code's first two widths too close together.
+  _ = Code(like) catch _ { return description }
   like
 }
