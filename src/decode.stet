@@ -125,7 +125,7 @@ fn Code.next_start(self, pulses: Pulses, start: Size, broken: Size, reason: Reas
 
 // Returns true if a reading begins at this high, given that none has since the broken frame did.
 // That frame's positions are negative if its pulses have been forgotten.
-fn Code.picks_up_at(
+inline fn Code.picks_up_at(
   self,
   pulses: Pulses,
   at: Size,
