@@ -1,11 +1,12 @@
 # Notes
 
 ## Open questions about the spec
-- **May one code's fault hold up the other codes' readings for longer than a gap?** A fault gives the
-  length of the pulse that didn't fit, so it waits for that pulse to end under its own code. If a much
-  faster code's frames are only glitches to that code, the pulse goes on through them and their gaps.
-  A receiver can't then be prompt, in order and true to each code at once. Here it keeps the last two:
-  later readings wait, and take memory, until that pulse ends. That's an exception to rules 13 and 14.
+- **What should end a frame that leaves too little of its period for a gap?** The ticket asks for the
+  rest of the period, however short. But twenty Sony ones leave 6600 of 45000, and decoding needs 8640,
+  so that frame would be lost, against rule 1. Sixteen ones and four zeros leave 9000, which 5% of
+  jitter would lose, against rules 5 and 8. Here those rules win: such a frame doesn't fit, so it ends
+  with the code's gap, and the next one starts late. Under Sony, that's a rest below 11519, as in a
+  20-bit frame with twelve ones or more. A shorter `gap` makes them all fit.
 
 ## Rules that must always hold
 1. Clean pulses decode to exactly the bits that I sent, under every code that the package accepts.
@@ -25,9 +26,15 @@
 12. No pulse is in two of the frames that a receiver gives me.
 13. A receiver returns readings in order of their starts, and never while later durations could change
     them. Once a low with no glitch in it is a gap under every code, I have every reading that began
-    before it, except a fault that's located at that low and any reading after that fault.
-14. A receiver's memory grows only with a frame that's still being read, and its time is in proportion
-    to the signal.
+    before it, with one exception: a fault waits for its pulse to end under its own code, and later
+    readings wait with it, even past their gaps.
+14. A receiver's memory grows only with a frame that's still being read, or with readings that wait
+    with such a fault. Its time is in proportion to the signal.
+15. A period changes nothing that I send but a frame's last low.
+16. Frames that fit in the period start exactly one period apart when I join them. Any other frame is
+    still sent, and ends with the code's gap.
+17. A period is only for sending. Decoding, ranking and receivers read every signal as they would
+    without it.
 
 ## Other rules that a user would notice
 - Each frame finds its own clock. The estimate starts at the code's widths, and follows an average of
@@ -89,3 +96,6 @@
 - A reading that a step removes still counts in that step and those before it. So a frame that's
   displaced has already dropped the faults that begin inside it.
 - A code that's given to a receiver twice is two codes, so all of its frames are `:ambiguous`.
+- A frame fits in its period if the rest would still be read as a gap through all the jitter and drift
+  that are promised: all of `tolerance` at the code's own clock, or a quarter of it at the fastest.
+  A rest that's at least `gap` always is.
