@@ -54,6 +54,14 @@ pub fn Margins.steady_window(self, width: u32) -> Window {
   Margins { ..self, tolerance: @tolerance / 4 }.widest_window(width)
 }
 
+// Returns the least that a width can shrink to, from a sender whose frames have to be read. One may
+// jitter by all of the tolerance at the code's own clock, or by a quarter of it at any other.
+pub fn Margins.shortest_promised(self, width: u32) -> Int {
+  jittered = (Int(width) * (100 - @tolerance)).ceil_div(100)
+  drifted = (Int(width) * (100 - @drift) * (400 - @tolerance)).ceil_div(100 * 400)
+  min(jittered, drifted)
+}
+
 // Returns true if no duration is within tolerance of both widths, whatever the clock.
 pub fn Margins.separates(self, a: u32, b: u32) -> Bool {
   Int(min(a, b)) * (100 + @tolerance) < Int(max(a, b)) * (100 - @tolerance)

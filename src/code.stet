@@ -39,6 +39,9 @@ pub data Description {
   // The longest duration that's merged into its neighbors. By default it's a third of the shortest
   // pulse that could be accepted.
   glitch: u32? = none,
+
+  // The time from the start of one frame to the start of the next. It's only for sending.
+  period: u32? = none,
 }
 
 // Why a description was refused.
@@ -81,6 +84,7 @@ pub type Code {
   bit_counts: List<Size>,
   margins: Margins,
   gap: u32,
+  period: u32?,
   filter: GlitchFilter,
 }
   claim @lead_in_size <= @opening.size
@@ -153,6 +157,7 @@ pub fn Code.new(description: Description) -> Code fails BadCode {
     bit_counts: description.bit_counts,
     margins,
     gap,
+    period: description.period,
     filter: GlitchFilter {
       glitch,
       shortest_pulse: u32(shortest_pulse),

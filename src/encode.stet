@@ -9,7 +9,8 @@ WrongBitCount is Shown {
   fn text(self) -> Text { "the code has no frame of {@count.with_noun("bit", "bits")}" }
 }
 
-// Returns the durations of one frame. The last is the code's gap, so frames can be joined with `+`.
+// Returns the durations of one frame. The last is a low, so frames can be joined with `+`. It's the
+// rest of the code's period, or the code's gap if there's no period or too little of it is left.
 pub fn Code.encode(self, bits: [Bool]) -> List<u32> fails WrongBitCount {
   claim fails == not @allows_bit_count(bits.size)
   claim if succeeds {
@@ -38,6 +39,15 @@ pub fn Code.encode(self, bits: [Bool]) -> List<u32> fails WrongBitCount {
 
   // If the bits end on a low, it's the start of the gap.
   if level_at(durations.size) == :high { _ = durations.pop() }
-  durations.push(@gap)
+  durations.push(@low_after(durations))
   durations
+}
+
+// Returns the low that ends a frame of these durations.
+fn Code.low_after(self, durations: [u32]) -> u32 {
+  period = @period else return @gap
+  rest = u32.of(period - durations.sum(duration => i128(duration))) else return @gap
+
+  // A low that might not be read as a gap would lose the frame, which is worse than a late beat.
+  if @is_gap(@margins.shortest_promised(rest)) { rest } else { @gap }
 }

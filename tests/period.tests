@@ -1,0 +1,76 @@
+// Frames that are sent at a fixed period.
+
+import pulses { Code, Description, PulseWidths }
+import ./receiver { codes_of, shown }
+import ./samples { nec, rc5, receive, repeat, send, sony }
+
+fn sony_every(period: u32?) -> Description { Description { ..sony(), period } }
+
+test "a frame's last low is the rest of its period" {
+  expect send(sony_every(45_000), "10") == [2400, 600, 1200, 600, 600, 39_600]
+  expect send(sony_every(45_000), "11") == [2400, 600, 1200, 600, 1200, 39_000]
+}
+
+test "the rest of a period may be shorter than the code's gap" {
+  frame = send(sony_every(45_000), "1".repeat(8) + "0".repeat(12))
+  expect frame.size == 42 and frame.sum() == 45_000 and frame.last() == 13_800
+}
+
+test "a held key's frame and repeats are sent at NEC's period, and received" {
+  key = Description { ..nec(), period: 108_000 }
+  held = Description { ..repeat(), period: 108_000 }
+  expect send(key, "10") == [9000, 4500, 560, 1690, 560, 560, 560, 90_570]
+  expect send(held, "") == [9000, 2250, 560, 96_190]
+
+  signal = send(key, "10") + send(held, "") + send(held, "")
+  expect shown(pulses.receive(codes_of([key, held]), signal))
+    == "NEC: '10' from 0 to 7, Repeat: '' from 8 to 11, Repeat: '' from 12 to 15"
+}
+
+test "a last half bit that's low is part of the rest of the period" {
+  description = Description { ..rc5(), period: 113_778 }
+  expect send(description, "1") == [889, 889, 889, 111_111]
+  expect send(description, "0") == [1778, 112_000]
+}
+
+test "a frame that takes its whole period, or has none, ends with the code's gap" {
+  expect send(sony_every(each(5400, 5000, 0, none)), "10") == [2400, 600, 1200, 600, 600, 14_400]
+}
+
+test "a period may be the longest duration" {
+  expect send(sony_every(4_294_967_295), "10") == [2400, 600, 1200, 600, 600, 4_294_961_895]
+}
+
+test "a frame may last longer than any period" {
+  widths = PulseWidths { zero: 1 << 26, one: 1 << 27, after_zero: 1 << 27, after_one: 1 << 27 }
+  slow = Description { name: "slow", scheme: :pulse_width(widths) }
+  ones = "1".repeat(17)
+  expect send(Description { ..slow, period: u32.max_value() }, ones) == send(slow, ones)
+}
+
+test "frames are read however far apart they are" {
+  expect Code(sony_every(45_000)).decode([2400, 600, 1200, 9000, 2400, 600, 600, 200_000])
+      is [:frame(first), :frame(second)]
+    and first.bits == [true]
+    and (first.start, first.end) == (0, 4)
+    and second.bits == [false]
+    and (second.start, second.end) == (4, 8)
+}
+
+test "a rest that might not be read as a gap gives way to the code's gap" {
+  expect send(sony_every(5400 + each(1, 600, 8639, 8640, 11_518)), "10").last() == 14_400
+  expect send(sony_every(5400 + 11_519), "10").last() == 11_519
+
+  // These lows are the shortest that are within tolerance of 11,518 and of 11,519.
+  expect receive(sony(), [2400, 600, 1200, 600, 600, 8639]) == "cut off at 5"
+  expect receive(sony(), [2400, 600, 1200, 600, 600, 8640]) == "10"
+}
+
+test "Sony's longest frame keeps to its period only if the code has a shorter gap" {
+  ones = "1".repeat(20)
+  (gap, length): (u32?, u32) = each((none, 52_800), (6000, 45_000))
+  description = Description { ..sony_every(45_000), gap }
+  frame = send(description, ones)
+  expect frame.sum() == length
+  expect receive(description, frame + frame) == "{ones}, {ones}"
+}
