@@ -124,6 +124,20 @@ pub fn shortest_gap(description: Description) -> u32 {
   u32(slowest * 10_000 / ((100 - description.tolerance) * (100 - description.drift)) + 1)
 }
 
+// Returns the low that ends a frame, under a code with this gap.
+pub fn last_low(description: Description, gap: u32, bits: [Bool]) -> Int {
+  period = description.period else return gap
+  rest = period - waveform(description, bits).sum()
+
+  // In quarters of a percent, these are the clocks and jitters at which a sender has to be read.
+  senders = [(400, 4 * description.tolerance), (400 - 4 * description.drift, description.tolerance)]
+  too_short = least_for(description, gap) - 1
+  could_be_lost =
+    senders.any(((clock, jitter)) => { rest * clock * (400 - jitter) <= too_short * 400 * 400 })
+
+  if could_be_lost { gap } else { rest }
+}
+
 // Returns every message of up to this many bits.
 pub fn messages_up_to(most: Int) -> List<List<Bool>> {
   var messages = List<List<Bool>>()

@@ -1,8 +1,12 @@
 // Frames that are sent at a fixed period.
 
 import pulses { Code, Description, PulseWidths }
+import random { Rng }
+import ./generated { draw_description, draw_message }
+import ./model
 import ./receiver { codes_of, shown }
 import ./samples { nec, rc5, receive, repeat, send, sony }
+import ./signals { draw_codes, draw_signal }
 
 fn sony_every(period: u32?) -> Description { Description { ..sony(), period } }
 
@@ -73,4 +77,66 @@ test "Sony's longest frame keeps to its period only if the code has a shorter ga
   frame = send(description, ones)
   expect frame.sum() == length
   expect receive(description, frame + frame) == "{ones}, {ones}"
+}
+
+fn gap_of(description: Description) -> u32 {
+  send(Description { ..description, period: none }, "1").last() else panic("a frame has a gap")
+}
+
+// Draws a code whose period leaves this message anything from less than nothing to two gaps.
+fn draw_periodic(edit rng: Rng, message: [Bool]) -> Description {
+  description = draw_description(edit rng)
+  gap = Int(gap_of(description))
+  period = model.waveform(description, message).sum() + rng.below(2 * gap) - gap / 8
+  Description { ..description, period: u32(max(period, 0)) }
+}
+
+test "under any code and period, joined frames are the model's, and are read as sent" (seed: u64) {
+  var rng = random.new(seed)
+  for _ in 0..50 {
+    messages = List.filled_by(4, _ => draw_message(edit rng))
+    description = draw_periodic(edit rng, messages[0])
+    signal = messages.flat_map(message => Code(description).encode(message))
+    expected = messages.flat_map(message => {
+      last_low = model.last_low(description, gap_of(description), message)
+      model.waveform(description, message) + [last_low]
+    })
+
+    expect signal.map(duration => Int(duration)) == expected
+    expect receive(description, signal) == messages.map(pulses.format_bits).join(", ")
+  }
+}
+
+// Sends a message twice at this percentage of its widths, less this many percent of jitter.
+fn hurried(description: Description, message: [Bool], pace: Int, jitter: Int) -> List<u32> {
+  widths = Code(description).encode(message)
+  (widths + widths).map(width => u32((Int(width) * pace * (100 - jitter)).ceil_div(10_000)))
+}
+
+test "under any code, a period loses no frame to jitter or a fast clock" (seed: u64) {
+  var rng = random.new(seed)
+  for _ in 0..50 {
+    message = draw_message(edit rng)
+    periodic = draw_periodic(edit rng, message)
+    plain = Description { ..periodic, period: none }
+    for (pace, jitter) in [(100, plain.tolerance), (100 - plain.drift, plain.tolerance / 4)] {
+      expect receive(periodic, hurried(periodic, message, pace, jitter))
+        == receive(plain, hurried(plain, message, pace, jitter))
+    }
+  }
+}
+
+test "a period changes nothing in decoding, ranking or a receiver" (seed: u64, period: u32) {
+  var rng = random.new(seed)
+  for _ in 0..5 {
+    descriptions = draw_codes(edit rng)
+    signal = draw_signal(edit rng, descriptions)
+    plain = codes_of(descriptions)
+    for tried in [period, u32(rng.below(200_000))] {
+      periodic = descriptions.map(description => Code(Description { ..description, period: tried }))
+      expect periodic.map(code => code.decode(signal)) == plain.map(code => code.decode(signal))
+      expect pulses.rank(periodic, signal) == pulses.rank(plain, signal)
+      expect pulses.receive(periodic, signal) == pulses.receive(plain, signal)
+    }
+  }
 }
