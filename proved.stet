@@ -1,6 +1,6 @@
 // Laws about several calls. This file is only here for its proofs, and users can't import it.
 
-import ./pulses { Code, Reading }
+import ./pulses { Code, Description, Reading }
 
 // Clean pulses always decode to exactly the bits sent, for any code and any number of frames.
 pub fn send_and_receive(code: Code, messages: [List<Bool>]) -> List<Reading> {
@@ -15,4 +15,30 @@ pub fn send_and_receive(code: Code, messages: [List<Bool>]) -> List<Reading> {
   }
 
   code.decode(capture)
+}
+
+// A period changes nothing that's sent but a frame's last low. A frame that leaves room for the
+// code's gap lasts exactly the period that was described.
+pub fn send_with_and_without(
+  description: Description,
+  period: u32,
+  bits: [Bool],
+) -> ProofOnly<Bool> {
+  claim if succeeds { result }
+
+  plain = Code(Description { ..description, period: none })
+  before = plain.encode(bits)
+
+  // A period is never the reason that a code or a frame is refused.
+  periodic = Code(Description { ..description, period }) catch _ { return proof_only(false) }
+  after = periodic.encode(bits) catch _ { return proof_only(false) }
+
+  proof pulses.period_is_not_written(plain, periodic, bits)
+  prove after[..after.size - 1] == before[..before.size - 1]
+  prove before.sum() == before[..before.size - 1].sum() + before[before.size - 1]
+  prove if before.sum() <= period { periodic.is_safe_gap(period - after[..after.size - 1].sum()) }
+  proof_only(
+    after[..after.size - 1] == before[..before.size - 1]
+      and (before.sum() > period or after.sum() == period)
+  )
 }

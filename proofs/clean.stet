@@ -37,6 +37,13 @@ proof fn written_is_kept(code: Code, sent: [Bool], count: Int) {
   if count < sent.size { written_is_kept(code, sent[..sent.size - 1], count) }
 }
 
+pub proof fn period_is_not_written(a: Code, b: Code, bits: [Bool]) {
+  require a.opening == b.opening, a.alphabet == b.alphabet
+  claim a.written(bits) == b.written(bits)
+
+  if bits.size > 0 { period_is_not_written(a, b, bits[..bits.size - 1]) }
+}
+
 proof fn frames_begin_with_the_opening(code: Code) {
   require code.is_before_bits(0)
   claim every bits: List<Bool> { code.waveform(bits)[0] == code.opening[0] } by {

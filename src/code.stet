@@ -96,7 +96,7 @@ pub type Code {
   claim if @opening.size % 2 == 1 { @alphabet.can_start_at(:low) }
 
   // No pulse that's sent is as brief as a glitch.
-  claim @filter.glitch < min(@alphabet.shortest_half(), @gap)
+  claim @filter.glitch < min(@alphabet.shortest_half(), @margins.widest_window(@gap).shortest)
   claim every width in @opening { @filter.glitch < width }
 
   // No duration can mean two things, wherever a reader is.

@@ -17,6 +17,22 @@ pub fn Code.encode(self, bits: [Bool]) -> List<u32> fails WrongBitCount {
     result.size == @waveform(bits).size and @is_clean_at(result, 0, bits)
   }
 
+  // A frame that fits in the period lasts just that long, and any other ends with the code's gap.
+  claim if succeeds {
+    if @period is some(period) and @is_safe_gap(period - result[..result.size - 1].sum()) {
+      result.sum() == period
+    } else {
+      result.last() == @gap
+    }
+  }
+
+  // Whatever the period, no jitter within tolerance keeps the last low from ending the frame.
+  claim if succeeds {
+    every heard: u32 {
+      if @margins.is_in_tolerance(result[result.size - 1], heard) { @is_gap(heard) }
+    }
+  }
+
   claim if succeeds { @has_no_glitch(result) }
   claim never panics
   claim terminates

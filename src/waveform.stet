@@ -21,18 +21,30 @@ pub spec fn Code.written(self, bits: [Bool]) -> [Int] {
   }
 }
 
-// The widths of a whole frame, which ends with the gap in place of any last low.
+// The widths of a whole frame with no period, which ends with the gap in place of any last low.
 pub spec fn Code.waveform(self, bits: [Bool]) -> [Int] {
   written = @written(bits)
   written[..if written.size % 2 == 0 { max(written.size - 1, 0) } else { written.size }]
     + [Int(@gap)]
 }
 
-// Whether the durations from `start` on begin with exactly this frame.
+// Whether the durations from `start` on begin with exactly this frame, whose gap may have any
+// length that ends a frame.
 pub spec fn Code.is_clean_at(self, durations: [u32], start: Int, bits: [Bool]) -> Bool {
   widths = @waveform(bits)
   0 <= start <= durations.size - widths.size
-    and every offset in 0..widths.size { durations[start + offset] == widths[offset] }
+    and @is_gap(durations[start + widths.size - 1])
+    and every offset in 0..widths.size - 1 { durations[start + offset] == widths[offset] }
+}
+
+// Whether a low that's sent with this width is read as a gap through all of the tolerance, and
+// through a quarter of it at any allowed clock.
+pub spec fn Code.is_safe_gap(self, width: Int) -> Bool {
+  claim if width >= @gap { result }
+
+  too_short = @margins.widest_window(@gap).shortest - 1
+  too_short * 100 < width * (100 - @margins.tolerance)
+    and too_short * 100 * 400 < width * (100 - @margins.drift) * (400 - @margins.tolerance)
 }
 
 // The same, of pulses whose edges no glitch has blurred.
