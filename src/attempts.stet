@@ -78,7 +78,14 @@ fn Code.read_at(self, pulses: Pulses, start: Size) -> Attempt {
       }
     }
 
-    if timing is :from_pulse(reference) and reference.duration == reference.width { continue }
+    if timing is :from_pulse(reference) and reference.duration == reference.width {
+      prove every pace: Int {
+        if @finds_pace(timing, pace) { pace == 100 }
+      }
+
+      continue
+    }
+
     other = @attempt(pulses, start, timing)
     if other.failure is some(:ambiguous) { return other }
     if best.failure is not none {

@@ -55,12 +55,20 @@ pub fn Code.encode(self, bits: [Bool]) -> List<u32> fails WrongBitCount {
 
   // If the bits end on a low, it's the start of the gap.
   if level_at(durations.size) == :high { _ = durations.pop() }
+  spec before = durations
   durations.push(@low_after(durations))
+  prove durations[..durations.size - 1] == before
   durations
 }
 
 // Returns the low that ends a frame of these durations.
 fn Code.low_after(self, durations: [u32]) -> u32 {
+  claim if @period is some(whole) and @is_safe_gap(whole - durations.sum()) {
+    durations.sum() + result == whole
+  } else {
+    result == @gap
+  }
+
   period = @period else return @gap
   rest = u32.of(period - durations.sum(duration => i128(duration))) else return @gap
 
