@@ -104,7 +104,6 @@ proof fn steady_step(reader: Reader, code: Code, pulses: Pulses, sent: [Bool], p
   next_pulse(code, sent, reader.bits, offset, reader.place)
   spec meaning = code.meaning_sent(sent, reader.bits.size, offset, reader.place)
   if offset + 1 < code.waveform(sent).size and reader.move(code, meaning) is some(move) {
-    prove pulses.durations[reader.start + offset] * 100 == move.width * pace
     clock.steady_pulse_fits(reader.clock, move.width, pulses.durations[reader.at], pace)
     prove code.margins.widest_window(move.width).has(pulses.durations[reader.at])
   }

@@ -55,9 +55,7 @@ pub fn Code.encode(self, bits: [Bool]) -> List<u32> fails WrongBitCount {
 
   // If the bits end on a low, it's the start of the gap.
   if level_at(durations.size) == :high { _ = durations.pop() }
-  spec before = durations
   durations.push(@low_after(durations))
-  prove durations[..durations.size - 1] == before
   durations
 }
 

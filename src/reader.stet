@@ -164,6 +164,8 @@ fn Reader.read_pulse(edit self, code: Code, pulses: Pulses) -> Reason? {
   }
 
   move = @move_for(code, duration) else return @misfit(code, duration)
+
+  // The pulses read so far, with this one, still spell the reader's bits.
   proof if @has_read(code, pulses) {
     move_makes_progress(code, @bits, @at - @start, @place, move.bit, move)
   }
