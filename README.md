@@ -41,7 +41,7 @@ A 0 inside a capture is no time at all, so its two neighbors are one duration.
 | Call | What it does |
 |-|-|
 | `Code(description)` | Checks a description. It fails with a `BadCode` if, for instance, a duration could mean two things. |
-| `code.encode(bits)` | Returns one frame and the gap after it, so frames can be joined with `+`. It fails if the code doesn't allow that many bits. |
+| `code.encode(bits)` | Returns one frame and the gap after it, so frames can be joined with `+`. If the frame fits in the code's `period`, that gap is the rest of it. It fails if the code doesn't allow that many bits. |
 | `code.decode(capture)` | Returns a `:frame` or a `:fault` for each frame, in order. A frame has its bits, its place in the capture and the sender's clock. A fault has a reason and the index of the duration that caused it. Pulses that could be read as either of two messages are an `:ambiguous` fault. |
 | `rank(codes, capture)` | Returns a `Fit` for each code, best first: by the most pulses matched, then the fewest faults, then the closest widths. Pulses after a fault are matched if they have a bit's width. Some code is first even if none fits, so look at its `frames`. |
 | `parse_bits(text)`, `format_bits(bits)` | Convert between bits and text such as "1011". |
@@ -61,6 +61,7 @@ A 0 inside a capture is no time at all, so its two neighbors are one duration.
 | `drift` | 20 | How many percent the sender's clock may be from your widths. With 0, the clock is fixed. |
 | `gap` | eight bits, or more after a long lead-in | The low that ends a frame. Tolerance and drift apply, so by default 60% of it is enough. |
 | `glitch` | a third of the shortest pulse accepted | The longest duration that's merged into its neighbors. With 0, none is. |
+| `period` | none | The time from the start of one frame that you send to the start of the next, such as 45000 for Sony. |
 
 A mid-bit code with no lead-in opens with a high of one half bit, since a first bit that starts low
 would otherwise be lost in the quiet. In RC-5 that's the first start bit, so a frame has 13 more.
@@ -68,6 +69,34 @@ would otherwise be lost in the quiet. In RC-5 that's the first start bit, so a f
 Every frame has to end with a gap, or with the end of the capture. Some key fobs repeat a frame with
 only a short high and a long low in between. Describe those with no lead-in, that low as the `gap`,
 and one more bit for that high.
+
+## Sending at a fixed period
+While a key is held, a Sony remote starts a frame every 45 ms, whatever its bits.
+
+```stet
+import you/pulses { Code, Description, PulseWidths }
+
+fn main() {
+  sony = Code(Description {
+    name: "Sony",
+    lead_in: [2400, 600],
+    scheme: :pulse_width(PulseWidths { zero: 600, one: 1200, after_zero: 600, after_one: 600 }),
+    period: 45_000,
+    gap: 6000,  // Sony's longest frame, of twenty ones, leaves only 6600.
+  })
+
+  // This prints [2400, 600, 1200, 600, 600, 39600], which add up to 45000.
+  Console.print("{sony.encode([true, false])}")
+}
+```
+
+A period changes only a frame's last low. Decoding, ranking and receivers take no notice of it.
+
+**A frame that doesn't fit ends with the code's `gap`, so the next one starts late.** To fit, it has to
+leave a low that's still read as a gap through the jitter and drift that the code allows. A whole `gap`
+is always enough, and with the default margins so is 80% of it. With Sony's default `gap` of 14400,
+every frame of 12 or 15 bits fits, but one of 20 doesn't if it has twelve ones or more. So **give a
+`gap` that your longest frame leaves room for,** and use the same one wherever the frames are read.
 
 ## Damage can make a lead-in
 After a fault, decoding picks up at any valid lead-in, even one that damage made. If Sony loses a low
@@ -132,8 +161,8 @@ order. An `:ambiguous` fault counts as a frame that isn't clean, and runs throug
    earliest start. It has no bits, and its `sources` have each of their codes.
 
 Once a low with no glitch in it is long enough to be a gap under every code, you have every reading
-that began before it. Only a fault that's located at that low, and what follows that fault, may wait
-for the low to end. Memory grows only with a frame that's still being read.
+that began before it, with one exception: a fault waits for its pulse to end under its own code, and
+later readings wait with it. Memory grows only with those, and with a frame that's still being read.
 
 ### The limits of mixing codes
 - **A damaged frame can spell another code's message.** A Sony frame of zeros that loses its lead-in
@@ -142,19 +171,27 @@ for the low to end. Memory grows only with a frame that's still being read.
 - **One code's gap may be too short for the next.** A code with no lead-in, or with one that doesn't
   stand out from its bits, picks up only after a gap of its own. RC-5 needs a low of 8535, so its
   frame is lost if it comes sooner after a key fob's, which needs only 6720. Nor does a frame end
-  without its own gap. Give your codes the same `gap` if their lows allow it.
+  without its own gap. A `period` can leave less than the sender's `gap`, too. Give your codes the same
+  `gap` if their lows allow it.
 - **Codes within tolerance of each other,** such as NEC and JVC, make nearly every measured frame
   `:ambiguous`, unless `bit_counts` tell them apart.
 - **A much slower code can hold up the others.** If their frames are only glitches to it, its last
   pulse goes on through them. A fault at that pulse waits for it to end, and so do later readings,
-  which take memory meanwhile. Give such a code a shorter `glitch`, or a receiver of its own.
+  even past their gaps. They take memory meanwhile. Give such a code a shorter `glitch`, or a receiver
+  of its own.
 
 ## What's proved
 These hold for every code that `Code(…)` accepts. Those about a capture are about its pulses once
 zeros and glitches are merged. Glitches on an edge *blur* it, and a pulse beside that edge counts as
-having any duration that they allow. A *clean* frame is exactly what `encode` returns. A clean or
-*steady* frame has no blurred edge, and includes its gap.
-- Any number of frames from `encode`, joined, decode to exactly the bits sent, with no faults.
+having any duration that they allow. A *clean* frame is exactly what `encode` returns, except that its
+gap may be any low that's long enough. A clean or *steady* frame has no blurred edge, and includes its
+gap.
+- Any number of frames from `encode`, joined, decode to exactly the bits sent, with no faults, whatever
+  the period.
+- A period changes nothing that's sent but a frame's last low, and gets no code or frame refused.
+- A frame that fits in the period lasts exactly that long, and any other ends with the code's gap. One
+  that leaves room for that gap always fits. Any low within tolerance of the last one sent is long
+  enough to end the frame.
 - Bits are never made up. Each pulse of a decoded frame is within tolerance, at some allowed clock,
   of the pulse that `encode` sends for those bits.
 - Damage is reported. The first pulses of a capture, and those after each gap, get either such a
@@ -195,6 +232,7 @@ Drawn codes have any scheme, up to five pulses of lead-in, and a tolerance and a
   over 200 bits is followed, given a `drift` that allows it.
 - That the tolerance is applied at the sender's current clock or the code's own, and not just at some
   allowed one.
+- That a period changes nothing in decoding, ranking or a receiver, and loses no frame to a fast clock.
 - Merging glitches, how far they blur an edge, and mapping positions back to the capture.
 - That splitting a duration with a 0 changes nothing but positions, in readings and in rankings.
 - How a capture's ends are read, including that any last frame is read without its gap.

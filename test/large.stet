@@ -17,16 +17,23 @@ fn repeated(durations: [u32]) -> List<u32> {
 }
 
 fn main() {
-  code = Code(Description {
+  description = Description {
     name: "NEC",
     lead_in: [9000, 4500],
     scheme: :gap_width(GapWidths { pulse: 560, zero: 560, one: 1690 }),
-  })
+  }
 
+  code = Code(description)
   var rng = random.new(1)
   bits = List.filled_by(size / 2, _ => rng.below(2) == 1)
   jittered = code.encode(bits).map(width => u32(Int(width) * (90 + rng.below(21)) / 100))
   timed("one long frame", () => code.decode(jittered) is [:frame(frame)] and frame.bits == bits)
+
+  periodic = Code(Description { ..description, period: u32.max_value() })
+  timed("sending it at the longest period", () => {
+    frame = periodic.encode(bits) catch _ { return false }
+    frame.sum(duration => Int(duration)) == u32.max_value()
+  })
 
   broken = jittered[..jittered.size - 2] + [100_000]
   timed("a long frame that breaks at its end", () => code.decode(broken) is [:fault(_)])
