@@ -181,55 +181,74 @@ later readings wait with it. Memory grows only with those, and with a frame that
   of its own.
 
 ## What's proved
-These hold for every code that `Code(…)` accepts. Those about a capture are about its pulses once
-zeros and glitches are merged. Glitches on an edge *blur* it, and a pulse beside that edge counts as
-having any duration that they allow. A *clean* frame is exactly what `encode` returns, except that its
-gap may be any low that's long enough. A clean or *steady* frame has no blurred edge, and includes its
-gap.
+These hold for every code that `Code(…)` accepts.
+
+### Sending
 - Any number of frames from `encode`, joined, decode to exactly the bits sent, with no faults, whatever
   the period.
 - A period changes nothing that's sent but a frame's last low, and gets no code or frame refused.
 - A frame that fits in the period lasts exactly that long, and any other ends with the code's gap. One
   that leaves room for that gap always fits. Any low within tolerance of the last one sent is long
   enough to end the frame.
-- Bits are never made up. Each pulse of a decoded frame is within tolerance, at some allowed clock,
-  of the pulse that `encode` sends for those bits.
-- Damage is reported. The first pulses of a capture, and those after each gap, get either such a
-  frame or a fault. Each pulse before the fault is within tolerance, at some allowed clock, of the
-  pulse for the bits read so far.
+
+### Frames that `decode` reads
+These rules, and those in the next list, are about a capture once its zeros and glitches are merged.
+The merging is only tested, and so is that a receiver reads as `decode` does.
+
+A glitch on an edge *blurs* it, so that the edge could be in several places. This list is about frames
+with no blurred edge. A *clean* frame is exactly what `encode` returns, and ends with any low that's
+long enough for a gap.
+- A clean frame that follows a gap is read, whatever came before.
+- So is one from a sender that's fast or slow, anywhere in the drift, if every pulse is exactly the same
+  whole percentage of its width, with no jitter or rounding. This leaves out a first pulse that could
+  pass for another width, given the drift and a quarter of the tolerance. That can't happen with gap
+  widths, or with a lead-in of two or more pulses.
+- A frame whose pulses are all within tolerance of the code's own widths gets its bits or an
+  `:ambiguous` fault, if it's first or follows a gap. The capture may end in place of its gap. That
+  it's ambiguous only if it could be another message is only tested.
+- A clean frame with no gap before it is read if one of its lead-in's pulses couldn't be among the
+  code's bits, unless that lead-in was read as part of an earlier frame. A frame of no bits needs its
+  whole lead-in for this.
+
+**For other frames, it isn't proved that you get the bits that were sent.** That includes a sender that
+both jitters and is off your clock, and any frame with a blurred edge. REVIEWS.md has a case of each
+that gets wrong bits.
+
+### What `decode` says of any capture
+A pulse is *near* a width if it's within tolerance of it at some allowed clock, which may differ from
+pulse to pulse. By default that's from 60% to 150% of the width, so a Sony high of 800 is near both a
+zero and a one. A pulse beside a blurred edge counts as having any length that the glitches allow.
+- Each pulse of a decoded frame is near the one that `encode` sends for those bits.
+- The first pulses of a capture, and those after each gap, get either such a frame or a fault. Each
+  pulse before the fault is near the one for the bits read so far.
+- A reading begins only at the first pulse, after a gap, or where a lead-in would have a pulse that
+  couldn't be among the code's bits.
 - A fault for a duration that doesn't fit reports the pulse at its position, and that duration is in
   none of the windows that the fault lists. That it lists the right ones is only tested.
 - At any one clock, no duration is within tolerance of two widths that could come next, and no low
   that's accepted inside a frame is long enough to be a gap.
-- A clean frame that follows a gap is read, whatever came before.
-- So is a steady frame, whose pulses are all exactly the same whole percentage of their widths,
-  anywhere in the drift. This leaves out a frame whose first pulse is also within the drift, and a
-  quarter of the tolerance, of another first width. That can't happen with gap widths, or with a
-  lead-in of two or more pulses.
-- A frame whose pulses are all within tolerance of the code's own widths gets its bits or an
-  `:ambiguous` fault, if it's first or follows a gap, and has no blurred edge. The capture may end in
-  place of its gap. That it's ambiguous only if it could be another message is only tested.
-- A clean frame with no gap before it is read if one of its lead-in's pulses is like no bit's, unless
-  an earlier valid frame was read through it. A frame of no bits needs its whole lead-in for this.
-  A reading begins only at the first pulse, after a gap, or where a lead-in would have such a pulse.
-- A blurred pulse isn't given another meaning, provided that its real duration and the next pulse's
-  are within tolerance of the reader's clock, and its real start hasn't been ruled out. It may be
-  refused instead. This is proved for one pulse at a time. For whole frames it's only tested.
-- A ranking lists each code once, in order of pulses matched and then of faults.
-- No pulse is in two of a receiver's frames, in one call or across calls. What's proved is the step
-  between codes. That a code's own frames are apart, and that none is found too late, is checked on
-  every call. That each frame's `start` and `end` are right is only tested.
+- One blurred pulse keeps its meaning or is refused, if it and the next pulse really are within
+  tolerance of the clock that's being tried, and the pulses before it haven't ruled out its real start.
+  That doesn't show that the right clock is tried.
+
+### The rest
+- A ranking lists each code once, in order of its counts of pulses matched and then of faults.
+- No pulse is in two of a receiver's frames, in one call or across calls, going by their `start` and
+  `end`. That those are right is only tested. The step between codes is proved. That a code's own
+  frames are apart, and that none is found too late, is checked on every call, which would panic.
 - Checking a code, encoding, decoding and ranking always end and never panic, given enough memory.
 
 ## What's only tested
 Drawn codes have any scheme, up to five pulses of lead-in, and a tolerance and a drift of up to 30.
-- That a code's pulses, margins and bit counts are those of its description, and which descriptions
-  are refused.
+Those that are given glitches have the default `glitch`.
+- That a code's pulses, gap, margins and bit counts are those of its description, and which
+  descriptions are refused.
 - Jitter at other clocks, and a clock that changes. Drawn codes are read at any allowed clock through
   jitter of a quarter of their tolerance, unless the pulses also spell another message (see NOTES.md).
-  With the default margins, five sample codes are read through 10% jitter. Those with a lead-in are
-  read through that at any allowed clock, and those without through 4%. A clock that slides by half
-  over 200 bits is followed, given a `drift` that allows it.
+  The tests round that quarter down to a whole percent. With the default margins, five sample codes
+  are read through 10% jitter. Those with a lead-in are read through that at any allowed clock, and
+  those without through 4%. A clock that slides by half over 200 bits is followed, given a `drift`
+  that allows it.
 - That the tolerance is applied at the sender's current clock or the code's own, and not just at some
   allowed one.
 - That a period changes nothing in decoding, ranking or a receiver, and loses no frame to a fast clock.
