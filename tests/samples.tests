@@ -65,6 +65,15 @@ pub fn receive(description: Description, capture: [u32]) -> Text {
   Code(description).decode(capture).map(summary).join(", ")
 }
 
+// The same, where a receiver with that one code has to agree.
+pub fn receive_both_ways(description: Description, capture: [u32]) -> Text {
+  code = Code(description)
+  expect pulses.receive([code], capture).map(report => without_end(report.reading))
+    == code.decode(capture).map(without_end)
+
+  receive(description, capture)
+}
+
 // A receiver's frames end where their gaps begin, and a capture's include them.
 pub fn without_end(reading: Reading) -> Reading {
   if reading is :frame(frame) { :frame(Frame { ..frame, end: 0 }) } else { reading }
