@@ -1,7 +1,10 @@
 // A frame's first pulse, which can set the clock that it's then judged by.
 
 import pulses { Code, Description, PulseWidths }
-import ./samples { nec, rc5, receive_both_ways, send, sony }
+import random
+import ./generated { Message, draw_confusable, draw_description, draw_message }
+import ./model
+import ./samples { nec, rc5, receive_both_ways, samples, send, sony }
 
 fn plain() -> Description {
   widths = PulseWidths { zero: 500, one: 1500, after_zero: 500, after_one: 500 }
@@ -31,4 +34,55 @@ test "a first pulse that's far from the clock of the rest isn't a lead-in" {
 test "a first pulse that's near the clock of the rest is read, however far from the code's" {
   expect receive_both_ways(nec(), [11_880, 5400, 672, 2028, 672, 672, 672]) == "10"
   expect receive_both_ways(sony(), [1728, 480, 960, 480, 480, 11_520]) == "10"
+}
+
+test "under any code, a frame's first pulse is within tolerance at a clock that it didn't set" (
+  seed: u64,
+) {
+  var rng = random.new(seed)
+  for _ in 0..30 {
+    for description in samples() + [draw_description(edit rng), draw_confusable(edit rng)] {
+      code = Code(description)
+      clock = 100 - description.drift + rng.below(2 * description.drift + 1)
+      jitter = rng.below(description.tolerance + 1)
+      var frame = code.encode(draw_message(edit rng)).map(width => {
+        u32(Int(width) * clock * (100 - jitter + rng.below(2 * jitter + 1)) / 10_000)
+      })
+
+      frame[0] = u32(Int(frame[0]) * (45 + rng.below(130)) / 100)
+
+      // The frame may also cut in on a broken one, with no gap before it.
+      broken: List<u32> = [1_000_000, code.encode([true, true])[1]]
+      for capture in [frame, broken + frame] {
+        for reading in Code(Description { ..description, glitch: 0 }).decode(capture) {
+          if reading is :frame(found) {
+            expect model.begins_in_tolerance(description, capture[found.start..], found.bits)
+          }
+        }
+      }
+    }
+  }
+}
+
+test "if only a frame's first pulse is out of tolerance, the fault is there" (rest: Message) {
+  for sample in samples() + [plain()] {
+    for tolerance in [10, 25] {
+      description = Description { ..sample, tolerance }
+      code = Code(description)
+      widths = [false, true].map(bit => model.waveform(description, [bit])[0])
+      var frame = code.encode([rest[0]] + rest)
+      for percent in 50..=160 {
+        frame[0] = u32(widths[percent % 2] * percent / 100)
+        on_clock = Description { ..description, drift: 0 }
+        if widths.any(width => model.is_near(on_clock, width, frame[0])) { continue }
+
+        expect code.decode(frame) is [:fault(fault)]
+          and fault.reason is :no_lead_in(_) | :out_of_tolerance(_)
+          and (fault.index, fault.bits_so_far.size) == (0, 0)
+
+        // Nor does decoding pick up at it.
+        expect code.decode([1_000_000, 600] + frame) is [:fault(_)]
+      }
+    }
+  }
 }

@@ -53,6 +53,16 @@ pub fn is_near_frame(description: Description, frame: [u32], bits: [Bool]) -> Bo
   true
 }
 
+// Returns true if a frame's first duration is within tolerance of its width, at the code's own
+// clock or at that of the next four. A frame of one pulse has no others to go by.
+pub fn begins_in_tolerance(description: Description, frame: [u32], bits: [Bool]) -> Bool {
+  widths = waveform(description, bits).first_items(5)
+  measured = frame[1..widths.size].sum(duration => Int(duration))
+  [(1, 1), (measured, widths[1..].sum())].any(((time, width)) => {
+    (frame[0] * width - widths[0] * time).abs() * 100 <= widths[0] * time * description.tolerance
+  })
+}
+
 // Returns true if one of a frame's lead-in pulses couldn't be among any bits.
 pub fn lead_in_stands_out(description: Description, frame: [u32]) -> Bool {
   // Past the opening, these bits have every pulse that bits can have.
