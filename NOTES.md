@@ -10,8 +10,8 @@
 
 ## Rules that must always hold
 1. Clean pulses decode to exactly the bits that I sent, under every code that the package accepts.
-2. A duration outside every tolerance is never read as a bit. It ends the frame, and the error says
-   where in my capture it is.
+2. A duration outside every tolerance is never read as a bit or a lead-in, even if it's my frame's
+   first. It ends the frame, and the error says where in my capture it is.
 3. No duration can mean two things. A code that would allow it is refused when I describe it.
 4. A damaged frame doesn't cost me the next one: decoding picks up at the next valid lead-in.
 5. Jitter, a slowly changing clock and brief glitches don't change the bits that I get.

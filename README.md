@@ -98,6 +98,20 @@ is always enough, and with the default margins so is 80% of it. With Sony's defa
 every frame of 12 or 15 bits fits, but one of 20 doesn't if it has twelve ones or more. So **give a
 `gap` that your longest frame leaves room for,** and use the same one wherever the frames are read.
 
+## A frame's first pulse
+A first pulse has to be within tolerance of its width, either at the code's own clock or at the clock
+that the pulses just after it keep. Otherwise the fault is at that pulse, even if the bits would have
+been right. That clock is **the time that the next four pulses take, over the sum of their widths.**
+If the frame ends or breaks sooner, it's that of those before then.
+
+That measure has limits.
+- A frame of one pulse has nothing to measure, so it may be within tolerance at any allowed clock.
+- If those few pulses jitter the same way as a bad first one, or pass for other widths at its clock,
+  it's accepted.
+- If the second pulse doesn't fit the first one's clock, either could be the bad one. The fault is at
+  the first, unless the second couldn't be a low in any frame. So a sender that's further off your
+  clock than the tolerance can have a bad second pulse reported one duration early.
+
 ## Damage can make a lead-in
 After a fault, decoding picks up at any valid lead-in, even one that damage made. If Sony loses a low
 beside a one, the two highs join into a lead-in, and the rest of the frame is read as a message. With
@@ -250,7 +264,7 @@ Those that are given glitches have the default `glitch`.
   those without through 4%. A clock that slides by half over 200 bits is followed, given a `drift`
   that allows it.
 - That the tolerance is applied at the sender's current clock or the code's own, and not just at some
-  allowed one.
+  allowed one. That includes the rule for a frame's first pulse.
 - That a period changes nothing in decoding, ranking or a receiver, and loses no frame to a fast clock.
 - Merging glitches, how far they blur an edge, and mapping positions back to the capture.
 - That splitting a duration with a 0 changes nothing but positions, in readings and in rankings.

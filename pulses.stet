@@ -10,7 +10,7 @@ part src/code, src/encode, src/readings, src/reader, src/edges, src/attempts, sr
 part src/rank, src/listener, src/arbiter, src/lineup, src/receiver, src/text, src/waveform
 part proofs/reading, proofs/clean, proofs/steady, proofs/tolerance
 
-import ./src/clock { Margins, SenderClock }
+import ./src/clock { Margins, Run, SenderClock }
 import ./src/glitches { Blur, GlitchFilter, LiveFilter, Pulses }
 import ./src/symbols { Alphabet, Move, Place, Symbol, level_at, meanings }
 

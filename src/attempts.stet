@@ -2,7 +2,8 @@
 
 part of pulses
 
-// How far into a frame to look for a pulse with sharp edges. Two glitches blur four at most.
+// How far into a frame to look for its clock. Two glitches blur four pulses at most. The four after
+// the first have as many highs as lows, so they keep time even if highs are lengthened.
 const searched_pulses = 5
 
 // A pulse, and the width that it's taken to have, which together give a clock.
@@ -86,6 +87,8 @@ fn Code.read_at(self, pulses: Pulses, start: Size) -> Attempt {
       continue
     }
 
+    if @guesses_first_pulse(pulses, start, timing) { continue }
+
     other = @attempt(pulses, start, timing)
     if other.failure is some(:ambiguous) { return other }
     if best.failure is not none {
@@ -134,6 +137,41 @@ fn Code.attempt(self, pulses: Pulses, start: Size, timing: Timing) -> Attempt {
 
   failure = reader.read_frame(self, pulses)
   Attempt { reader, failure }
+}
+
+// Returns true if this timing would accept a first pulse that's out of tolerance, both at the
+// code's own clock and at the one that the next pulses keep. A clock that the pulse set proves
+// nothing.
+fn Code.guesses_first_pulse(self, pulses: Pulses, start: Size, timing: Timing) -> Bool {
+  proved require start < pulses.durations.size and start % 2 == 0
+
+  if timing is not :from_pulse(_) { return false }
+
+  var reader = Reader(self, pulses, start, timing)
+  if reader.read_pulse(self, pulses) is not none { return false }
+
+  (width, span) = (reader.last_width, pulses.span(start))
+  if Margins { ..@margins, drift: 0 }.widest_window(width).overlaps(span) { return false }
+
+  var widths = 0, time = 0
+  for offset in 1..searched_pulses {
+    if reader.is_at_end_of_frame(self, pulses) { break }
+    if reader.read_pulse(self, pulses) is some(reason) {
+      // The first two pulses disagree, and the second is believed if it could be a real low.
+      if offset == 1 and reason is :no_lead_in(_) | :out_of_tolerance(_) {
+        return @could_be_low_in_frame(pulses.span(reader.at))
+      }
+
+      break
+    }
+
+    widths += reader.last_width
+    time += pulses.durations[start + offset]
+  }
+
+  leeway = pulses.edge(start + 1).span_to(pulses.edge(reader.at), 0)
+  lasted = Window { shortest: time + leeway.shortest, longest: time + leeway.longest }
+  widths > 0 and not @margins.agrees_with(Run { width: widths, time: lasted }, width, span)
 }
 
 // Returns the clocks to try besides `:from_widths`. With no drift, that one is already fixed.

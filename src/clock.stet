@@ -62,6 +62,15 @@ pub fn Margins.shortest_promised(self, width: u32) -> Int {
   min(jittered, drifted)
 }
 
+// The widths of some pulses in a row, and how long they may have lasted, which give a clock.
+pub data Run { width: Int, time: Window }
+
+// Returns true if a pulse could be within tolerance of its width, at the clock that a run keeps.
+pub fn Margins.agrees_with(self, run: Run, width: u32, span: Window) -> Bool {
+  i128(width) * run.time.shortest * (100 - @tolerance) <= i128(span.longest) * run.width * 100
+    and i128(span.shortest) * run.width * 100 <= i128(width) * run.time.longest * (100 + @tolerance)
+}
+
 // Returns true if no duration is within tolerance of both widths, whatever the clock.
 pub fn Margins.separates(self, a: u32, b: u32) -> Bool {
   Int(min(a, b)) * (100 + @tolerance) < Int(max(a, b)) * (100 - @tolerance)

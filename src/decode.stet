@@ -172,7 +172,9 @@ fn Code.has_lead_in_at(self, pulses: Pulses, start: Size) -> Bool {
 
   @has_pulse_unlike_bits(pulses, start, start + @lead_in_size)
     and (@reads_lead_in(pulses, start, :from_widths)
-      or @other_timings(pulses, start).any(timing => @reads_lead_in(pulses, start, timing)))
+      or @other_timings(pulses, start).any(timing => {
+        @reads_lead_in(pulses, start, timing) and not @guesses_first_pulse(pulses, start, timing)
+      }))
 }
 
 fn Code.reads_lead_in(self, pulses: Pulses, start: Size, timing: Timing) -> Bool {

@@ -13,6 +13,9 @@ type Reader {
   bits: List<Bool>,
   total_deviation: F64 = 0.0,
 
+  // The width that the latest pulse was read as.
+  last_width: u32 = 0,
+
   // Whether every pulse so far had exactly its width, and sharp edges.
   is_clean: Bool = true,
 } where start <= at
@@ -175,6 +178,7 @@ fn Reader.read_pulse(edit self, code: Code, pulses: Pulses) -> Reason? {
   @total_deviation += (F64(duration) / F64(move.width) - 1.0).abs()
   @is_clean = @is_clean and duration == move.width and end is none
   @place = move.next
+  @last_width = move.width
   if end is some(edge) { @edge = edge }
   @at += 1
   none

@@ -86,3 +86,24 @@ test "if only a frame's first pulse is out of tolerance, the fault is there" (re
     }
   }
 }
+
+test "the clock that judges a first pulse is that of the next four together" {
+  // The lows are at a clock of 1, and the highs at 1.2.
+  expect receive_both_ways(plain(), [687, 500, 600, 500, 600, 500, 500]) == "0000"
+  expect receive_both_ways(plain(), [688, 500, 600, 500, 600, 700, 700]) == "misfit at 0"
+}
+
+test "a frame of one pulse has no others to judge it" {
+  expect receive_both_ways(plain(), each([740], [740, 16_000])) == "0"
+}
+
+test "if the first two pulses disagree, the second is blamed only if no frame has such a low" {
+  description = Description { ..plain(), tolerance: 10 }
+  expect receive_both_ways(description, [600, each(359, 661), 600, 600, 600]) == "misfit at 1"
+  expect receive_both_ways(description, [600, each(360, 500), 600, 600, 600]) == "misfit at 0"
+}
+
+test "a blurred pulse has any length that its glitches allow, in judging the first" {
+  expect receive_both_ways(plain(), [625, 50, 60, 450, 500, 500, 500]) == "000"
+  expect receive_both_ways(plain(), [700, 10, 10, 490, 500, 500, 500]) == "misfit at 0"
+}
