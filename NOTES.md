@@ -1,12 +1,7 @@
 # Notes
 
 ## Open questions about the spec
-- **What should end a frame that leaves too little of its period for a gap?** The ticket asks for the
-  rest of the period, however short. But twenty Sony ones leave 6600 of 45000, and decoding needs 8640,
-  so that frame would be lost, against rule 1. Sixteen ones and four zeros leave 9000, which 5% of
-  jitter would lose, against rules 5 and 8. Here those rules win: such a frame doesn't fit, so it ends
-  with the code's gap, and the next one starts late. Under Sony, that's a rest below 11519, as in a
-  20-bit frame with twelve ones or more. A shorter `gap` makes them all fit.
+None.
 
 ## Rules that must always hold
 1. Clean pulses decode to exactly the bits that I sent, under every code that the package accepts.
