@@ -4,7 +4,7 @@ import pulses { Code, Description, PulseWidths }
 import random
 import ./generated { Message, draw_confusable, draw_description, draw_message }
 import ./model
-import ./samples { fob, nec, rc5, receive, samples, send, sony, tag }
+import ./samples { fob, nec, rc5, receive, receive_both_ways, samples, send, sony, tag }
 
 type Clock = Int where 80 <= it <= 120
 
@@ -167,6 +167,19 @@ test "a slow sender's bits aren't changed by a first pulse that jitters toward t
   // This is 11 at a clock of 1.25, with a first pulse that's 8% too long.
   wide = Description { ..rc5(), tolerance: 33, drift: 25 }
   expect receive(wide, [1195, 1111, 1111, 1111, 1111]) == "ambiguous at 0"
+}
+
+test "jitter just under a quarter of the tolerance doesn't change a slow sender's bits" {
+  widths = PulseWidths { zero: 500, one: 700, after_zero: 500, after_one: 700 }
+  description = Description { name: "close", scheme: :pulse_width(widths), tolerance: 15 }
+
+  // This is 0000 at a clock of 1.2, and 1111 at about 0.86.
+  expect receive_both_ways(description, [620, 600, 600, 600, 600, 600, 600, 13_440])
+    == "ambiguous at 0"
+}
+
+test "jitter just under a quarter of the tolerance doesn't lose a slow sender's frame" {
+  expect receive_both_ways(rc5(), [1132, 1067, 1067, 1067, 1067, 17_069]) == "11"
 }
 
 // Returns true if a capture's first pulse sets an allowed clock under which the rest could be these
