@@ -34,6 +34,13 @@ pub spec fn Margins.is_near(self, width: Int, duration: Int) -> Bool {
     <= width * (100 + @drift) * (100 + @tolerance)
 }
 
+// Whether a duration is within a quarter of the tolerance, at some clock that's allowed.
+pub spec fn Margins.is_steady(self, width: Int, duration: Int) -> Bool {
+  width * (100 - @drift) * (400 - @tolerance)
+    <= duration * 40_000
+    <= width * (100 + @drift) * (400 + @tolerance)
+}
+
 // Whether a duration is within tolerance of a width, with no allowance for drift.
 pub spec fn Margins.is_in_tolerance(self, width: Int, duration: Int) -> Bool {
   width * (100 - @tolerance) <= duration * 100 <= width * (100 + @tolerance)
@@ -51,6 +58,8 @@ pub fn Margins.widest_window(self, width: u32) -> Window {
 
 // Returns the durations that the clock alone explains, give or take a quarter of the tolerance.
 pub fn Margins.steady_window(self, width: u32) -> Window {
+  claim every duration: u32 { result.has(duration) == @is_steady(width, duration) }
+
   Margins { ..self, tolerance: @tolerance / 4 }.widest_window(width)
 }
 

@@ -186,8 +186,7 @@ test "jitter just under a quarter of the tolerance doesn't lose a slow sender's 
 // bits. Each pulse is within tolerance of a clock that the pulses before it had.
 fn could_spell(description: Description, capture: [u32], bits: [Bool]) -> Bool {
   widths = model.waveform(description, bits)
-  steady = Description { ..description, tolerance: description.tolerance / 4 }
-  if widths.size != capture.size - 1 or not model.is_near(steady, widths[0], capture[0]) {
+  if widths.size != capture.size - 1 or not model.is_promised(description, widths[0], capture[0]) {
     return false
   }
 
@@ -227,7 +226,7 @@ test "under any code, any steady clock inside the drift is read, with light jitt
       // Each pulse is off by a quarter of the tolerance, one way or the other.
       signs = steady.map(_ => 2 * rng.below(2) - 1)
       shaky = List.filled_by(steady.size, at => {
-        u32(Int(steady[at]) + signs[at] * steady[at] * (description.tolerance / 4) / 100)
+        u32(Int(steady[at]) + signs[at] * steady[at] * description.tolerance / 400)
       })
 
       for capture in [steady, shaky] {
@@ -254,12 +253,11 @@ test "under a code whose widths pass for each other, no clock with light jitter 
   for _ in 0..20 {
     description = draw_confusable(edit rng)
     code = Code(description)
-    jitter = description.tolerance / 4
     for clock in 100 - description.drift..=100 + description.drift {
       message = draw_message(edit rng)
       capture = code.encode(message).map(width => {
         steady = Int(width) * clock / 100
-        u32(steady + (2 * rng.below(2) - 1) * steady * jitter / 100)
+        u32(steady + (2 * rng.below(2) - 1) * steady * description.tolerance / 400)
       })
 
       match code.decode(capture) {

@@ -284,10 +284,10 @@ test "under any code, jitter, drift and many glitches together never change a bi
     code = Code(description)
     message = draw_message(edit rng)
     clock = 100 - description.drift + rng.below(2 * description.drift + 1)
-    jitter = description.tolerance / 4
+    jitter = description.tolerance  // This is in quarters of a percent.
     capture = code.encode(message).map(width => {
       steady = (Int(width) * clock).ceil_div(100)
-      u32(steady + steady * (rng.below(2 * jitter + 1) - jitter) / 100)
+      u32(steady + steady * (rng.below(2 * jitter + 1) - jitter) / 400)
     })
 
     if not (code.decode(capture) is [:frame(plain)] and plain.bits == message) { continue }

@@ -42,6 +42,13 @@ pub fn is_near(description: Description, width: Int, duration: Int) -> Bool {
     <= width * (100 + description.tolerance) * (100 + description.drift)
 }
 
+// Returns true if a duration is within a quarter of the tolerance, at some allowed clock.
+pub fn is_promised(description: Description, width: Int, duration: Int) -> Bool {
+  width * (400 - description.tolerance) * (100 - description.drift)
+    <= duration * 40_000
+    <= width * (400 + description.tolerance) * (100 + description.drift)
+}
+
 // Returns true if a frame's durations, apart from any gap, are near those of these bits.
 pub fn is_near_frame(description: Description, frame: [u32], bits: [Bool]) -> Bool {
   widths = waveform(description, bits)
