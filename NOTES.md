@@ -43,7 +43,8 @@ None.
 - Pulses that are two messages at two of those clocks are an `:ambiguous` fault, and a code that
   allows this isn't refused. Exactly clean pulses are read as they are, whatever a sender at another
   clock meant by them, so there rule 1 outranks rule 5.
-- A sender that's off the code's clock is promised only a quarter of `tolerance` in jitter.
+- A sender that's off the code's clock is promised only a quarter of `tolerance` in jitter. That's
+  exact, such as 3.75% for 15. Its frame gets its bits, or is `:ambiguous` if it spells another too.
 - If no clock reads a frame, the fault is from the one that got furthest, or the first that did.
 - A gap ends a frame. One that runs straight into the next lead-in is a fault, and the next is read.
 - The line is taken to be quiet before a capture, and after one that ends on a high, even a glitch.

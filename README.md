@@ -225,8 +225,8 @@ long enough for a gap.
   whole lead-in for this.
 
 **For other frames, it isn't proved that you get the bits that were sent.** That includes a sender that
-both jitters and is off your clock, and any frame with a blurred edge. REVIEWS.md has a case of each
-that gets wrong bits.
+both jitters and is off your clock, and any frame with a blurred edge. REVIEWS.md has a case of the
+second that gets wrong bits.
 
 ### What `decode` says of any capture
 A pulse is *near* a width if it's within tolerance of it at some allowed clock, which may differ from
@@ -258,11 +258,10 @@ Those that are given glitches have the default `glitch`.
 - That a code's pulses, gap, margins and bit counts are those of its description, and which
   descriptions are refused.
 - Jitter at other clocks, and a clock that changes. Drawn codes are read at any allowed clock through
-  jitter of a quarter of their tolerance, unless the pulses also spell another message (see NOTES.md).
-  The tests round that quarter down to a whole percent. With the default margins, five sample codes
-  are read through 10% jitter. Those with a lead-in are read through that at any allowed clock, and
-  those without through 4%. A clock that slides by half over 200 bits is followed, given a `drift`
-  that allows it.
+  jitter of a quarter of their tolerance, such as 3.75% for 15, unless the pulses also spell another
+  message (see NOTES.md). With the default margins, five sample codes are read through 10% jitter.
+  Those with a lead-in are read through that at any allowed clock, and those without through 6%. A
+  clock that slides by half over 200 bits is followed, given a `drift` that allows it.
 - That the tolerance is applied at the sender's current clock or the code's own, and not just at some
   allowed one. That includes the rule for a frame's first pulse.
 - That a period changes nothing in decoding, ranking or a receiver, and loses no frame to a fast clock.

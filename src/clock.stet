@@ -60,15 +60,17 @@ pub fn Margins.widest_window(self, width: u32) -> Window {
 pub fn Margins.steady_window(self, width: u32) -> Window {
   claim every duration: u32 { result.has(duration) == @is_steady(width, duration) }
 
-  Margins { ..self, tolerance: @tolerance / 4 }.widest_window(width)
+  Window {
+    shortest: (Int(width) * (100 - @drift) * (400 - @tolerance)).ceil_div(100 * 400),
+    longest: Int(width) * (100 + @drift) * (400 + @tolerance) / (100 * 400),
+  }
 }
 
 // Returns the least that a width can shrink to, from a sender whose frames have to be read. One may
 // jitter by all of the tolerance at the code's own clock, or by a quarter of it at any other.
 pub fn Margins.shortest_promised(self, width: u32) -> Int {
   jittered = (Int(width) * (100 - @tolerance)).ceil_div(100)
-  drifted = (Int(width) * (100 - @drift) * (400 - @tolerance)).ceil_div(100 * 400)
-  min(jittered, drifted)
+  min(jittered, @steady_window(width).shortest)
 }
 
 // The widths of some pulses in a row, and how long they may have lasted, which give a clock.

@@ -46,9 +46,9 @@ test "with no lead-in, the clock is found from the bits" (
   seed: u64,
 ) {
   text = pulses.format_bits(message)
-  for (description, jitter) in [(fob(), 6.0), (rc5(), 4.0)] {
+  for description in [fob(), rc5()] {
     capture = scaled(send(description, text), _ => F64(clock))
-    expect receive(description, jittered(capture, jitter, seed)) == text
+    expect receive(description, jittered(capture, 6.0, seed)) == text
   }
 }
 
