@@ -2,7 +2,7 @@ import pulses { Code, Description, GapWidths, PulseWidths, Transitions, Window }
 import random { Rng }
 import ./generated { Message, draw_bit_like_lead_in, draw_description, draw_message }
 import ./model
-import ./samples { nec, receive, samples, send, sony }
+import ./samples { nec, rc5, receive, receive_both_ways, samples, send, sony }
 import ./tolerance { shaken }
 
 // A blip and then quiet. Without it, a glitch at the very start of a frame would be the low that
@@ -126,6 +126,19 @@ test "if a frame's first pulse is blurred, a later one sets the clock" {
 
   // The first pulse is 2640, and has a glitch on each side of its end.
   expect receive(description, [2570, 30, 40, 10, 50, 600, 660, 660, 1320]) == "01"
+}
+
+test "glitches in every pulse don't change a fast sender's bits, or lose its frame" {
+  description = Description { ..rc5(), tolerance: 15 }
+  expect receive_both_ways(description, [712, 712, 1423, 11_380]) == "10"
+
+  capture: List<u32> = each(
+    [532, 20, 160, 150, 200, 362, 200, 200, 1023, 11_380],
+    [332, 190, 190, 110, 40, 342, 30, 190, 1423, 11_380],
+  )
+
+  read = receive_both_ways(description, capture)
+  expect read == "10" or (read.starts_with("ambiguous") and not read.contains(","))
 }
 
 test "decoding picks up after a gap that a glitch seems to shorten" {
