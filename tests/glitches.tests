@@ -1,6 +1,8 @@
 import pulses { Code, Description, GapWidths, PulseWidths, Transitions, Window }
 import random { Rng }
-import ./generated { Message, draw_bit_like_lead_in, draw_description, draw_message }
+import ./generated {
+  Message, draw_bit_like_lead_in, draw_confusable, draw_description, draw_message,
+}
 import ./model
 import ./samples { nec, rc5, receive, receive_both_ways, samples, send, sony }
 import ./tolerance { shaken }
@@ -491,4 +493,76 @@ test "under a code whose lead-in is nearly its bits, glitches never make a secon
 ) {
   var rng = random.new(seed)
   for _ in 0..200 { try_shortest_gap(draw_bit_like_lead_in(edit rng), edit rng) }
+}
+
+// Draws how much of the shortest pulse a run of glitches takes, and splits it into glitches. There
+// are an even number of them, so they can lie on an edge.
+fn draw_run(edit rng: Rng, description: Description) -> List<Int> {
+  limit = model.glitch_limit(description)
+  var room = model.shortest_pulse(description) - 1, run = List<Int>()
+  for _ in 0..2 + 2 * rng.below(2) {
+    glitch = min(if rng.below(2) == 0 { limit } else { 1 + rng.below(limit) }, room)
+    if glitch > 0 { run.push(glitch) }
+    room -= glitch
+  }
+
+  run.truncate(run.size / 2 * 2)
+  rng.shuffle(edit run)
+  run
+}
+
+// Puts a run of glitches on most of a frame's edges, with the real edge anywhere in it. What's left
+// of each pulse is longer than a glitch, so no two runs join.
+fn with_wide_blurs(description: Description, frame: [u32], edit rng: Rng) -> List<u32> {
+  var capture = lull.map(duration => Int(duration))
+  for duration in frame {
+    run = if rng.below(8) == 0 { [] } else { draw_run(edit rng, description) }
+    edge = 2 * rng.below(run.size / 2 + 1)
+    last = capture.size - 1
+    (before, after) = (capture[last] - run[..edge].sum(), duration - run[edge..].sum())
+    if min(before, after) > model.glitch_limit(description) {
+      capture[last] = before
+      capture.append(run)
+      capture.push(after)
+    } else {
+      capture.push(duration)
+    }
+  }
+
+  capture.map(duration => u32(duration))
+}
+
+test "under any code at any allowed clock, no promised jitter and glitches give other bits" (
+  seed: u64,
+) {
+  var rng = random.new(seed)
+  for _ in 0..100 {
+    var description = match rng.below(3) {
+      0 => Description { ..samples()[rng.below(5)], tolerance: 1 + rng.below(25) }
+      1 => draw_confusable(edit rng)
+      else => draw_description(edit rng)
+    }
+
+    if rng.below(4) == 0 { description.gap = model.shortest_gap(description) }
+    message = draw_message(edit rng)
+    drift = description.drift
+    clock = 100 + [-drift, drift, rng.below(2 * drift + 1) - drift][rng.below(3)]
+    frame = Code(description).encode(message).map(width => {
+      // This is in quarters of a percent, and is rounded toward the sender's clock.
+      jitter = (rng.below(3) - 1) * description.tolerance
+      scaled = Int(width) * clock * (400 + jitter)
+      u32(if jitter > 0 { scaled / 40_000 } else { scaled.ceil_div(40_000) })
+    })
+
+    capture = with_wide_blurs(description, frame, edit rng)
+    match Code(description).decode(capture) {
+      [:frame(found)] => {
+        is_exact = capture[lull.size..capture.size - 1].map(duration => Int(duration))
+          == model.waveform(description, found.bits)
+        expect found.bits == message or is_exact
+      }
+      [:fault(fault)] => expect fault.reason == :ambiguous
+      else => panic("expected one reading")
+    }
+  }
 }
