@@ -9,7 +9,9 @@ None.
    first. It ends the frame, and the error says where in my capture it is.
 3. No duration can mean two things. A code that would allow it is refused when I describe it.
 4. A damaged frame doesn't cost me the next one: decoding picks up at the next valid lead-in.
-5. Jitter, a slowly changing clock and brief glitches don't change the bits that I get.
+5. Jitter, a slowly changing clock and brief glitches don't change the bits that I get. The jitter and
+   glitches that I'm promised never give me other bits, at any allowed clock, unless the pulses are
+   exactly another message's.
 6. A ranking lists each of my codes once, with the best fit first.
 7. No capture crashes or hangs my program.
 8. If every duration of my frame is within tolerance of the width that was sent, I get my bits or an
@@ -36,7 +38,8 @@ None.
   about the last eight bits. It never goes past `drift`, so a sender that does ends in a fault.
 - A frame is also tried from each clock that its first pulse could set, or if glitches blur that pulse,
   the next one that they don't. Where two widths are in reach, each counts only within `drift` and a
-  quarter of `tolerance`.
+  quarter of `tolerance`. If the first five are all blurred, it's tried at every clock that the first
+  could have, in steps of half of `tolerance`.
 - Last, it's tried at a clock that's fixed at the code's widths, as is a lead-in with no gap before
   it. So a sudden change of clock is a fault only if it leaves their tolerance. If no other clock
   reads the frame, its `clock` is 1.
@@ -68,7 +71,8 @@ None.
 - There's no limit on how much of a pulse may be glitches, if they're apart.
 - A glitch that fits two bits is an `:ambiguous` fault, even if one reading is closer. That holds at
   any clock that's tried, including the fixed one, and even if one of those readings would break later.
-- A blurred low that could be a gap, or any low inside a frame, is an `:ambiguous` fault.
+- A blurred low that could be a gap, or any low inside a frame, is an `:ambiguous` fault, even if it
+  ends the capture.
 - A low at either end of a capture is never a glitch, and zeros at its end are ignored.
 - A gap-width lead-in that ends on a high serves as the pulse before the first bit. A pulse-width
   lead-in has to end on a low. A mid-bit lead-in joins the first half bit if their levels match.

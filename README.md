@@ -112,6 +112,14 @@ That measure has limits.
   the first, unless the second couldn't be a low in any frame. So a sender that's further off your
   clock than the tolerance can have a bad second pulse reported one duration early.
 
+## Glitches and the clock
+A glitch on an edge *blurs* it, so that the edge could be in several places. At any allowed clock, a
+frame with glitches gets its bits, or an `:ambiguous` fault if they could be read in another way.
+
+If glitches blur each of a frame's first five pulses, or all of a shorter frame, its clock has to be
+searched for, in steps of half the tolerance. That can't be done with none, so **with `tolerance: 0`,
+such a frame is always `:ambiguous`,** even from a sender that's on your clock, unless `drift` is 0 too.
+
 ## Damage can make a lead-in
 After a fault, decoding picks up at any valid lead-in, even one that damage made. If Sony loses a low
 beside a one, the two highs join into a lead-in, and the rest of the frame is read as a message. With
@@ -209,9 +217,8 @@ These hold for every code that `Code(…)` accepts.
 These rules, and those in the next list, are about a capture once its zeros and glitches are merged.
 The merging is only tested, and so is that a receiver reads as `decode` does.
 
-A glitch on an edge *blurs* it, so that the edge could be in several places. This list is about frames
-with no blurred edge. A *clean* frame is exactly what `encode` returns, and ends with any low that's
-long enough for a gap.
+This list is about frames with no blurred edge. A *clean* frame is exactly what `encode` returns, and
+ends with any low that's long enough for a gap.
 - A clean frame that follows a gap is read, whatever came before.
 - So is one from a sender that's fast or slow, anywhere in the drift, if every pulse is exactly the same
   whole percentage of its width, with no jitter or rounding. This leaves out a first pulse that could
@@ -225,8 +232,7 @@ long enough for a gap.
   whole lead-in for this.
 
 **For other frames, it isn't proved that you get the bits that were sent.** That includes a sender that
-both jitters and is off your clock, and any frame with a blurred edge. REVIEWS.md has a case of the
-second that gets wrong bits.
+both jitters and is off your clock, and any frame with a blurred edge. Those are only tested.
 
 ### What `decode` says of any capture
 A pulse is *near* a width if it's within tolerance of it at some allowed clock, which may differ from
@@ -270,8 +276,9 @@ Those that are given glitches have the default `glitch`.
 - How a capture's ends are read, including that any last frame is read without its gap.
 - A frame's `end`, and that a damaged capture's readings are in order, with none repeated.
 - That glitches don't change a frame's bits, under drawn codes at any allowed clock, from one glitch
-  to one on every edge. They can make it an `:ambiguous` fault, which one glitch does to fewer than
-  one frame in 200, averaged over those codes with their default gaps.
+  to the longest run on every edge, and with the promised jitter. They can make it an `:ambiguous`
+  fault, which one glitch does to fewer than one frame in 200, averaged over those codes with their
+  default gaps.
 - Picking up with no gap at a lead-in that isn't clean, and which reason a fault gives.
 - The numbers in a `Fit`, that they put the right code first even if its frame has a bad duration, and
   ties settled by width.

@@ -48,6 +48,7 @@ fn Code.read_at(self, pulses: Pulses, start: Size) -> Attempt {
 
   // An edge that's ambiguous at one clock isn't settled by another, which may be the wrong one.
   if best.failure is some(:ambiguous) { return best }
+  if @is_clock_open(pulses, start) { return @ambiguous_at(pulses, start) }
 
   // The code's own clock may have read a frame and still be the wrong one, so the rest are tried.
   timings = @other_timings(pulses, start)
@@ -94,11 +95,15 @@ fn Code.read_at(self, pulses: Pulses, start: Size) -> Attempt {
     if best.failure is not none {
       if other.failure is none or other.reader.at > best.reader.at { best = other }
     } else if other.failure is none and other.reader.bits != best.reader.bits {
-      return Attempt { reader: Reader(self, pulses, start), failure: :ambiguous }
+      return @ambiguous_at(pulses, start)
     }
   }
 
   best
+}
+
+fn Code.ambiguous_at(self, pulses: Pulses, start: Size) -> Attempt {
+  Attempt { reader: Reader(self, pulses, start), failure: :ambiguous }
 }
 
 // Reads a frame by one clock.
@@ -194,25 +199,61 @@ fn Code.references(self, pulses: Pulses, start: Size) -> List<Reference> {
     return @references_for(0, [@starting_place()], pulses.durations[start])
   }
 
+  offset = @first_sharp_offset(pulses, start) else return @blurred_references(pulses, start)
   var places: List<Place> = [@starting_place()]
-  for offset in 0..min(searched_pulses, pulses.durations.size - start) {
-    at = start + offset
-    if offset % 2 == 1 and @is_gap_at(pulses, at) { break }
-
-    if pulses.is_sharp(at) { return @references_for(offset, places, pulses.durations[at]) }
-    places = places.flat_map(place => @moves(offset, place).map(move => move.next))
+  for earlier in 0..offset {
+    places = places.flat_map(place => @moves(earlier, place).map(move => move.next))
   }
 
-  // With no sharp pulse to go by, the first is tried as merged, and with its edges at their limits.
-  merged = pulses.durations[start]
+  @references_for(offset, places, pulses.durations[start + offset])
+}
+
+// The search stops at any low that could be a gap, since the next frame may have another clock.
+fn Code.first_sharp_offset(self, pulses: Pulses, start: Size) -> Size? {
+  for offset in 0..min(searched_pulses, pulses.durations.size - start) {
+    if offset % 2 == 1 and @is_gap(pulses.span(start + offset).longest) { break }
+    if pulses.is_sharp(start + offset) { return offset }
+  }
+
+  none
+}
+
+// Returns the ways in which a frame's first pulse could set the clock, if no sharp one does.
+fn Code.blurred_references(self, pulses: Pulses, start: Size) -> List<Reference> {
+  require start < pulses.durations.size
+
+  // It's tried as merged, and with its edges at their limits.
+  (merged, span) = (pulses.durations[start], pulses.span(start))
   var durations: List<u32> = [merged]
   for from in [pulses.edge(start).earliest, pulses.edge(start).latest] {
     for to in [pulses.edge(start + 1).earliest, pulses.edge(start + 1).latest] {
-      durations.push_unique(duration_in(pulses.span(start), to - from + merged))
+      durations.push_unique(duration_in(span, to - from + merged))
     }
   }
 
-  durations.flat_map(duration => @references_for(0, [@starting_place()], duration))
+  var references = durations.flat_map(each => @references_for(0, [@starting_place()], each))
+
+  // The sender's clock can be far from all of those, so it's tried in between as well.
+  for move in @moves(0, @starting_place()) {
+    for duration in @margins.steps_across(move.width, span) {
+      references.push_unique(Reference { width: move.width, duration })
+    }
+  }
+
+  references
+}
+
+// Returns true if glitches leave a frame more clocks than can be tried. With no tolerance, each
+// duration that its first pulse could have is a clock of its own.
+fn Code.is_clock_open(self, pulses: Pulses, start: Size) -> Bool {
+  require start < pulses.durations.size
+
+  @margins.tolerance == 0
+    and @margins.drift > 0
+    and @first_sharp_offset(pulses, start) is none
+    and @moves(0, @starting_place()).any(move => {
+      @margins.steady_window(move.width).overlaps(pulses.span(start))
+    })
 }
 
 // Returns each way in which a frame's pulse at this offset could set the clock.

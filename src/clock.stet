@@ -66,6 +66,24 @@ pub fn Margins.steady_window(self, width: u32) -> Window {
   }
 }
 
+// Returns durations that are half the tolerance apart, across those in a span that a steady sender
+// could give a width. So one of them is as near to that sender's clock as a sharp pulse would be.
+// With no tolerance, no steps are fine enough, and none are returned.
+pub fn Margins.steps_across(self, width: u32, span: Window) -> List<u32> {
+  steady = @steady_window(width)
+  if @tolerance == 0 or not steady.overlaps(span) { return [] }
+
+  last = min(steady.longest, span.longest)
+  var steps = List<u32>(), duration = max(steady.shortest, span.shortest)
+  while duration < last {
+    steps.push(u32(duration))
+    duration += max(duration * @tolerance / 200, 1)
+  }
+
+  steps.push(u32(last))
+  steps
+}
+
 // Returns the least that a width can shrink to, from a sender whose frames have to be read. One may
 // jitter by all of the tolerance at the code's own clock, or by a quarter of it at any other.
 pub fn Margins.shortest_promised(self, width: u32) -> Int {

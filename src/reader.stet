@@ -155,9 +155,8 @@ fn Reader.read_pulse(edit self, code: Code, pulses: Pulses) -> Reason? {
   if @at >= pulses.durations.size { return :cut_off }
 
   // A low at the very end has no edge to end it, so only a gap is known to be long enough.
-  if @at == pulses.durations.size - 1 and @place.level is :low and not code.is_gap_at(pulses, @at) {
-    return :cut_off
-  }
+  is_last_low = @at == pulses.durations.size - 1 and @place.level is :low
+  if is_last_low and not code.is_gap(pulses.span(@at).longest) { return :cut_off }
 
   var duration = pulses.durations[@at], end: KnownEdge? = none
   if not pulses.is_sharp(@at) {

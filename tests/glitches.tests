@@ -143,6 +143,22 @@ test "glitches in every pulse don't change a fast sender's bits, or lose its fra
   expect read == "10" or (read.starts_with("ambiguous") and not read.contains(","))
 }
 
+test "with no tolerance, a frame with no sharp pulse is ambiguous, unless its clock is fixed" {
+  description = Description { ..sony(), tolerance: 0 }
+  capture: List<u32> = [2400, 10, 10, 580, 10, 10, 1180, 14_400]
+  expect receive_both_ways(description, capture) == "ambiguous at 0"
+  expect receive_both_ways(Description { ..description, drift: 0 }, capture) == "1"
+  expect receive_both_ways(Description { ..description, tolerance: 1 }, capture) == "1"
+}
+
+test "a frame's clock isn't taken from the next one's, past a gap that's blurred" {
+  description = Description { ..sony(), lead_in: [], tolerance: 5, gap: 1000 }
+
+  // The first frame is at a clock of 1.2, and the second is at 0.8.
+  capture: List<u32> = [1340, 50, 50, 20, 20, 700, 480, 480, 480]
+  expect receive_both_ways(description, capture) == "ambiguous at 1"
+}
+
 test "decoding picks up after a gap that a glitch seems to shorten" {
   description = Description { ..sony(), lead_in: [], tolerance: 0, drift: 0 }
   broken = with_glitch_at([5000, 14_400], 1, 50, 100)
@@ -152,6 +168,9 @@ test "decoding picks up after a gap that a glitch seems to shorten" {
 test "a low that a glitch could make either a gap or a bit's is a fault" {
   description = Description { ..sony(), gap: 1501 }
   expect receive(description, [2400, 600, 600, 700, 110, 110, 500]) == "ambiguous at 3"
+
+  // That holds for a capture's last low too, so a whole gap is never said to be cut off.
+  expect receive_both_ways(description, [2400, 600, 600, 110, 110, 700]) == "ambiguous at 3"
 }
 
 test "a blurred pulse that fits nowhere is a misfit" {
