@@ -235,3 +235,16 @@ test "under any code, each pulse is matched once if it was read, or is passed ov
     }
   }
 }
+
+test "glitches don't put a code that reads nothing first" {
+  capture: List<u32> = [889, 889, 400, 90, 399, 889, 400, 90, 399, 889, 400, 90, 399, 14_224]
+  fits = ranked([fob(), rc5()], capture)
+  expect fits.map(fit => (fit.name, fit.matched, fit.frames, fit.faults))
+    == [("RC-5", 8, 1, 0), ("fob", 9, 0, 1)]
+}
+
+test "noise after a frame doesn't put a code that reads nothing first" {
+  capture = send(sony(), "10") + List.filled_by(60, at => u32(1000 - 100 * (at % 2)))
+  best = ranked([rc5(), sony()], capture)[0]
+  expect (best.name, best.matched, best.frames, best.faults) == ("Sony", 35, 1, 1)
+}
