@@ -248,3 +248,15 @@ test "noise after a frame doesn't put a code that reads nothing first" {
   best = ranked([rc5(), sony()], capture)[0]
   expect (best.name, best.matched, best.frames, best.faults) == ("Sony", 35, 1, 1)
 }
+
+test "whatever noise follows a frame, codes that read a frame come before those that don't" (
+  seed: u64,
+) {
+  var rng = random.new(seed)
+  for description in samples() {
+    frame = Code(description).encode(draw_message(edit rng))
+    capture = frame + List.filled_by(200, _ => u32(rng.below(3000)))
+    fits = ranked(samples() + [draw_description(edit rng)], capture)
+    expect fits[0].frames > 0 and fits.map(fit => fit.frames == 0).is_sorted()
+  }
+}
