@@ -83,6 +83,7 @@ None.
   drift, of a width that bits have at its level. Its deviation is from the nearest such width, or the
   longer of two that are as near. A blurred one has the nearest duration that its glitches allow.
 - The pulse at a fault is matched only if another reading read it, and no pulse counts twice.
+- A fit's `in_frames` counts each frame's gap, and any of its pulses that a fault read first.
 - Codes that tie in a ranking stay in the order given.
 - A low that I say has lasted so long is counted from the last high that isn't 0, even if that's a
   glitch. If zeros split that low, it's their sum that counts as at least what I said. It's located at

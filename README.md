@@ -43,7 +43,7 @@ A 0 inside a capture is no time at all, so its two neighbors are one duration.
 | `Code(description)` | Checks a description. It fails with a `BadCode` if, for instance, a duration could mean two things. |
 | `code.encode(bits)` | Returns one frame and the gap after it, so frames can be joined with `+`. If the frame fits in the code's `period`, that gap is the rest of it. It fails if the code doesn't allow that many bits. |
 | `code.decode(capture)` | Returns a `:frame` or a `:fault` for each frame, in order. A frame has its bits, its place in the capture and the sender's clock. A fault has a reason and the index of the duration that caused it. Pulses that could be read as either of two messages are an `:ambiguous` fault. |
-| `rank(codes, capture)` | Returns a `Fit` for each code, best first: by the most pulses matched, then the fewest faults, then the closest widths. Pulses after a fault are matched if they have a bit's width. Some code is first even if none fits, so look at its `frames`. |
+| `rank(codes, capture)` | Returns a `Fit` for each code, best first: by the most matched pulses that are in its frames (`in_frames`), then the most matched in all, then the fewest faults, then the closest widths. Pulses after a fault are matched if they have a bit's width. Some code is first even if none fits, so look at its `frames`. |
 | `parse_bits(text)`, `format_bits(bits)` | Convert between bits and text such as "1011". |
 
 ## Describing a code
@@ -130,6 +130,11 @@ Such a frame has no gap before it. To spot one, look for a frame that comes righ
 whose `capture[frame.start - 1]` is too short for a gap. By default that's less than 60% of `gap`, or
 8640 for Sony. If a glitch or a 0 has split that low, add up its pieces first. A real frame that
 interrupted another looks the same.
+
+## Any frame outranks none
+In a ranking, even a frame that's made of a stray pulse, or by damage, outranks a code that has only
+faults. One stray high of 350 is a key fob's 0, and puts the fob ahead of NEC if NEC's only frame is
+broken. So **set `bit_counts` on the codes that you rank,** above all on those with no lead-in.
 
 ## Listening to a live line
 A `Receiver` is made from a list of codes, and reports frames as they happen.
@@ -252,7 +257,8 @@ zero and a one. A pulse beside a blurred edge counts as having any length that t
   That doesn't show that the right clock is tried.
 
 ### The rest
-- A ranking lists each code once, in order of its counts of pulses matched and then of faults.
+- A ranking lists each code once, in order of its counts of pulses in frames, of pulses matched and
+  then of faults.
 - No pulse is in two of a receiver's frames, in one call or across calls, going by their `start` and
   `end`. That those are right is only tested. The step between codes is proved. That a code's own
   frames are apart, and that none is found too late, is checked on every call, which would panic.
@@ -280,8 +286,9 @@ Those that are given glitches have the default `glitch`.
   fault, which one glitch does to fewer than one frame in 200, averaged over those codes with their
   default gaps.
 - Picking up with no gap at a lead-in that isn't clean, and which reason a fault gives.
-- The numbers in a `Fit`, that they put the right code first even if its frame has a bad duration, and
-  ties settled by width.
+- The numbers in a `Fit`, and ties settled by width. That they put a code that reads a frame ahead of
+  one that reads none. That the right code is first even if its frame has a bad duration, unless that
+  makes a frame under another code.
 - All else about a receiver, including that it never panics. Under up to four drawn codes, damaged
   signals in any pieces, with lows said ahead, are compared with a model that decodes the whole capture
   under each code and takes the four steps. Each reading has to come by the time that it's due. So

@@ -12,6 +12,9 @@ pub data Fit {
   // within tolerance of a bit's width. A merged glitch doesn't count, or a slow code would get
   // credit for all of a fast one's frames.
   matched: Size,
+
+  // How many of those are in its frames, including their gaps.
+  in_frames: Size,
   frames: Size,
   faults: Size,
 
@@ -19,8 +22,9 @@ pub data Fit {
   deviation: F64,
 }
 
-// Returns a Fit for each code, with the best first. The best matches the most pulses, then has
-// the fewest faults, and then the least deviation. Codes that tie stay in the order given.
+// Returns a Fit for each code, with the best first. The best has the most pulses in its frames,
+// then matches the most, then has the fewest faults, and then the least deviation. Codes that tie
+// stay in the order given.
 //
 // Some code comes first even if none fits, so look at its `frames` before you rely on it.
 pub fn rank(codes: [Code], capture: [u32]) -> List<Fit> {
@@ -30,12 +34,7 @@ pub fn rank(codes: [Code], capture: [u32]) -> List<Fit> {
   }
 
   claim every later in 0..result.size {
-    every earlier in 0..later {
-      result[earlier].matched >= result[later].matched
-        and if result[earlier].matched == result[later].matched {
-          result[earlier].faults <= result[later].faults
-        }
-    }
+    every earlier in 0..later { fits_no_worse(result[earlier], result[later]) }
   }
 
   claim never panics
@@ -45,8 +44,14 @@ pub fn rank(codes: [Code], capture: [u32]) -> List<Fit> {
 
   // Sorts are stable, so the first one settles the second one's ties.
   fits.sort_by(fit => fit.deviation)
-  fits.sort_by(fit => (-fit.matched, fit.faults))
+  fits.sort_by(fit => (-fit.in_frames, -fit.matched, fit.faults))
   fits
+}
+
+spec fn fits_no_worse(a: Fit, b: Fit) -> Bool {
+  if a.in_frames != b.in_frames { return a.in_frames > b.in_frames }
+  if a.matched != b.matched { return a.matched > b.matched }
+  a.faults <= b.faults
 }
 
 // Some matched pulses, and the sum of their deviations.
@@ -55,7 +60,7 @@ data Matches { count: Size = 0, total_deviation: F64 = 0.0 }
 fn Code.fit(self, code_index: Size, capture: [u32]) -> Fit {
   pulses = @filter.apply(capture)
   readings = @read_all(pulses)
-  var matches = Matches {}, counted_to = 0
+  var matches = Matches {}, counted_to = 0, in_frames = 0, framed_to = 0
   for reading in readings {
     (start, end, deviation) = match reading {
       :frame(frame) => (frame.start, frame.end, frame.deviation)
@@ -63,10 +68,17 @@ fn Code.fit(self, code_index: Size, capture: [u32]) -> Fit {
     }
 
     // A lead-in can begin before the fault that it caused, and its pulses count only once.
-    from = max(pulses.count_before(start), counted_to)
+    first = pulses.count_before(start)
+    from = max(first, counted_to)
     matches.add_passed_over(self, pulses, counted_to, from)
     counted_to = max(pulses.count_before(end), from)
     matches.add(counted_to - from, deviation)
+
+    // All of a frame's pulses are in it, even those that a fault read first.
+    if reading is :frame(_) {
+      in_frames += counted_to - max(first, framed_to)
+      framed_to = counted_to
+    }
   }
 
   matches.add_passed_over(self, pulses, counted_to, pulses.durations.size)
@@ -75,6 +87,7 @@ fn Code.fit(self, code_index: Size, capture: [u32]) -> Fit {
     code_index,
     name: @name,
     matched: matches.count,
+    in_frames,
     frames: readings.count(reading => reading is :frame(_)),
     faults: readings.count(reading => reading is :fault(_)),
     deviation: if matches.count == 0 { 0.0 } else { matches.total_deviation / F64(matches.count) },

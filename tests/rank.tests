@@ -16,6 +16,7 @@ test "the code that sent a capture comes first" (rest: Message) {
       code_index: index,
       name: description.name,
       matched: 2 * frame.size,
+      in_frames: 2 * frame.size,
       frames: 2,
       faults: 0,
       deviation: 0.0,
@@ -41,11 +42,14 @@ test "codes that differ only in their number of bits are told apart" {
   expect ranked(variants, send(sony(), "101"))[0].name == "3"
 }
 
-test "a damaged frame counts for more than a stray pulse that another code can read" {
+test "a stray pulse that's a frame outranks a damaged frame, unless bit counts rule it out" {
   var damaged = send(nec(), "01100101")
   damaged[13] = 1000
   fits = ranked([fob(), nec()], [350, 30_000] + damaged)
-  expect fits.map(fit => (fit.code_index, fit.matched, fit.frames)) == [(1, 18, 0), (0, 3, 1)]
+  expect fits.map(fit => (fit.code_index, fit.matched, fit.frames)) == [(0, 3, 1), (1, 18, 0)]
+
+  counted = ranked([Description { ..fob(), bit_counts: [24] }, nec()], [350, 30_000] + damaged)
+  expect counted.map(fit => (fit.code_index, fit.matched, fit.frames)) == [(1, 18, 0), (0, 2, 0)]
 }
 
 test "of two codes that match as much, the one with fewer faults comes first" {
@@ -80,8 +84,10 @@ test "every code is listed once, in order of fit" (recipes: List<Recipe>, durati
   codes = recipes.filter_map(recipe => recipe.code())
   fits = pulses.rank(codes, durations.map(duration => u32(duration)))
   expect fits.map(fit => fit.code_index).sorted() == List.filled_by(codes.size, index => index)
-  expect fits.map(fit => -fit.matched).is_sorted()
-  expect fits.all(fit => 0 <= fit.matched <= durations.size and fit.deviation.is_finite())
+  expect fits.map(fit => (-fit.in_frames, -fit.matched)).is_sorted()
+  expect fits.all(
+    fit => fit.in_frames <= fit.matched <= durations.size and fit.deviation.is_finite()
+  )
 }
 
 test "the pulses before a fault count toward the deviation, and can settle a tie" {
@@ -129,7 +135,7 @@ test "a fit's numbers are those of the frames that were sent, whole or broken" (
   }
 }
 
-test "codes that are much alike are ordered by all three measures, and then as given" (seed: u64) {
+test "codes that are much alike are ordered by all four measures, and then as given" (seed: u64) {
   var rng = random.new(seed)
   alike = List.filled_by(12, _ => Description {
     ..sony(),
@@ -139,15 +145,31 @@ test "codes that are much alike are ordered by all three measures, and then as g
   })
 
   capture = send(sony(), "10") + [600, 3000, 600, 20_000] + send(sony(), "011")
-  keys =
-    ranked(alike, capture).map(fit => (-fit.matched, fit.faults, fit.deviation, fit.code_index))
+  keys = ranked(alike, capture)
+    .map(fit => (-fit.in_frames, -fit.matched, fit.faults, fit.deviation, fit.code_index))
   for at in 1..keys.size { expect keys[at - 1] < keys[at] }
 }
 
 test "a frame whose lead-in was clipped still puts its code first" {
   expect ranked([rc5(), sony()], [1200, 600, 1200, 600, 600, 600, 1200, 600, 600]) == [
-    Fit { code_index: 1, name: "Sony", matched: 8, frames: 0, faults: 1, deviation: 0.0 },
-    Fit { code_index: 0, name: "RC-5", matched: 0, frames: 0, faults: 1, deviation: 0.0 },
+    Fit {
+      code_index: 1,
+      name: "Sony",
+      matched: 8,
+      in_frames: 0,
+      frames: 0,
+      faults: 1,
+      deviation: 0.0,
+    },
+    Fit {
+      code_index: 0,
+      name: "RC-5",
+      matched: 0,
+      in_frames: 0,
+      frames: 0,
+      faults: 1,
+      deviation: 0.0,
+    },
   ]
 }
 
@@ -169,13 +191,20 @@ test "a blurred pulse that's passed over may have any duration that its glitches
   expect (fit.matched, fit.deviation) == (2, 0.0)
 }
 
-test "wherever a frame has one bad duration, its code comes first" (rest: Message) {
+test "wherever a frame has one bad duration, only a frame that damage made outranks its code" (
+  rest: Message,
+) {
   for index, description in samples() {
     frame = send(description, "01100101" + pulses.format_bits(rest))
     for at in 0..frame.size - 1 {
       var damaged = copy frame
       damaged[at] *= 3
-      expect ranked(samples(), damaged)[0].code_index == index
+      for fit in ranked(samples(), damaged) {
+        if fit.code_index == index { break }
+        expect Code(samples()[fit.code_index])
+          .decode(damaged)
+          .any(reading => { reading is :frame(made) and made.start <= at < made.end })
+      }
     }
   }
 }
@@ -231,6 +260,12 @@ test "under any code, each pulse is matched once if it was read, or is passed ov
       matched = deviations.filter_map(deviation => deviation)
       fit = ranked([description], capture)[0]
       expect fit.matched == matched.size
+      expect fit.in_frames == readings.sum(reading => if reading is :frame(frame) {
+        frame.end - frame.start
+      } else {
+        0
+      })
+
       expect (fit.deviation * F64(fit.matched) - matched.sum()).abs() < 0.000_001
     }
   }
@@ -239,14 +274,15 @@ test "under any code, each pulse is matched once if it was read, or is passed ov
 test "glitches don't put a code that reads nothing first" {
   capture: List<u32> = [889, 889, 400, 90, 399, 889, 400, 90, 399, 889, 400, 90, 399, 14_224]
   fits = ranked([fob(), rc5()], capture)
-  expect fits.map(fit => (fit.name, fit.matched, fit.frames, fit.faults))
-    == [("RC-5", 8, 1, 0), ("fob", 9, 0, 1)]
+  expect fits.map(fit => (fit.name, fit.in_frames, fit.matched, fit.frames, fit.faults))
+    == [("RC-5", 8, 8, 1, 0), ("fob", 0, 9, 0, 1)]
 }
 
 test "noise after a frame doesn't put a code that reads nothing first" {
   capture = send(sony(), "10") + List.filled_by(60, at => u32(1000 - 100 * (at % 2)))
   best = ranked([rc5(), sony()], capture)[0]
-  expect (best.name, best.matched, best.frames, best.faults) == ("Sony", 35, 1, 1)
+  expect (best.name, best.in_frames, best.matched, best.frames, best.faults)
+    == ("Sony", 6, 35, 1, 1)
 }
 
 test "whatever noise follows a frame, codes that read a frame come before those that don't" (
