@@ -33,6 +33,9 @@ pub fn Code.decode(self, capture: [u32]) -> List<Reading> {
 
   // No bits are made up, and a misfit is where its fault says.
   claim every reading in result { @is_true_to(pulses, reading) }
+
+  // Nothing is read past the largest bit count.
+  claim every reading in result { @stops_in_time(reading) }
   claim never panics
   claim terminates
 

@@ -74,3 +74,15 @@ test "a listener keeps few pulses, however long it listens" {
     expect listener.line.pulses.durations.size <= 64
   }
 }
+
+test "with bit counts, a listener keeps few pulses of a frame that never ends" (seed: u64) {
+  var rng = random.new(seed)
+  description = Description { ..draw_code(edit rng), bit_counts: [] }
+  endless = Code(description).encode(List.filled_by(500, _ => rng.below(2) == 1))
+  var listener = Listener(Code(Description { ..description, bit_counts: [13, 4] }))
+  var found = Deque<Candidate>()
+  for index, duration in endless {
+    listener.hear(duration, index, edit found)
+    expect listener.line.pulses.durations.size <= 128
+  }
+}

@@ -86,6 +86,18 @@ spec fn Code.is_true_to(self, pulses: Pulses, reading: Reading) -> Bool {
   }
 }
 
+// Whether a frame may have this many bits, or could with more.
+spec fn Code.is_within_counts(self, count: Int) -> Bool {
+  @bit_counts.is_empty() or any allowed in @bit_counts { count <= allowed }
+}
+
+spec fn Code.stops_in_time(self, reading: Reading) -> Bool {
+  match reading {
+    :frame(frame) => @is_within_counts(frame.bits.size)
+    :fault(fault) => @is_within_counts(fault.bits_so_far.size)
+  }
+}
+
 spec fn is_misfit(span: Window, misfit: Misfit) -> Bool {
   span.has(misfit.duration) and every window in misfit.expected { not window.has(misfit.duration) }
 }

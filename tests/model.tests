@@ -35,6 +35,17 @@ pub fn waveform(description: Description, bits: [Bool]) -> List<Int> {
   widths
 }
 
+// Returns the position of the pulse in which the last of these bits begins.
+pub fn start_of_last_bit(description: Description, bits: [Bool]) -> Int {
+  begins_low = match description.scheme {
+    :pulse_width(_) => false
+    :gap_width(_) => true
+    :mid_bit(transitions) => bits[bits.size - 1] == (transitions.one is :rising)
+  }
+
+  waveform(description, bits).size - if begins_low { 2 } else { 1 }
+}
+
 // Returns true if a duration is within tolerance of a width, at some allowed clock.
 pub fn is_near(description: Description, width: Int, duration: Int) -> Bool {
   width * (100 - description.tolerance) * (100 - description.drift)

@@ -1,7 +1,11 @@
 // Frames that go past the largest of their code's bit counts.
 
 import pulses { Code, Description, Receiver, Report }
-import ./samples { bits, rc5, receive_both_ways, sony }
+import random
+import ./generated { draw_description, draw_message }
+import ./model
+import ./samples { bits, rc5, receive_both_ways, samples, sony }
+import ./tolerance { shaken }
 
 test "a frame ends at the duration that begins one bit too many, and the next is read" {
   description = Description { ..sony(), bit_counts: [2] }
@@ -32,4 +36,26 @@ test "a steady tone is one fault, which a receiver returns while the tone goes o
     and code.decode(tone) == [:fault(fault)]
 
   expect receiver.feed(tone).is_empty() and receiver.finish().is_empty()
+}
+
+test "under any code, a frame that's within tolerance is read no further than its largest count" (
+  seed: u64,
+) {
+  var rng = random.new(seed)
+  for _ in 0..30 {
+    for unlimited in samples() + [Description { ..draw_description(edit rng), drift: 0 }] {
+      message = draw_message(edit rng) + draw_message(edit rng)
+      most = 1 + rng.below(message.size - 1)
+      description = Description { ..unlimited, bit_counts: [most, 1 + rng.below(most)] }
+      next = Code(description).encode(message[..most])
+      capture = shaken(unlimited, message, edit rng) + next
+      readings = Code(description).decode(capture)
+      expect readings[0] is :fault(fault)
+        and fault.reason == :wrong_bit_count
+        and fault.index == model.start_of_last_bit(description, message[..most + 1])
+        and fault.bits_so_far.size == most
+
+      expect readings.last() is some(:frame(frame)) and frame.start == capture.size - next.size
+    }
+  }
 }
