@@ -32,6 +32,7 @@ None.
     still sent, and ends with the code's gap.
 17. A period is only for sending. Decoding, ranking and receivers read every signal as they would
     without it.
+18. A receiver never keeps reading a frame past my largest bit count.
 
 ## Other rules that a user would notice
 - Each frame finds its own clock. The estimate starts at the code's widths, and follows an average of
@@ -48,7 +49,9 @@ None.
   clock meant by them, so there rule 1 outranks rule 5.
 - A sender that's off the code's clock is promised only a quarter of `tolerance` in jitter. That's
   exact, such as 3.75% for 15. Its frame gets its bits, or is `:ambiguous` if it spells another too.
-- If no clock reads a frame, the fault is from the one that got furthest, or the first that did.
+- If no clock reads a frame, the fault is from the one that got furthest, or the first that did. At
+  the same duration, a bit too many comes before a misfit. A mid-bit frame that's too long at one clock
+  may have fewer bits at another, and then gets that one's frame or later fault.
 - A gap ends a frame. One that runs straight into the next lead-in is a fault, and the next is read.
 - The line is taken to be quiet before a capture, and after one that ends on a high, even a glitch.
   One that ends on a low shorter than the gap is cut off. Only `bit_counts` can catch a capture that

@@ -56,7 +56,7 @@ A 0 inside a capture is no time at all, so its two neighbors are one duration.
 | Field | Default | Meaning |
 |-|-|-|
 | `lead_in` | none | The durations before the bits, starting with a high. |
-| `bit_counts` | one or more | The sizes that a frame may have. **Set it if you know it,** since nothing else can show that a frame lost whole bits from one end. |
+| `bit_counts` | one or more | The sizes that a frame may have. **Set it if you know it,** since nothing else can show that a frame lost whole bits from one end. A frame that goes past the largest ends there, as a `:wrong_bit_count` fault with `is_too_long` set, at the duration that begins the first bit too many. Any other wrong count is a fault at the frame's end. |
 | `tolerance` | 25 | How many percent a duration may be from its width, either as you gave it or at the sender's current clock. A sender that keeps to your widths may jitter by all of it. Any other's clock is estimated from the same durations, so **if it's off your clock, allow about four times the jitter that you expect.** More jitter can lose its frame, or rarely change its bits. |
 | `drift` | 20 | How many percent the sender's clock may be from your widths. With 0, the clock is fixed. |
 | `gap` | eight bits, or more after a long lead-in | The low that ends a frame. Tolerance and drift apply, so by default 60% of it is enough. |
@@ -191,6 +191,10 @@ Once a low with no glitch in it is long enough to be a gap under every code, you
 that began before it, with one exception: a fault waits for its pulse to end under its own code, and
 later readings wait with it. Memory grows only with those, and with a frame that's still being read.
 
+**With no `bit_counts`, a frame may be any length, so a steady tone takes memory for as long as it
+lasts,** if it spells bits. Under RC-5, durations of 1000 take about 44 MB an hour, and you get no
+reading until they end. With `bit_counts`, they're one fault, and take no more memory after it.
+
 ### The limits of mixing codes
 - **A damaged frame can spell another code's message.** A Sony frame of zeros that loses its lead-in
   is a row of RC-5 ones. You then get that message, and step 1 drops Sony's fault. Set `bit_counts`,
@@ -246,6 +250,7 @@ zero and a one. A pulse beside a blurred edge counts as having any length that t
 - Each pulse of a decoded frame is near the one that `encode` sends for those bits.
 - The first pulses of a capture, and those after each gap, get either such a frame or a fault. Each
   pulse before the fault is near the one for the bits read so far.
+- No frame or fault has more bits than the largest of `bit_counts`.
 - A reading begins only at the first pulse, after a gap, or where a lead-in would have a pulse that
   couldn't be among the code's bits.
 - A fault for a duration that doesn't fit reports the pulse at its position, and that duration is in
@@ -280,6 +285,7 @@ Those that are given glitches have the default `glitch`.
 - Merging glitches, how far they blur an edge, and mapping positions back to the capture.
 - That splitting a duration with a 0 changes nothing but positions, in readings and in rankings.
 - How a capture's ends are read, including that any last frame is read without its gap.
+- Where a frame that's too long ends, and that a receiver then forgets it.
 - A frame's `end`, and that a damaged capture's readings are in order, with none repeated.
 - That glitches don't change a frame's bits, under drawn codes at any allowed clock, from one glitch
   to the longest run on every edge, and with the promised jitter. They can make it an `:ambiguous`

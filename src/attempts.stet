@@ -23,6 +23,10 @@ data Attempt { reader: Reader, failure: Reason? }
 
 fn Attempt.is_clean_frame(self) -> Bool { @failure is none and @reader.is_clean }
 
+// Orders attempts by how far they got. One that stopped for its bit count had no trouble with the
+// pulse there.
+fn Attempt.progress(self) -> (Size, Bool) { (@reader.at, @failure is some(:wrong_bit_count)) }
+
 // Reads the frame at `start`. If no clock reads it, the fault is that of the one that got furthest.
 fn Code.read_at(self, pulses: Pulses, start: Size) -> Attempt {
   proved require start < pulses.durations.size and start % 2 == 0
@@ -93,7 +97,7 @@ fn Code.read_at(self, pulses: Pulses, start: Size) -> Attempt {
     other = @attempt(pulses, start, timing)
     if other.failure is some(:ambiguous) { return other }
     if best.failure is not none {
-      if other.failure is none or other.reader.at > best.reader.at { best = other }
+      if other.failure is none or other.progress() > best.progress() { best = other }
     } else if other.failure is none and other.reader.bits != best.reader.bits {
       return @ambiguous_at(pulses, start)
     }

@@ -23,7 +23,7 @@ pub data Description {
   // The durations that come before the bits, starting with a high.
   lead_in: List<Width> = [],
 
-  // How many bits a frame may have. If this is empty, it may have one or more.
+  // How many bits a frame may have. If this is empty, it may have one or more, with no limit.
   bit_counts: List<Size> = [],
 
   // How far a duration may be from its width, at the sender's current clock.
@@ -82,12 +82,14 @@ pub type Code {
   lead_in_size: Size,
   alphabet: Alphabet,
   bit_counts: List<Size>,
+  most_bits: Size?,
   margins: Margins,
   gap: u32,
   period: u32?,
   filter: GlitchFilter,
 }
   claim @lead_in_size <= @opening.size
+  claim @most_bits == @bit_counts.max()
 
   // With no opening, every frame still starts on a high.
   claim if @opening.is_empty() { not @alphabet.can_start_at(:low) and not @bit_counts.has(0) }
@@ -155,6 +157,7 @@ pub fn Code.new(description: Description) -> Code fails BadCode {
     lead_in_size: description.lead_in.size,
     alphabet,
     bit_counts: description.bit_counts,
+    most_bits: description.bit_counts.max(),
     margins,
     gap,
     period: description.period,
@@ -169,6 +172,11 @@ pub fn Code.new(description: Description) -> Code fails BadCode {
 // Returns true if a frame may have this many bits.
 pub fn Code.allows_bit_count(self, count: Size) -> Bool {
   if @bit_counts.is_empty() { count > 0 } else { @bit_counts.has(count) }
+}
+
+// Returns true if this move would give a frame of `count` bits more than any may have.
+fn Code.is_overrun_by(self, move: Move, count: Size) -> Bool {
+  move.bit is not none and @most_bits is some(most) and count >= most
 }
 
 // Returns true if a low of this duration ends a frame.

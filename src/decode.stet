@@ -76,7 +76,7 @@ fn Code.read_all(self, pulses: Pulses) -> List<Reading> {
     Attempt { reader, failure } = @read_at(pulses, start)
     if failure is some(reason) {
       start = @next_start(pulses, start, reader.at, reason)
-      readings.push(:fault(reader.into_fault(reason, pulses)))
+      readings.push(:fault(reader.into_fault(reason, self, pulses)))
     } else {
       start = reader.at + 1
       readings.push(:frame(reader.into_frame(pulses)))
@@ -96,8 +96,10 @@ fn Reader.into_frame(take self, pulses: Pulses) -> Frame {
   }
 }
 
-fn Reader.into_fault(take self, take reason: Reason, pulses: Pulses) -> Fault {
+fn Reader.into_fault(take self, take reason: Reason, code: Code, pulses: Pulses) -> Fault {
   Fault {
+    // A count that's allowed is wrong only if the frame didn't end there.
+    is_too_long: reason is :wrong_bit_count and code.allows_bit_count(@bits.size),
     reason,
     start: pulses.index_of(@start),
     index: pulses.index_of(@at),
@@ -198,7 +200,9 @@ fn Code.reads_lead_in(self, pulses: Pulses, start: Size, timing: Timing) -> Bool
     }
 
     proof steady_frame_goes_on(reader, self, pulses)
-    if reader.read_pulse(self, pulses) is not none { return false }
+
+    // A lead-in's last pulse can begin a bit. It's still a lead-in if that's one too many.
+    if reader.read_pulse(self, pulses) is some(reason) { return reason is :wrong_bit_count }
   }
 
   true

@@ -99,7 +99,7 @@ fn Listener.read_on(edit self, edit found: Deque<Candidate>, has_ended: Bool) {
       is_unfinished = not has_ended and attempt.is_misfit_at(size - 1)
       if is_unfinished { @unfinished.push(@at) }
       @move_past(attempt)
-      found.push_back(attempt.into_candidate(@line.pulses, is_unfinished))
+      found.push_back(attempt.into_candidate(@code, @line.pulses, is_unfinished))
     }
   }
 }
@@ -170,7 +170,7 @@ fn Listener.finish_faults(edit self, edit found: Deque<Candidate>) {
 fn Listener.finished_fault(self, start: Size) -> Candidate {
   require start < @line.pulses.durations.size and start % 2 == 0
 
-  @code.read_at(@line.pulses, start).into_candidate(@line.pulses, is_unfinished: false)
+  @code.read_at(@line.pulses, start).into_candidate(@code, @line.pulses, is_unfinished: false)
 }
 
 // Forgets the pulses that no reading needs, once they're half of those that are kept. The low
@@ -192,10 +192,10 @@ fn Attempt.is_misfit_at(self, at: Int) -> Bool {
   @reader.at == at and @failure is some(:no_lead_in(_) | :out_of_tolerance(_))
 }
 
-fn Attempt.into_candidate(take self, pulses: Pulses, is_unfinished: Bool) -> Candidate {
+fn Attempt.into_candidate(take self, code: Code, pulses: Pulses, is_unfinished: Bool) -> Candidate {
   Attempt { reader, failure } = take self
   if failure is some(reason) {
-    return Candidate { reading: :fault(reader.into_fault(reason, pulses)), is_unfinished }
+    return Candidate { reading: :fault(reader.into_fault(reason, code, pulses)), is_unfinished }
   }
 
   end = pulses.index_of(reader.at)

@@ -3,7 +3,8 @@
 part of pulses
 
 // `start` and `at` are positions among the pulses. When reading stops, `at` is where it stopped:
-// at the frame's gap, at the pulse that didn't fit, or at the end of the pulses.
+// at the frame's gap, at the pulse that didn't fit or began a bit too many, or at the end of the
+// pulses.
 type Reader {
   start: Size,
   at: Size,
@@ -166,6 +167,7 @@ fn Reader.read_pulse(edit self, code: Code, pulses: Pulses) -> Reason? {
   }
 
   move = @move_for(code, duration) else return @misfit(code, duration)
+  if code.is_overrun_by(move, @bits.size) { return :wrong_bit_count }
 
   // The pulses read so far, with this one, still spell the reader's bits.
   proof if @has_read(code, pulses) {

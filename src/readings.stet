@@ -36,6 +36,9 @@ pub data Fault {
 
   // As in a Frame, for the pulses before the fault.
   deviation: F64,
+
+  // Whether this is a `:wrong_bit_count` at a duration that begins a bit past the largest count.
+  is_too_long: Bool = false,
 }
 
 pub type Reason =
@@ -46,7 +49,7 @@ pub type Reason =
   // The capture ends before the frame does.
   | cut_off
 
-  // The frame ended with a number of bits that the code doesn't allow.
+  // The frame ended with a number of bits that the code doesn't allow, or went past the largest.
   | wrong_bit_count
 
   // The pulses could be read in two ways that give different bits, so either would be a guess.
@@ -69,6 +72,8 @@ Fault is Shown {
       :no_lead_in(misfit) => "duration {@index} isn't part of a lead-in: {misfit}"
       :out_of_tolerance(misfit) => "duration {@index} is out of tolerance, after {so_far}: {misfit}"
       :cut_off => "the capture is cut off at duration {@index}, after {so_far}"
+      :wrong_bit_count if @is_too_long =>
+        "the frame is too long: duration {@index} begins another bit, after {so_far}"
       :wrong_bit_count => "the code has no frame of {so_far}, but one ends at duration {@index}"
       :ambiguous => "duration {@index} could be read in two ways, after {so_far}"
     }

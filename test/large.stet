@@ -59,6 +59,11 @@ fn main() {
     code.decode(split) is [:frame(frame)] and frame.bits == bits[..size / 6 - 1]
   })
 
+  counted = Code(Description { ..description, bit_counts: [32] })
+  timed("a frame that's too long", () => {
+    counted.decode(jittered) is [:fault(fault)] and fault.bits_so_far == bits[..32]
+  })
+
   glitches = repeated([10])
   timed("only glitches", () => code.decode(glitches) is [:fault(_)])
 

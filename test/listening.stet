@@ -82,6 +82,15 @@ fn main() {
   ensure(listen("one endless high", codes, [0xffff_ffff, 1], count, gap).count == 1)
   ensure(listen("one endless low", codes, [10, 0xffff_ffff], count, one).count == 1)
 
+  counted = Code(Description {
+    name: "RC-5",
+    scheme: :mid_bit(Transitions { half_bit: 889, one: :rising }),
+    bit_counts: [13],
+  })
+
+  tone = listen("a steady tone", [counted], [1000], asked else 3_000_000, [])
+  ensure(tone.count == 1 and tone.first?.reading is some(:fault(overrun)) and overrun.index == 27)
+
   var rng = random.new(1)
   noise = List.filled_by(10_000, _ => u32(rng.below(3000)))
   _ = listen("random noise", codes, noise, count, gap)

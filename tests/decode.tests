@@ -93,7 +93,7 @@ test "a capture that stops inside a frame is cut off" {
 test "a frame with the wrong number of bits is a fault" {
   description = Description { ..sony(), bit_counts: [2] }
   capture = send(sony(), "1") + send(sony(), "10") + send(sony(), "101")
-  expect receive(description, capture) == "wrong count at 3, 10, wrong count at 17"
+  expect receive(description, capture) == "wrong count at 3, 10, wrong count at 16"
   expect receive(nec(), [9000, 4500, 560]) == "wrong count at 3"
 }
 

@@ -395,7 +395,7 @@ test "a glitch doesn't make a second lead-in of the first one's end" {
   }
 
   capture = with_glitch_at(send(description, "011"), 4, 600, 100)
-  expect receive(Description { ..description, bit_counts: [2] }, capture) == "wrong count at 11"
+  expect receive(Description { ..description, bit_counts: [2] }, capture) == "wrong count at 9"
 }
 
 test "a glitch doesn't make a gap of a low in the lead-in" {

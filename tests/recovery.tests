@@ -98,7 +98,7 @@ test "a lead-in is found even if it began inside the broken frame's own" {
   // The second frame's 1600 passes for the first one's 1400, and its 1400 for a bit.
   description = Description { ..sony(), lead_in: [1600, 600, 1400, 600], bit_counts: [4], drift: 0 }
   capture: List<u32> = [1600, 600] + send(description, "0110")
-  expect receive(description, capture) == "wrong count at 13, 0110"
+  expect receive(description, capture) == "wrong count at 12, 0110"
 }
 
 // Two frames' pulses may together spell a valid frame that begins before the second one does.
@@ -125,7 +125,7 @@ test "of two valid lead-ins that overlap, the first is taken" {
   expect receive(description, capture) == "misfit at 4, 1000101"
   expect ends_with_sooner_frame(description, capture, 4)
   expect receive(Description { ..description, bit_counts: [6] }, capture)
-    == "misfit at 4, wrong count at 15, 000101"
+    == "misfit at 4, wrong count at 13, 000101"
 }
 
 test "under any code, a frame that cuts in is read just if its lead-in stands out" (seed: u64) {

@@ -4,7 +4,7 @@ import pulses { Code, Description, Receiver, Report }
 import random
 import ./generated { draw_description, draw_message }
 import ./model
-import ./samples { bits, rc5, receive_both_ways, samples, sony }
+import ./samples { bits, rc5, receive_both_ways, samples, send, sony, tag }
 import ./tolerance { shaken }
 
 test "a frame ends at the duration that begins one bit too many, and the next is read" {
@@ -50,12 +50,28 @@ test "under any code, a frame that's within tolerance is read no further than it
       next = Code(description).encode(message[..most])
       capture = shaken(unlimited, message, edit rng) + next
       readings = Code(description).decode(capture)
-      expect readings[0] is :fault(fault)
-        and fault.reason == :wrong_bit_count
-        and fault.index == model.start_of_last_bit(description, message[..most + 1])
-        and fault.bits_so_far.size == most
-
       expect readings.last() is some(:frame(frame)) and frame.start == capture.size - next.size
+
+      // Another clock can take whole bits for halves, and so get further with fewer bits.
+      overrun = model.start_of_last_bit(description, message[..most + 1])
+      got_further = readings[0] is not :fault(other) or other.index > overrun
+      if got_further and description.scheme is :mid_bit(_) and description.drift > 0 { continue }
+
+      expect readings[0] is :fault(fault)
+        and (fault.reason, fault.index, fault.bits_so_far.size) == (:wrong_bit_count, overrun, most)
     }
   }
+}
+
+test "a bit too many isn't called out of tolerance, if it fits at some clock that's tried" {
+  // The last high is out of tolerance at the sender's clock, but not at the code's own.
+  description = Description { ..sony(), bit_counts: [1] }
+  expect receive_both_ways(description, [2040, 510, 510, 510, 750]) == "wrong count at 4"
+  expect receive_both_ways(description, [2040, 510, 510, 510, 751]) == "misfit at 4"
+}
+
+test "a lead-in is picked up at, even if it runs into a bit too many" {
+  description = Description { ..tag(), bit_counts: [0] }
+  expect receive_both_ways(description, [5000, 400] + send(tag(), "0"))
+    == "no lead-in at 0, wrong count at 3"
 }
