@@ -5,6 +5,7 @@ part of pulses
 // Whether a reader has read the start of `sent`, and is placed to read the rest.
 spec fn Code.is_on_course(self, sent: [Bool], bits: [Bool], place: Place) -> Bool {
   bits.size <= sent.size
+    and @is_within_counts(sent.size)
     and bits == sent[..bits.size]
     and if place.carried == 0 {
       place.level
@@ -77,6 +78,7 @@ proof fn next_pulse(code: Code, sent: [Bool], bits: [Bool], offset: Size, place:
 // Whether this is the reader that `before` becomes, by taking a sharp pulse for this move.
 spec fn Reader.has_made(self, move: Move, duration: u32, before: Reader) -> Bool {
   @place == move.next
+    and @last_width == move.width
     and @bits == with_bit(before.bits, move.bit)
     and @is_clean == (before.is_clean and duration == move.width)
     and every pace: Int {

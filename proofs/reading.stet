@@ -85,6 +85,7 @@ spec fn Reader.has_passed_no_gap(self, code: Code, pulses: Pulses) -> Bool {
 // What holds of a reader that began at `start` and has stopped, whichever clock it began with.
 spec fn Attempt.is_true_to(self, code: Code, pulses: Pulses, start: Size) -> Bool {
   @reader.start == start
+    and code.is_within_counts(@reader.bits.size)
     and code.is_near_so_far(pulses, start, @reader.at, @reader.bits)
     and @reader.has_passed_no_gap(code, pulses)
     and match @failure {

@@ -152,11 +152,21 @@ fn Code.attempt(self, pulses: Pulses, start: Size, timing: Timing) -> Attempt {
 // code's own clock and at the one that the next pulses keep. A clock that the pulse set proves
 // nothing.
 fn Code.guesses_first_pulse(self, pulses: Pulses, start: Size, timing: Timing) -> Bool {
-  proved require start < pulses.durations.size and start % 2 == 0
+  proved require start < pulses.durations.size
+  claim every sent: List<Bool> {
+    every pace: Int {
+      if @is_plainly_steady_at(pulses, start, sent, pace) and @finds_pace(timing, pace) {
+        not result
+      }
+    }
+  }
+
+  claim if result { timing is :from_pulse(_) }
 
   if timing is not :from_pulse(_) { return false }
 
   var reader = Reader(self, pulses, start, timing)
+  proof steady_frame_goes_on(reader, self, pulses)
   if reader.read_pulse(self, pulses) is not none { return false }
 
   (width, span) = (reader.last_width, pulses.span(start))
@@ -164,6 +174,22 @@ fn Code.guesses_first_pulse(self, pulses: Pulses, start: Size, timing: Timing) -
 
   var widths = 0, time = 0
   for offset in 1..searched_pulses {
+    invariant reader.has_read(self, pulses)
+      and reader.start == start
+      and reader.at == start + offset
+    invariant 0 <= widths <= offset * (1 << 32) and 0 <= time <= offset * (1 << 32)
+    invariant every sent: List<Bool> {
+      every pace: Int {
+        if @is_plainly_steady_at(pulses, start, sent, pace) and @finds_pace(timing, pace) {
+          reader.is_reading(self, pulses, sent, pace)
+            and span.shortest * 100 == width * pace
+            and span.longest == span.shortest
+            and time * 100 == widths * pace
+        }
+      }
+    }
+
+    proof steady_frame_goes_on(reader, self, pulses)
     if reader.is_at_end_of_frame(self, pulses) { break }
     if reader.read_pulse(self, pulses) is some(reason) {
       // The first two pulses disagree, and the second is believed if it could be a real low.
@@ -251,6 +277,7 @@ fn Code.blurred_references(self, pulses: Pulses, start: Size) -> List<Reference>
 // duration that its first pulse could have is a clock of its own.
 fn Code.is_clock_open(self, pulses: Pulses, start: Size) -> Bool {
   require start < pulses.durations.size
+  claim if result { not pulses.is_sharp(start) }
 
   @margins.tolerance == 0
     and @margins.drift > 0

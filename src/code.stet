@@ -176,6 +176,8 @@ pub fn Code.allows_bit_count(self, count: Size) -> Bool {
 
 // Returns true if this move would give a frame of `count` bits more than any may have.
 fn Code.is_overrun_by(self, move: Move, count: Size) -> Bool {
+  claim result == (move.bit is not none and not @is_within_counts(count + 1))
+
   move.bit is not none and @most_bits is some(most) and count >= most
 }
 

@@ -56,6 +56,7 @@ fn Code.read_all(self, pulses: Pulses) -> List<Reading> {
   claim every reading in result { @begins_validly(pulses, reading) }
   claim @reports_every_burst(pulses, result, pulses.durations.size)
   claim every reading in result { @is_true_to(pulses, reading) }
+  claim every reading in result { @stops_in_time(reading) }
 
   var readings = List<Reading>(), start = 0
   while start < pulses.durations.size {

@@ -62,6 +62,8 @@ fn Code.fit(self, code_index: Size, capture: [u32]) -> Fit {
   readings = @read_all(pulses)
   var matches = Matches {}, counted_to = 0, in_frames = 0, framed_to = 0
   for reading in readings {
+    invariant 0 <= in_frames <= framed_to <= counted_to <= pulses.durations.size
+
     (start, end, deviation) = match reading {
       :frame(frame) => (frame.start, frame.end, frame.deviation)
       :fault(fault) => (fault.start, fault.index, fault.deviation)

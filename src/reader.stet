@@ -60,6 +60,7 @@ fn Reader.read_frame(edit self, code: Code, pulses: Pulses) -> Reason? {
   }
 
   claim if (old self).has_passed_no_gap(code, pulses) { @has_passed_no_gap(code, pulses) }
+  claim if code.is_within_counts((old @bits).size) { code.is_within_counts(@bits.size) }
   claim if result is some(:no_lead_in(misfit) | :out_of_tolerance(misfit)) {
     @at < pulses.durations.size and is_misfit(pulses.span(@at), misfit)
   }
@@ -136,16 +137,18 @@ fn Reader.read_pulse(edit self, code: Code, pulses: Pulses) -> Reason? {
   }
 
   claim if (old self).has_read(code, pulses) { @has_read(code, pulses) }
+  claim if code.is_within_counts((old @bits).size) { code.is_within_counts(@bits.size) }
   claim if @has_kept_its_clock() {
     (old self).has_kept_its_clock() and if (old @clock).is_exact() { @clock.is_exact() }
   }
 
   claim if (old self).is_stuck(code, pulses) { result is some(reason) and reason is not :ambiguous }
 
-  // A sharp pulse that fits a meaning is read as that.
+  // A sharp pulse that fits a meaning is read as that, unless it's a bit too many.
   claim every meaning: Bool? {
     if (old self).has_read(code, pulses)
         and (old self).move(code, meaning) is some(move)
+        and code.is_within_counts(with_bit(old @bits, move.bit).size)
         and (old self).is_at_whole_pulse(pulses)
         and pulses.is_sharp(old @at)
         and (old @clock).window(move.width).has(pulses.durations[old @at]) {
