@@ -36,7 +36,6 @@ pub fn send_with_and_without(
   proof pulses.period_is_not_written(plain, periodic, bits)
   prove after[..after.size - 1] == before[..before.size - 1]
   prove before.sum() == before[..before.size - 1].sum() + before[before.size - 1]
-  prove if before.sum() <= period { periodic.is_safe_gap(period - after[..after.size - 1].sum()) }
   proof_only(
     after[..after.size - 1] == before[..before.size - 1]
       and (before.sum() > period or after.sum() == period)

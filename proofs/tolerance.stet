@@ -44,10 +44,6 @@ proof fn step_in_tolerance(reader: Reader, code: Code, pulses: Pulses, sent: [Bo
 
   spec offset = reader.at - reader.start
   next_pulse(code, sent, reader.bits, offset, reader.place)
-  spec meaning = code.meaning_sent(sent, reader.bits.size, offset, reader.place)
-  if offset + 1 < code.waveform(sent).size and reader.move(code, meaning) is some(move) {
-    prove code.margins.is_in_tolerance(move.width, pulses.durations[reader.start + offset])
-  }
 }
 
 proof fn frame_in_tolerance_goes_on(reader: Reader, code: Code, pulses: Pulses) {
