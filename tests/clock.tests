@@ -182,6 +182,15 @@ test "jitter just under a quarter of the tolerance doesn't lose a slow sender's 
   expect receive_both_ways(rc5(), [1132, 1067, 1067, 1067, 1067, 17_069]) == "11"
 }
 
+test "with no tolerance, a clock that's no round number is read like any other" {
+  expect receive_both_ways(Description { ..sony(), tolerance: 0 }, [2800, 700, 1400]) == "1"
+
+  // This is 00 at a clock of 16/15, and 11 at 0.8.
+  widths = PulseWidths { zero: 600, one: 800, after_zero: 600, after_one: 800 }
+  description = Description { name: "close", scheme: :pulse_width(widths), tolerance: 0 }
+  expect receive_both_ways(description, [640, 640, 640]) == "ambiguous at 0"
+}
+
 // Returns true if a capture's first pulse sets an allowed clock under which the rest could be these
 // bits. Each pulse is within tolerance of a clock that the pulses before it had.
 fn could_spell(description: Description, capture: [u32], bits: [Bool]) -> Bool {
