@@ -2,7 +2,7 @@
 
 import pulses { Code, Description, PulseWidths }
 import random
-import ./generated { Message, draw_confusable, draw_description, draw_message }
+import ./generated { Message, Recipe, draw_confusable, draw_description, draw_message }
 import ./model
 import ./samples { fob, nec, rc5, receive, receive_both_ways, samples, send, sony, tag }
 
@@ -275,6 +275,27 @@ test "under a code whose widths pass for each other, no clock with light jitter 
         [:fault(fault)] => expect fault.reason == :ambiguous
         else => panic("expected one reading")
       }
+    }
+  }
+}
+
+test "under any code with no tolerance, any fraction that's an allowed clock is read" (
+  recipe: Recipe,
+  message: Message,
+) {
+  description = Description { ..recipe.description(), tolerance: 0 }
+  code = Code(description) catch _ { return }
+  widths = model.waveform(description, message)
+  var unit = 0
+  for width in widths { unit = unit.gcd(width) }
+
+  fastest = (unit * (100 - description.drift)).ceil_div(100)
+  for sent in fastest..=unit * (100 + description.drift) / 100 by 7 {
+    capture = widths.map(width => u32(width / unit * sent)) + [u32.max_value()]
+    match code.decode(capture) {
+      [:frame(frame)] => expect frame.bits == message or is_clean(description, capture, frame.bits)
+      [:fault(fault)] => expect fault.reason == :ambiguous
+      else => panic("expected one reading")
     }
   }
 }
