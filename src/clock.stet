@@ -122,6 +122,21 @@ fn Margins.fastest(self) -> Stretch { (100 - @drift) * (nominal / 100) }
 
 fn Margins.slowest(self) -> Stretch { (100 + @drift) * (nominal / 100) }
 
+// A clock at which `width` lasts just `duration`.
+data Fraction { duration: u32, width: u32 } where duration < 2 * Int(width)
+
+// Returns the one duration that a width has at this clock, or an empty window if it isn't whole.
+fn Fraction.window(self, width: u32) -> Window {
+  claim every duration: Int {
+    result.has(duration) == (duration * @width == width * @duration)
+  }
+
+  claim 0 <= result.longest <= result.shortest <= 2 * width
+
+  center = u64(width) * @duration
+  Window { shortest: Int(center.ceil_div(@width)), longest: Int(center / @width) }
+}
+
 // What a reader knows of the sender's clock. The estimate is an average of the pulses so far,
 // weighted by their widths, so a receiver that lengthens highs at the cost of lows doesn't move it.
 pub type SenderClock {
@@ -134,8 +149,15 @@ pub type SenderClock {
 
   // A fixed clock stays where it is, whatever the pulses show.
   pub is_fixed: Bool = false,
+
+  // With no tolerance, nothing absorbs the rounding of `stretch`. This is the clock if it's
+  // rounded.
+  unrounded: Fraction? = none,
 }
   claim @margins.fastest() <= @stretch <= @margins.slowest()
+  claim if @unrounded is some(clock) {
+    @margins.tolerance == 0 and @margins.is_near(clock.width, clock.duration)
+  }
 
 // Starts at the code's own widths, with so little weight that the first pulses soon take over.
 pub fn SenderClock.new(margins: Margins, bit_time: BitTime) -> SenderClock {
@@ -150,7 +172,7 @@ pub fn SenderClock.new(margins: Margins, bit_time: BitTime) -> SenderClock {
 }
 
 // Whether the clock runs at just the code's widths.
-pub spec fn SenderClock.is_exact(self) -> Bool { @stretch == nominal }
+pub spec fn SenderClock.is_exact(self) -> Bool { @stretch == nominal and @unrounded is none }
 
 // Whether no pulse can move the clock.
 pub spec fn SenderClock.stands_still(self) -> Bool { @is_fixed or @margins.drift == 0 }
@@ -159,6 +181,7 @@ pub spec fn SenderClock.stands_still(self) -> Bool { @is_fixed or @margins.drift
 // tolerance of this clock.
 pub spec fn SenderClock.keeps_up_with(self, pace: Int) -> Bool {
   @margins.allows(pace)
+    and @unrounded is none
     and @stretch * (100 - @margins.tolerance)
       <= pace * nominal
       <= @stretch * (100 + @margins.tolerance)
@@ -168,7 +191,9 @@ pub spec fn Margins.allows(self, pace: Int) -> Bool { 100 - @drift <= pace <= 10
 
 pub proof fn steady_pulse_fits(clock: SenderClock, width: u32, duration: u32, pace: Int) {
   require width > 0, clock.margins.allows(pace), duration * 100 == width * pace
-  claim clock.window(width).has(duration) == clock.keeps_up_with(pace)
+  claim if clock.unrounded is none {
+    clock.window(width).has(duration) == clock.keeps_up_with(pace)
+  }
 }
 
 // Returns the durations that are within tolerance of a width at this clock.
@@ -179,12 +204,26 @@ pub fn SenderClock.window(self, width: u32) -> Window {
 
   claim if @is_exact() { result.has(width) }
 
-  @margins.window(width, @stretch)
+  clock = @unrounded else return @margins.window(width, @stretch)
+  proof exact_pulses_are_near(@margins, clock, width)
+  clock.window(width)
+}
+
+proof fn exact_pulses_are_near(margins: Margins, clock: Fraction, width: u32) {
+  require margins.tolerance == 0, margins.is_near(clock.width, clock.duration)
+  claim every duration: u32 {
+    if duration * clock.width == width * clock.duration { margins.is_near(width, duration) }
+  } by {
+    prove width * clock.width * (100 - margins.drift) <= width * clock.duration * 100
+    prove width * clock.duration * 100 <= width * clock.width * (100 + margins.drift)
+  }
 }
 
 // The same test as `window`'s, without its divisions.
 pub fn SenderClock.accepts(self, width: u32, duration: u32) -> Bool {
   claim result == @window(width).has(duration)
+
+  if @unrounded is not none { return @window(width).has(duration) }
 
   center = Int(width) * @stretch
   (Int(duration) * nominal - center).abs() * 100 <= center * @margins.tolerance
@@ -209,7 +248,13 @@ pub fn SenderClock.set_by(edit self, width: u32, duration: u32) {
   }
 
   @weight = 0
+  @unrounded = none
   @follow(width, duration)
+  if @margins.tolerance == 0
+      and not @accepts(width, duration)
+      and @margins.widest_window(width).has(duration) {
+    @unrounded = Fraction { duration, width }
+  }
 }
 
 // Moves the estimate toward a pulse that was accepted, but never past the drift that's allowed.

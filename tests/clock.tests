@@ -292,10 +292,9 @@ test "under any code with no tolerance, any fraction that's an allowed clock is 
   fastest = (unit * (100 - description.drift)).ceil_div(100)
   for sent in fastest..=unit * (100 + description.drift) / 100 by 7 {
     capture = widths.map(width => u32(width / unit * sent)) + [u32.max_value()]
-    match code.decode(capture) {
-      [:frame(frame)] => expect frame.bits == message or is_clean(description, capture, frame.bits)
-      [:fault(fault)] => expect fault.reason == :ambiguous
-      else => panic("expected one reading")
+    expect code.decode(capture) is [reading] and match reading {
+      :frame(frame) => frame.bits == message or is_clean(description, capture, frame.bits)
+      :fault(fault) => fault.reason == :ambiguous
     }
   }
 }
