@@ -1,5 +1,8 @@
 # Reviews
 
+Each review describes the program as it was then. Bugs 1 to 4 have since been fixed, and so have the
+ranking of a frame with noise after it and a tone's memory under `bit_counts`. Bug 5 is still open.
+
 ## 2027-01-08, after the period was added
 NEC, Sony, RC-5, fob and tag are the tests' sample codes. Each bug's cases give the same answers from
 `decode` and from a receiver. The program wasn't changed.
