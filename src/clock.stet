@@ -215,7 +215,6 @@ proof fn exact_pulses_are_near(margins: Margins, clock: Fraction, width: u32) {
     if duration * clock.width == width * clock.duration { margins.is_near(width, duration) }
   } by {
     prove width * clock.width * (100 - margins.drift) <= width * clock.duration * 100
-    prove width * clock.duration * 100 <= width * clock.width * (100 + margins.drift)
   }
 }
 
