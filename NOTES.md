@@ -40,7 +40,7 @@ None.
 - A frame is also tried from each clock that its first pulse could set, or if glitches blur that pulse,
   the next one that they don't. Where two widths are in reach, each counts only within `drift` and a
   quarter of `tolerance`. If the first five are all blurred, it's tried at every clock that the first
-  could have, in steps of half of `tolerance`.
+  could have, in steps of half of `tolerance`, apart from those that the code's own clock covers.
 - Last, it's tried at a clock that's fixed at the code's widths, as is a lead-in with no gap before
   it. So a sudden change of clock is a fault only if it leaves their tolerance. If no other clock
   reads the frame, its `clock` is 1.

@@ -266,6 +266,8 @@ fn Code.blurred_references(self, pulses: Pulses, start: Size) -> List<Reference>
   // The sender's clock can be far from all of those, so it's tried in between as well.
   for move in @moves(0, @starting_place()) {
     for duration in @margins.steps_across(move.width, span) {
+      // Each clock that's tried can find the frame ambiguous, so none is tried without need.
+      if @margins.own_clock_covers(move.width, duration) { continue }
       references.push_unique(Reference { width: move.width, duration })
     }
   }

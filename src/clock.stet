@@ -84,6 +84,17 @@ pub fn Margins.steps_across(self, width: u32, span: Window) -> List<u32> {
   steps
 }
 
+// Returns true if the code's own clock reads every steady sender that could give a width this
+// duration.
+pub fn Margins.own_clock_covers(self, width: u32, duration: u32) -> Bool {
+  (short, long) = (400 - @tolerance, 400 + @tolerance)
+  covers_fastest = (100 - @drift) * short >= 400 * (100 - @tolerance)
+    or Int(duration) * short * 100 >= Int(width) * long * (100 - @tolerance)
+  covers_slowest = (100 + @drift) * long <= 400 * (100 + @tolerance)
+    or Int(duration) * long * 100 <= Int(width) * short * (100 + @tolerance)
+  covers_fastest and covers_slowest
+}
+
 // Returns the least that a width can shrink to, from a sender whose frames have to be read. One may
 // jitter by all of the tolerance at the code's own clock, or by a quarter of it at any other.
 pub fn Margins.shortest_promised(self, width: u32) -> Int {

@@ -143,6 +143,11 @@ test "glitches in every pulse don't change a fast sender's bits, or lose its fra
   expect read == "10" or (read.starts_with("ambiguous") and not read.contains(","))
 }
 
+test "the widest bounce on every edge doesn't cost a frame that's on the code's clock" {
+  capture = lull + send(rc5(), "1111").flat_map(width => [178, 178, width - 356])
+  expect receive_both_ways(rc5(), capture) == "1111"
+}
+
 test "with no tolerance, a frame with no sharp pulse is ambiguous, unless its clock is fixed" {
   description = Description { ..sony(), tolerance: 0 }
   capture: List<u32> = [2400, 10, 10, 580, 10, 10, 1180, 14_400]
