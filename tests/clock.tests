@@ -1,6 +1,6 @@
 // Durations that jitter and drift.
 
-import pulses { Code, Description, PulseWidths }
+import pulses { Code, Description, GapWidths, PulseWidths }
 import random
 import ./generated { Message, Recipe, draw_confusable, draw_description, draw_message }
 import ./model
@@ -65,6 +65,18 @@ test "a clock that slides across the whole drift is followed" (seed: u64, slows:
     // A clock that stood still would lose the frame.
     expect receive(Description { ..sample, drift: 0 }, capture).starts_with("misfit")
   }
+}
+
+test "a slide can be lost in a run of bits that are much shorter than the code's longest" {
+  capture = List.filled_by(401, at => u32(600 - at / 2))
+  widths = GapWidths { pulse: 500, zero: 500, one: 1500 }
+  description = Description { name: "uneven", scheme: :gap_width(widths), tolerance: 10 }
+  expect receive(description, capture) == "0".repeat(200)
+
+  longer = Description { ..description, scheme: :gap_width(GapWidths { ..widths, one: 6000 }) }
+  expect Code(longer).decode(capture) is [:fault(fault)]
+    and fault.reason is :out_of_tolerance(_)
+    and (fault.index, fault.bits_so_far.size) == (314, 157)
 }
 
 test "a receiver that lengthens highs at the cost of lows is read" (message: Message) {

@@ -73,6 +73,12 @@ test "a real pulse that's cut into glitches isn't merged away" {
   expect receive(Description { ..nec(), glitch: 300 }, capture) == "misfit at 4"
 }
 
+test "raising the longest glitch can lose a frame that the default reads" {
+  capture: List<u32> = [2400, 600, 290, 20, 290, 600, 1200, 14_400]
+  expect receive_both_ways(sony(), capture) == "01"
+  expect receive_both_ways(Description { ..sony(), glitch: 300 }, capture) == "misfit at 2"
+}
+
 test "merging can be turned off" {
   expect receive(Description { ..sony(), glitch: 0 }, [2400, 600, 600, 1, 599]) == "misfit at 3"
 }

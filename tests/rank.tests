@@ -2,7 +2,7 @@ import pulses { Code, Description, Fit, GapWidths, PulseWidths }
 import random { Rng }
 import ./generated { Message, Recipe, draw_bit_like_lead_in, draw_description, draw_message }
 import ./model
-import ./samples { fob, nec, rc5, samples, send, sony }
+import ./samples { fob, nec, rc5, repeat, samples, send, sony }
 
 fn ranked(descriptions: [Description], capture: [u32]) -> List<Fit> {
   pulses.rank(descriptions.map(description => Code(description)), capture)
@@ -295,4 +295,17 @@ test "whatever noise follows a frame, codes that read a frame come before those 
     fits = ranked(samples() + [draw_description(edit rng)], capture)
     expect fits[0].frames > 0 and fits.map(fit => fit.frames == 0).is_sorted()
   }
+}
+
+test "a key that's held for long puts its repeats ahead of its frame" {
+  held: List<u32> = [9000, 2250, 560, 96_000]
+  capture: List<u32> = [9000, 4500, 560, 1690, 560, 560, 560, 40_000] + held + held + held
+  fits = ranked([nec(), repeat()], capture)
+  expect fits.map(fit => (fit.name, fit.in_frames, fit.matched, fit.frames, fit.faults))
+    == [("Repeat", 12, 18, 3, 1), ("NEC", 8, 14, 1, 3)]
+}
+
+test "a damaged frame from a slow sender can put another code first" {
+  fits = ranked([sony(), rc5()], [2880, 720, 4320, 760, 760, 760, 760, 760, 760, 17_280])
+  expect fits.map(fit => (fit.name, fit.matched, fit.frames)) == [("RC-5", 7, 0), ("Sony", 2, 0)]
 }

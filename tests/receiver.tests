@@ -98,6 +98,14 @@ test "one code's gap can be too short for the next code" {
     == "fob: '01' from 0 to 3, fob: misfit at 4 from 4"
 }
 
+test "a spike in a gap can cost the next code its frame, unless both codes merge it" {
+  capture: List<u32> = [2400, 600, 1200, 10_000, 100, 9900, 1050, 350, 350, 20_000]
+  same_gap = [sony(), fob()].map(each => Description { ..each, gap: 20_000 })
+  expect received(same_gap, capture) == "Sony: '1' from 0 to 3, Sony: no lead-in at 6 from 6"
+  expect received(same_gap.map(each => Description { ..each, glitch: 100 }), capture)
+    == "Sony: '1' from 0 to 3, fob: '10' from 6 to 9"
+}
+
 test "a code that's given twice can't be told from itself" {
   expect received([sony(), sony()], send(sony(), "1")) == "Sony and Sony: ambiguous at 0 from 0"
 }

@@ -82,6 +82,13 @@ test "a lead-in is found however many of its pulses were taken for bits" {
     == "misfit at {broken.size + lead_in.size - 1}, 01"
 }
 
+test "a lead-in can be picked up at, at a clock that its frame then isn't tried at" {
+  // The exact first pulse sets a clock that follows the second far enough to accept the third.
+  description = Description { ..sony(), lead_in: [100, 3000, 5000, 600], drift: 30 }
+  expect receive(description, [9000, 600, 100, 3600, 7350, 720, 720])
+    == "no lead-in at 0, no lead-in at 4"
+}
+
 test "a lead-in that ends the capture is found" {
   repeat = Description { ..nec(), lead_in: [9000, 2250, 560], bit_counts: [0] }
   capture: List<u32> = [700, 700, 9000, 2250, 560]

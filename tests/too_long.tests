@@ -75,3 +75,39 @@ test "a lead-in is picked up at, even if it runs into a bit too many" {
   expect receive_both_ways(description, [5000, 400] + send(tag(), "0"))
     == "no lead-in at 0, wrong count at 3"
 }
+
+test "a frame is too long only if it goes past the largest count" {
+  capture: List<u32> = [2400, 600, 1200, 600, 600, 600, 1200, 14_400]
+  expect Code(Description { ..sony(), bit_counts: [2] }).decode(capture) is [:fault(fault)]
+    and (fault.reason, fault.index, fault.is_too_long) == (:wrong_bit_count, 6, true)
+
+  expect Code(Description { ..sony(), bit_counts: [2, 4] }).decode(capture) is [:fault(fault)]
+    and (fault.reason, fault.index, fault.is_too_long) == (:wrong_bit_count, 7, false)
+    and fault.bits_so_far == bits("101")
+}
+
+test "a frame that's too long for one of a receiver's codes is left to one that reads further" {
+  capture: List<u32> = [2400, 600, 1200, 600, 600, 600, 1200, 600, 600, 14_400]
+  [two, three, four] = [2, 3, 4].map(count => Code(Description { ..sony(), bit_counts: [count] }))
+    else panic("there are three")
+
+  expect pulses.receive([two, three], capture)
+      is [Report { reading: :fault(fault), sources: [source] }]
+    and source.code_index == 1
+    and (fault.is_too_long, fault.index, fault.bits_so_far) == (true, 8, bits("101"))
+
+  expect pulses.receive([two, four], capture)
+      is [Report { reading: :frame(frame), sources: [source] }]
+    and source.code_index == 1
+    and (frame.bits, frame.start, frame.end) == (bits("1010"), 0, 9)
+}
+
+test "a mid-bit frame that's too long at one clock can be a shorter frame at another" {
+  capture: List<u32> = [2880, 600, 600, 6400]
+  expect receive_both_ways(tag(), capture) == "ambiguous at 0"
+  expect Code(Description { ..tag(), bit_counts: [1] }).decode(capture) is [:frame(frame)]
+    and (frame.bits, frame.clock) == (bits("1"), 1.2)
+
+  expect Code(Description { ..tag(), bit_counts: [2] }).decode(capture) is [:frame(frame)]
+    and (frame.bits, frame.clock) == (bits("01"), 1.0)
+}
