@@ -19,13 +19,14 @@ type Timing =
   | fixed
 
 // A reader that has stopped, and why, if it didn't read a frame.
-data Attempt { reader: Reader, failure: Reason? }
+data Attempt { reader: Reader, failure: Failure? }
 
 fn Attempt.is_clean_frame(self) -> Bool { @failure is none and @reader.is_clean }
 
-// Orders attempts by how far they got. One that stopped for its bit count had no trouble with the
-// pulse there.
-fn Attempt.progress(self) -> (Size, Bool) { (@reader.at, @failure is some(:wrong_bit_count)) }
+// Orders attempts by how far they got.
+fn Attempt.progress(self) -> (Size, Bool) {
+  (@reader.at, @failure is not some(failure) or failure.is_at_good_pulse())
+}
 
 // Reads the frame at `start`. If no clock reads it, the fault is that of the one that got furthest.
 fn Code.read_at(self, pulses: Pulses, start: Size) -> Attempt {
@@ -132,7 +133,7 @@ fn Code.attempt(self, pulses: Pulses, start: Size, timing: Timing) -> Attempt {
   claim if timing is not :from_pulse(_)
       and pulses.is_sharp(start)
       and not @opens_with(pulses.durations[start]) {
-    result.failure is some(reason) and reason is not :ambiguous
+    result.failure is some(failure) and failure is not :ambiguous
   }
 
   var reader = Reader(self, pulses, start, timing)
@@ -191,9 +192,9 @@ fn Code.guesses_first_pulse(self, pulses: Pulses, start: Size, timing: Timing) -
 
     proof steady_frame_goes_on(reader, self, pulses)
     if reader.is_at_end_of_frame(self, pulses) { break }
-    if reader.read_pulse(self, pulses) is some(reason) {
+    if reader.read_pulse(self, pulses) is some(failure) {
       // The first two pulses disagree, and the second is believed if it could be a real low.
-      if offset == 1 and reason is :no_lead_in(_) | :out_of_tolerance(_) {
+      if offset == 1 and failure is :no_lead_in(_) | :out_of_tolerance(_) {
         return @could_be_low_in_frame(pulses.span(reader.at))
       }
 

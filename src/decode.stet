@@ -75,9 +75,9 @@ fn Code.read_all(self, pulses: Pulses) -> List<Reading> {
     }
 
     Attempt { reader, failure } = @read_at(pulses, start)
-    if failure is some(reason) {
-      start = @next_start(pulses, start, reader.at, reason)
-      readings.push(:fault(reader.into_fault(reason, self, pulses)))
+    if failure is some(cause) {
+      start = @next_start(pulses, start, reader.at, cause)
+      readings.push(:fault(reader.into_fault(cause, pulses)))
     } else {
       start = reader.at + 1
       readings.push(:frame(reader.into_frame(pulses)))
@@ -97,11 +97,10 @@ fn Reader.into_frame(take self, pulses: Pulses) -> Frame {
   }
 }
 
-fn Reader.into_fault(take self, take reason: Reason, code: Code, pulses: Pulses) -> Fault {
+fn Reader.into_fault(take self, take cause: Failure, pulses: Pulses) -> Fault {
   Fault {
-    // A count that's allowed is wrong only if the frame didn't end there.
-    is_too_long: reason is :wrong_bit_count and code.allows_bit_count(@bits.size),
-    reason,
+    is_too_long: cause is :too_long,
+    reason: cause.into_reason(),
     start: pulses.index_of(@start),
     index: pulses.index_of(@at),
     deviation: @mean_deviation(),
@@ -111,7 +110,7 @@ fn Reader.into_fault(take self, take reason: Reason, code: Code, pulses: Pulses)
 
 // Returns where to pick up after the frame that began at `start` broke at `broken`: at the next
 // valid lead-in, or else after the next gap.
-fn Code.next_start(self, pulses: Pulses, start: Size, broken: Size, reason: Reason) -> Size {
+fn Code.next_start(self, pulses: Pulses, start: Size, broken: Size, cause: Failure) -> Size {
   require start <= broken
   claim result > start or result == pulses.durations.size
   claim result == pulses.durations.size or @is_valid_start(pulses, result)
@@ -123,7 +122,7 @@ fn Code.next_start(self, pulses: Pulses, start: Size, broken: Size, reason: Reas
 
   // The next frame may have begun long before this one broke, if its pulses passed for this one's.
   for at in start + 1..pulses.durations.size {
-    if level_at(at) is :high and @picks_up_at(pulses, at, start, broken, reason) { return at }
+    if level_at(at) is :high and @picks_up_at(pulses, at, start, broken, cause) { return at }
   }
 
   pulses.durations.size
@@ -137,7 +136,7 @@ inline fn Code.picks_up_at(
   at: Size,
   start: Int,
   broken: Int,
-  reason: Reason,
+  cause: Failure,
 ) -> Bool {
   proved require 0 < at < pulses.durations.size and at % 2 == 0
 
@@ -147,12 +146,12 @@ inline fn Code.picks_up_at(
   // the leeway of a blurred edge. If that frame is only ambiguous, it may be just as it was sent,
   // so nothing less than a clean frame outweighs it.
   could_be_same_frame = at - @lead_in_size < start
-    and reason is not :no_lead_in(_)
+    and cause is not :no_lead_in(_)
     and not @has_pulse_unlike_bits(pulses, start + @lead_in_size, at + @lead_in_size)
 
   if could_be_same_frame {
     if not pulses.are_sharp(at, @lead_in_size) { return false }
-    if reason is :ambiguous and not @attempt(pulses, at, :from_widths).is_clean_frame() {
+    if cause is :ambiguous and not @attempt(pulses, at, :from_widths).is_clean_frame() {
       return false
     }
   }
@@ -202,8 +201,8 @@ fn Code.reads_lead_in(self, pulses: Pulses, start: Size, timing: Timing) -> Bool
 
     proof steady_frame_goes_on(reader, self, pulses)
 
-    // A lead-in's last pulse can begin a bit. It's still a lead-in if that's one too many.
-    if reader.read_pulse(self, pulses) is some(reason) { return reason is :wrong_bit_count }
+    // Only a lead-in's last pulse can begin a bit, so no earlier one is both good and a failure.
+    if reader.read_pulse(self, pulses) is some(failure) { return failure.is_at_good_pulse() }
   }
 
   true

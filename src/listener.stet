@@ -25,7 +25,7 @@ fn Candidate.start(self) -> Size {
 }
 
 // Where a frame began, and where and why it broke.
-data Break { start: Int, at: Int, reason: Reason }
+data Break { start: Int, at: Int, cause: Failure }
 
 // Its positions are among the pulses that it hasn't forgotten.
 type Listener {
@@ -82,10 +82,10 @@ fn Listener.read_on(edit self, edit found: Deque<Candidate>, has_ended: Bool) {
 
     if @broken is some(broken) {
       // This high may have to begin a whole clean frame, to outweigh the broken one.
-      needs_frame = broken.reason is :ambiguous and @at - @code.lead_in_size < broken.start
+      needs_frame = broken.cause is :ambiguous and @at - @code.lead_in_size < broken.start
       if needs_frame and not is_sealed and not @has_passed(@furthest_stop()) { return @put_off() }
 
-      if @code.picks_up_at(@line.pulses, @at, broken.start, broken.at, broken.reason) {
+      if @code.picks_up_at(@line.pulses, @at, broken.start, broken.at, broken.cause) {
         @broken = none
       } else {
         @at += 2
@@ -99,7 +99,7 @@ fn Listener.read_on(edit self, edit found: Deque<Candidate>, has_ended: Bool) {
       is_unfinished = not has_ended and attempt.is_misfit_at(size - 1)
       if is_unfinished { @unfinished.push(@at) }
       @move_past(attempt)
-      found.push_back(attempt.into_candidate(@code, @line.pulses, is_unfinished))
+      found.push_back(attempt.into_candidate(@line.pulses, is_unfinished))
     }
   }
 }
@@ -146,10 +146,10 @@ fn Listener.put_off(edit self) { @retry_size = 2 * @line.pulses.durations.size -
 
 fn Listener.move_past(edit self, attempt: Attempt) {
   @retry_size = 0
-  if attempt.failure is some(reason) {
+  if attempt.failure is some(cause) {
     start = @at
     @at += 2
-    @broken = Break { start, at: attempt.reader.at, reason }
+    @broken = Break { start, at: attempt.reader.at, cause }
   } else {
     @at = attempt.reader.at + 1
   }
@@ -170,7 +170,7 @@ fn Listener.finish_faults(edit self, edit found: Deque<Candidate>) {
 fn Listener.finished_fault(self, start: Size) -> Candidate {
   require start < @line.pulses.durations.size and start % 2 == 0
 
-  @code.read_at(@line.pulses, start).into_candidate(@code, @line.pulses, is_unfinished: false)
+  @code.read_at(@line.pulses, start).into_candidate(@line.pulses, is_unfinished: false)
 }
 
 // Forgets the pulses that no reading needs, once they're half of those that are kept. The low
@@ -192,10 +192,10 @@ fn Attempt.is_misfit_at(self, at: Int) -> Bool {
   @reader.at == at and @failure is some(:no_lead_in(_) | :out_of_tolerance(_))
 }
 
-fn Attempt.into_candidate(take self, code: Code, pulses: Pulses, is_unfinished: Bool) -> Candidate {
+fn Attempt.into_candidate(take self, pulses: Pulses, is_unfinished: Bool) -> Candidate {
   Attempt { reader, failure } = take self
-  if failure is some(reason) {
-    return Candidate { reading: :fault(reader.into_fault(reason, code, pulses)), is_unfinished }
+  if failure is some(cause) {
+    return Candidate { reading: :fault(reader.into_fault(cause, pulses)), is_unfinished }
   }
 
   end = pulses.index_of(reader.at)

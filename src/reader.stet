@@ -21,6 +21,34 @@ type Reader {
   is_clean: Bool = true,
 } where start <= at
 
+// Why a reader stopped short of a frame. These are the cases of `Reason`, except that a user gets
+// both kinds of wrong count as `:wrong_bit_count`.
+type Failure =
+  | no_lead_in(Misfit)
+  | out_of_tolerance(Misfit)
+  | cut_off
+  | ambiguous
+
+  // The next pulse begins a bit past the code's largest count.
+  | too_long
+
+  // The frame has ended, with a count that the code doesn't allow.
+  | ended_at_wrong_count
+
+// Returns true if the pulse that the reader stopped at was a good one, so that the clock isn't to
+// blame.
+fn Failure.is_at_good_pulse(self) -> Bool { self is :too_long | :ended_at_wrong_count }
+
+fn Failure.into_reason(take self) -> Reason {
+  match take self {
+    :no_lead_in(misfit) => :no_lead_in(misfit)
+    :out_of_tolerance(misfit) => :out_of_tolerance(misfit)
+    :cut_off => :cut_off
+    :ambiguous => :ambiguous
+    :too_long | :ended_at_wrong_count => :wrong_bit_count
+  }
+}
+
 fn Reader.new(code: Code, pulses: Pulses, start: Size, timing: Timing = :from_widths) -> Reader {
   claim result.start == start and result.at == start and result.clock.margins == code.margins
   claim code.is_progress(result.bits, 0, result.place)
@@ -52,7 +80,7 @@ fn Reader.new(code: Code, pulses: Pulses, start: Size, timing: Timing = :from_wi
 }
 
 // Reads the frame, and returns why it's broken if it is.
-fn Reader.read_frame(edit self, code: Code, pulses: Pulses) -> Reason? {
+fn Reader.read_frame(edit self, code: Code, pulses: Pulses) -> Failure? {
   proved require @has_read(code, pulses)
   claim @start == old @start and @at <= pulses.durations.size
   claim if result is none {
@@ -70,7 +98,9 @@ fn Reader.read_frame(edit self, code: Code, pulses: Pulses) -> Reason? {
   }
 
   // A first pulse that fits nothing is where it stops.
-  claim if (old self).is_stuck(code, pulses) { result is some(reason) and reason is not :ambiguous }
+  claim if (old self).is_stuck(code, pulses) {
+    result is some(failure) and failure is not :ambiguous
+  }
 
   // A steady frame is read to its gap, as the bits that were sent.
   claim every sent: List<Bool> {
@@ -107,12 +137,12 @@ fn Reader.read_frame(edit self, code: Code, pulses: Pulses) -> Reason? {
 
     proof steady_frame_goes_on(self, code, pulses)
     proof frame_in_tolerance_goes_on(self, code, pulses)
-    if @read_pulse(code, pulses) is some(reason) { return reason }
+    if @read_pulse(code, pulses) is some(failure) { return failure }
   }
 
   proof steady_frame_goes_on(self, code, pulses)
   proof frame_in_tolerance_goes_on(self, code, pulses)
-  if code.allows_bit_count(@bits.size) { none } else { :wrong_bit_count }
+  if code.allows_bit_count(@bits.size) { none } else { :ended_at_wrong_count }
 }
 
 // A capture that ends on a high is taken to be followed by a gap.
@@ -125,7 +155,7 @@ fn Reader.is_at_end_of_frame(self, code: Code, pulses: Pulses) -> Bool {
 }
 
 // Reads one pulse, or returns why it can't be read.
-fn Reader.read_pulse(edit self, code: Code, pulses: Pulses) -> Reason? {
+fn Reader.read_pulse(edit self, code: Code, pulses: Pulses) -> Failure? {
   claim @start == old @start
   claim if result is none { @at == old @at + 1 } else { identical(self, old self) }
   claim if result is none and (old self).is_in_step(code) and old @place.level is :low {
@@ -142,7 +172,9 @@ fn Reader.read_pulse(edit self, code: Code, pulses: Pulses) -> Reason? {
     (old self).has_kept_its_clock() and if (old @clock).is_exact() { @clock.is_exact() }
   }
 
-  claim if (old self).is_stuck(code, pulses) { result is some(reason) and reason is not :ambiguous }
+  claim if (old self).is_stuck(code, pulses) {
+    result is some(failure) and failure is not :ambiguous
+  }
 
   // A sharp pulse that fits a meaning is read as that, unless it's a bit too many.
   claim every meaning: Bool? {
@@ -170,7 +202,7 @@ fn Reader.read_pulse(edit self, code: Code, pulses: Pulses) -> Reason? {
   }
 
   move = @move_for(code, duration) else return @misfit(code, duration)
-  if code.is_overrun_by(move, @bits.size) { return :wrong_bit_count }
+  if code.is_overrun_by(move, @bits.size) { return :too_long }
 
   // The pulses read so far, with this one, still spell the reader's bits.
   proof if @has_read(code, pulses) {
@@ -217,7 +249,7 @@ fn Reader.move(self, code: Code, meaning: Bool?) -> Move? {
   code.move(@at - @start, @place, meaning)
 }
 
-fn Reader.misfit(self, code: Code, duration: u32) -> Reason {
+fn Reader.misfit(self, code: Code, duration: u32) -> Failure {
   claim result is :no_lead_in(misfit) | :out_of_tolerance(misfit)
     and misfit.duration == duration
     and if every meaning: Bool? { not @fits(code, meaning, duration) } {
