@@ -54,63 +54,69 @@ spec fn fits_no_worse(a: Fit, b: Fit) -> Bool {
   a.faults <= b.faults
 }
 
-// Some matched pulses, and the sum of their deviations.
-data Matches { count: Size = 0, total_deviation: F64 = 0.0 }
+// The pulses that a reading read, from `start` up to `end`, and their mean deviation.
+data Extent { start: Size, end: Size, deviation: F64 }
+
+// Some of a capture's pulses, which are counted in order, and the sum of their deviations.
+type Tally { count: Size = 0, counted_to: Size = 0, total_deviation: F64 = 0.0 }
+  where count <= counted_to
 
 fn Code.fit(self, code_index: Size, capture: [u32]) -> Fit {
   pulses = @filter.apply(capture)
   readings = @read_all(pulses)
-  var matches = Matches {}, counted_to = 0, in_frames = 0, framed_to = 0
+  var matched = Tally {}, in_frames = Tally {}
   for reading in readings {
-    invariant 0 <= in_frames <= framed_to <= counted_to <= pulses.durations.size
-
-    (start, end, deviation) = match reading {
-      :frame(frame) => (frame.start, frame.end, frame.deviation)
-      :fault(fault) => (fault.start, fault.index, fault.deviation)
-    }
-
-    // A lead-in can begin before the fault that it caused, and its pulses count only once.
-    first = pulses.count_before(start)
-    from = max(first, counted_to)
-    matches.add_passed_over(self, pulses, counted_to, from)
-    counted_to = max(pulses.count_before(end), from)
-    matches.add(counted_to - from, deviation)
-
-    // All of a frame's pulses are in it, even those that a fault read first.
-    if reading is :frame(_) {
-      in_frames += counted_to - max(first, framed_to)
-      framed_to = counted_to
-    }
+    extent = extent_of(reading, pulses)
+    matched.add_passed_over(self, pulses, extent.start)
+    matched.add(extent)
+    if reading is :frame(_) { in_frames.add(extent) }
   }
 
-  matches.add_passed_over(self, pulses, counted_to, pulses.durations.size)
+  matched.add_passed_over(self, pulses, pulses.durations.size)
 
   Fit {
     code_index,
     name: @name,
-    matched: matches.count,
-    in_frames,
+    matched: matched.count,
+    in_frames: in_frames.count,
     frames: readings.count(reading => reading is :frame(_)),
     faults: readings.count(reading => reading is :fault(_)),
-    deviation: if matches.count == 0 { 0.0 } else { matches.total_deviation / F64(matches.count) },
+    deviation: matched.mean_deviation(),
   }
 }
 
-fn Matches.add(edit self, count: Size, deviation: F64) {
-  @count += count
-  @total_deviation += deviation * F64(count)
+fn extent_of(reading: Reading, pulses: Pulses) -> Extent {
+  (start, end, deviation) = match reading {
+    :frame(frame) => (frame.start, frame.end, frame.deviation)
+    :fault(fault) => (fault.start, fault.index, fault.deviation)
+  }
+
+  Extent { start: pulses.count_before(start), end: pulses.count_before(end), deviation }
 }
 
-// Adds the pulses between a fault and the next reading that are like a bit's. The fault's own pulse
-// is left out. A frame is followed at once by the next reading, so it has none to add.
-fn Matches.add_passed_over(edit self, code: Code, pulses: Pulses, fault: Size, next: Size) {
+// Adds those of these pulses that haven't been counted. Readings can overlap, since a lead-in can
+// begin before the fault that it caused.
+fn Tally.add(edit self, extent: Extent) {
+  from = max(extent.start, @counted_to)
+  @counted_to = max(extent.end, from)
+  @count += @counted_to - from
+  @total_deviation += extent.deviation * F64(@counted_to - from)
+}
+
+// Adds the pulses between the latest fault and the next reading that are like a bit's. The fault's
+// own pulse is left out. A frame is followed at once by the next reading, so it has none to add.
+fn Tally.add_passed_over(edit self, code: Code, pulses: Pulses, next: Size) {
   require next <= pulses.durations.size
 
-  for at in fault + 1..next {
+  for at in @counted_to + 1..next {
     if code.deviation_from_bits(level_at(at), pulses.span(at)) is some(deviation) {
-      @add(1, deviation)
+      @add(Extent { start: at, end: at + 1, deviation })
     }
   }
+}
+
+fn Tally.mean_deviation(self) -> F64 {
+  if @count == 0 { 0.0 } else { @total_deviation / F64(@count) }
 }
 
 // Returns how far a pulse is from the nearest of the bits' widths that it's within tolerance of, as
