@@ -101,10 +101,10 @@ proof fn one_reference_is_left(
   } else {
     (if kept.size > 1 { kept[0].width != kept[1].width })
       and (every each in kept {
-        in_reach.has(each) and code.margins.steady_window(each.width).has(duration)
+        in_reach.has(each) and code.margins.light_jitter_window(each.width).has(duration)
       })
       and every each in in_reach {
-        if code.margins.steady_window(each.width).has(duration) { kept.has(each) }
+        if code.margins.light_jitter_window(each.width).has(duration) { kept.has(each) }
       }
   }
 
@@ -117,7 +117,7 @@ proof fn one_reference_is_left(
         and code.margins.allows(pace)
         and duration * 100 == move.width * pace
         and code.has_no_rival(move.width, duration) {
-      prove code.margins.steady_window(move.width).has(duration)
+      prove code.margins.light_jitter_window(move.width).has(duration)
       prove kept.has(Reference { width: move.width, duration })
       prove every each in kept { each.width == move.width and each.duration == duration }
     }

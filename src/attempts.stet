@@ -286,7 +286,7 @@ fn Code.is_clock_open(self, pulses: Pulses, start: Size) -> Bool {
     and @margins.drift > 0
     and @first_sharp_offset(pulses, start) is none
     and @moves(0, @starting_place()).any(move => {
-      @margins.steady_window(move.width).overlaps(pulses.span(start))
+      @margins.light_jitter_window(move.width).overlaps(pulses.span(start))
     })
 }
 
@@ -315,7 +315,7 @@ fn Code.references_for(self, offset: Size, places: [Place], duration: u32) -> Li
 
   // If two widths are in reach, one that needs both drift and heavy jitter would be a guess.
   if references.size > 1 {
-    references.retain(reference => @margins.steady_window(reference.width).has(duration))
+    references.retain(reference => @margins.light_jitter_window(reference.width).has(duration))
   }
 
   proof if is_first { one_reference_is_left(self, in_reach, references, duration) }

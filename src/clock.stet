@@ -1,4 +1,7 @@
 // Which measured durations can stand for a width, when the sender's clock isn't exact.
+//
+// A sender that's off the code's clock is promised only *light jitter*, which is a quarter of the
+// tolerance. A *steady* sender has no jitter at all.
 
 pub type Percent = Int where 0 <= it < 100
 
@@ -6,6 +9,11 @@ pub type Percent = Int where 0 <= it < 100
 type Stretch = Int where 0 < it < 2 * nominal
 
 const nominal = 1_000_000
+
+// A whole, in quarters and in halves of a percent. So `tolerance / quarter_percents` is light
+// jitter as a fraction, and `tolerance / half_percents` is half of the tolerance.
+const quarter_percents = 4 * 100
+const half_percents = 2 * 100
 
 type BitTime = Int where 2 <= it <= 1 << 28
 
@@ -34,11 +42,12 @@ pub spec fn Margins.is_near(self, width: Int, duration: Int) -> Bool {
     <= width * (100 + @drift) * (100 + @tolerance)
 }
 
-// Whether a duration is within a quarter of the tolerance, at some clock that's allowed.
-pub spec fn Margins.is_steady(self, width: Int, duration: Int) -> Bool {
-  width * (100 - @drift) * (400 - @tolerance)
-    <= duration * 40_000
-    <= width * (100 + @drift) * (400 + @tolerance)
+// Whether a duration is within a quarter of the tolerance, at some clock that's allowed. This
+// shares no constant with the code that it checks.
+pub spec fn Margins.is_in_light_jitter(self, width: Int, duration: Int) -> Bool {
+  width * (100 - @drift) * (4 * 100 - @tolerance)
+    <= duration * 100 * 4 * 100
+    <= width * (100 + @drift) * (4 * 100 + @tolerance)
 }
 
 // Whether a duration is within tolerance of a width, with no allowance for drift.
@@ -56,50 +65,61 @@ pub fn Margins.widest_window(self, width: u32) -> Window {
   }
 }
 
-// Returns the durations that the clock alone explains, give or take a quarter of the tolerance.
-pub fn Margins.steady_window(self, width: u32) -> Window {
-  claim every duration: u32 { result.has(duration) == @is_steady(width, duration) }
+// Returns the durations that the clock alone explains, give or take light jitter.
+pub fn Margins.light_jitter_window(self, width: u32) -> Window {
+  claim every duration: u32 { result.has(duration) == @is_in_light_jitter(width, duration) }
 
+  (short, long) = (quarter_percents - @tolerance, quarter_percents + @tolerance)
   Window {
-    shortest: (Int(width) * (100 - @drift) * (400 - @tolerance)).ceil_div(100 * 400),
-    longest: Int(width) * (100 + @drift) * (400 + @tolerance) / (100 * 400),
+    shortest: (Int(width) * (100 - @drift) * short).ceil_div(100 * quarter_percents),
+    longest: Int(width) * (100 + @drift) * long / (100 * quarter_percents),
   }
 }
 
-// Returns durations that are half the tolerance apart, across those in a span that a steady sender
-// could give a width. So one of them is as near to that sender's clock as a sharp pulse would be.
-// With no tolerance, no steps are fine enough, and none are returned.
+// Returns durations that are half the tolerance apart, across those in a span that a sender with
+// light jitter could give a width. So one of them is as near to that sender's clock as a sharp
+// pulse would be. With no tolerance, no steps are fine enough, and none are returned.
 pub fn Margins.steps_across(self, width: u32, span: Window) -> List<u32> {
-  steady = @steady_window(width)
-  if @tolerance == 0 or not steady.overlaps(span) { return [] }
+  allowed = @light_jitter_window(width)
+  if @tolerance == 0 or not allowed.overlaps(span) { return [] }
 
-  last = min(steady.longest, span.longest)
-  var steps = List<u32>(), duration = max(steady.shortest, span.shortest)
+  last = min(allowed.longest, span.longest)
+  var steps = List<u32>(), duration = max(allowed.shortest, span.shortest)
   while duration < last {
     steps.push(u32(duration))
-    duration += max(duration * @tolerance / 200, 1)
+    duration += max(duration * @tolerance / half_percents, 1)
   }
 
   steps.push(u32(last))
   steps
 }
 
-// Returns true if the code's own clock reads every steady sender that could give a width this
-// duration.
+// Returns true if the code's own clock reads every sender with light jitter that could give a width
+// this duration.
 pub fn Margins.own_clock_covers(self, width: u32, duration: u32) -> Bool {
-  (short, long) = (400 - @tolerance, 400 + @tolerance)
-  covers_fastest = (100 - @drift) * short >= 400 * (100 - @tolerance)
-    or Int(duration) * short * 100 >= Int(width) * long * (100 - @tolerance)
-  covers_slowest = (100 + @drift) * long <= 400 * (100 + @tolerance)
-    or Int(duration) * long * 100 <= Int(width) * short * (100 + @tolerance)
+  // Light jitter takes a pulse to anywhere from `short` to `long`, in quarters of a percent.
+  (short, long) = (quarter_percents - @tolerance, quarter_percents + @tolerance)
+
+  // The fastest such sender's shortest pulses have to be within tolerance. Its clock is no less
+  // than the drift allows, and no less than if this pulse were `long`, which makes its shortest
+  // `duration / width * short / long` of their widths. Either limit is enough.
+  least = 100 - @tolerance
+  covers_fastest = (100 - @drift) * short >= quarter_percents * least
+    or Int(duration) * short * 100 >= Int(width) * long * least
+
+  // So do the slowest one's longest pulses, by the drift or as if this pulse were `short`.
+  most = 100 + @tolerance
+  covers_slowest = (100 + @drift) * long <= quarter_percents * most
+    or Int(duration) * long * 100 <= Int(width) * short * most
+
   covers_fastest and covers_slowest
 }
 
 // Returns the least that a width can shrink to, from a sender whose frames have to be read. One may
-// jitter by all of the tolerance at the code's own clock, or by a quarter of it at any other.
+// jitter by all of the tolerance at the code's own clock, or have light jitter at any other.
 pub fn Margins.shortest_promised(self, width: u32) -> Int {
   jittered = (Int(width) * (100 - @tolerance)).ceil_div(100)
-  min(jittered, @steady_window(width).shortest)
+  min(jittered, @light_jitter_window(width).shortest)
 }
 
 // The widths of some pulses in a row, and how long they may have lasted, which give a clock.

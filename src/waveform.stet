@@ -258,7 +258,7 @@ spec fn Code.is_steady_at(self, pulses: Pulses, start: Int, bits: [Bool], pace: 
 spec fn Code.has_no_rival(self, width: Int, duration: u32) -> Bool {
   every meaning in meanings {
     if @move(0, @starting_place(), meaning) is some(move) and move.width != width {
-      not @margins.is_steady(move.width, duration)
+      not @margins.is_in_light_jitter(move.width, duration)
     }
   }
 }
