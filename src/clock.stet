@@ -6,7 +6,7 @@
 pub type Percent = Int where 0 <= it < 100
 
 // How long a sender's durations are, in millionths of the code's widths.
-type Stretch = Int where 0 < it < 2 * nominal
+type Millionths = Int where 0 < it < 2 * nominal
 
 const nominal = 1_000_000
 
@@ -141,17 +141,17 @@ pub fn Margins.first_width_clear_of(self, width: u32) -> Int {
   ((@widest_window(width).longest + 1) * 10_000).ceil_div((100 - @drift) * (100 - @tolerance))
 }
 
-fn Margins.window(self, width: u32, stretch: Stretch) -> Window {
-  center = Int(width) * stretch
+fn Margins.window(self, width: u32, clock: Millionths) -> Window {
+  center = Int(width) * clock
   Window {
     shortest: (center * (100 - @tolerance)).ceil_div(100 * nominal),
     longest: center * (100 + @tolerance) / (100 * nominal),
   }
 }
 
-fn Margins.fastest(self) -> Stretch { (100 - @drift) * (nominal / 100) }
+fn Margins.fastest(self) -> Millionths { (100 - @drift) * (nominal / 100) }
 
-fn Margins.slowest(self) -> Stretch { (100 + @drift) * (nominal / 100) }
+fn Margins.slowest(self) -> Millionths { (100 + @drift) * (nominal / 100) }
 
 // A clock at which `width` lasts just `duration`.
 data Fraction { duration: u32, width: u32 } where duration < 2 * Int(width)
@@ -168,11 +168,23 @@ fn Fraction.window(self, width: u32) -> Window {
   Window { shortest: Int(center.ceil_div(@width)), longest: Int(center / @width) }
 }
 
+// How long a sender's durations are, for the code's widths. Tolerance absorbs the rounding of an
+// estimate, so a clock is left unrounded only if there's none, and rounding would lose its pulses.
+type Ratio = rounded(Millionths) | unrounded(Fraction)
+
+// Returns the nearest millionth, which is for reporting and aiming, and not for judging a pulse.
+fn Ratio.in_millionths(self) -> Int {
+  match self {
+    :rounded(clock) => clock
+    :unrounded(clock) => (nominal * Int(clock.duration) + clock.width / 2) / clock.width
+  }
+}
+
 // What a reader knows of the sender's clock. The estimate is an average of the pulses so far,
 // weighted by their widths, so a receiver that lengthens highs at the cost of lows doesn't move it.
 pub type SenderClock {
   pub readonly margins: Margins,
-  stretch: Stretch,
+  ratio: Ratio,
 
   // How much time the estimate stands for, and the most that it may.
   weight: u32,
@@ -180,14 +192,10 @@ pub type SenderClock {
 
   // A fixed clock stays where it is, whatever the pulses show.
   pub is_fixed: Bool = false,
-
-  // With no tolerance, nothing absorbs the rounding of `stretch`. This is the clock if it's
-  // rounded.
-  unrounded: Fraction? = none,
 }
-  claim @margins.fastest() <= @stretch <= @margins.slowest()
-  claim if @unrounded is some(clock) {
-    @margins.tolerance == 0 and @margins.is_near(clock.width, clock.duration)
+  claim match @ratio {
+    :rounded(clock) => @margins.fastest() <= clock <= @margins.slowest()
+    :unrounded(clock) => @margins.tolerance == 0 and @margins.is_near(clock.width, clock.duration)
   }
 
 // Starts at the code's own widths, with so little weight that the first pulses soon take over.
@@ -196,14 +204,14 @@ pub fn SenderClock.new(margins: Margins, bit_time: BitTime) -> SenderClock {
 
   SenderClock {
     margins,
-    stretch: nominal,
+    ratio: :rounded(nominal),
     weight: u32(bit_time / 2),
     memory: u32(remembered_bits * bit_time),
   }
 }
 
 // Whether the clock runs at just the code's widths.
-pub spec fn SenderClock.is_exact(self) -> Bool { @stretch == nominal and @unrounded is none }
+pub spec fn SenderClock.is_exact(self) -> Bool { @ratio is :rounded(clock) and clock == nominal }
 
 // Whether no pulse can move the clock.
 pub spec fn SenderClock.stands_still(self) -> Bool { @is_fixed or @margins.drift == 0 }
@@ -212,17 +220,15 @@ pub spec fn SenderClock.stands_still(self) -> Bool { @is_fixed or @margins.drift
 // tolerance of this clock.
 pub spec fn SenderClock.keeps_up_with(self, pace: Int) -> Bool {
   @margins.allows(pace)
-    and @unrounded is none
-    and @stretch * (100 - @margins.tolerance)
-      <= pace * nominal
-      <= @stretch * (100 + @margins.tolerance)
+    and @ratio is :rounded(clock)
+    and clock * (100 - @margins.tolerance) <= pace * nominal <= clock * (100 + @margins.tolerance)
 }
 
 pub spec fn Margins.allows(self, pace: Int) -> Bool { 100 - @drift <= pace <= 100 + @drift }
 
 pub proof fn steady_pulse_fits(clock: SenderClock, width: u32, duration: u32, pace: Int) {
   require width > 0, clock.margins.allows(pace), duration * 100 == width * pace
-  claim if clock.unrounded is none {
+  claim if clock.ratio is :rounded(_) {
     clock.window(width).has(duration) == clock.keeps_up_with(pace)
   }
 }
@@ -235,9 +241,13 @@ pub fn SenderClock.window(self, width: u32) -> Window {
 
   claim if @is_exact() { result.has(width) }
 
-  clock = @unrounded else return @margins.window(width, @stretch)
-  proof exact_pulses_are_near(@margins, clock, width)
-  clock.window(width)
+  match @ratio {
+    :rounded(clock) => @margins.window(width, clock)
+    :unrounded(clock) => {
+      proof exact_pulses_are_near(@margins, clock, width)
+      clock.window(width)
+    }
+  }
 }
 
 proof fn exact_pulses_are_near(margins: Margins, clock: Fraction, width: u32) {
@@ -253,15 +263,18 @@ proof fn exact_pulses_are_near(margins: Margins, clock: Fraction, width: u32) {
 pub fn SenderClock.accepts(self, width: u32, duration: u32) -> Bool {
   claim result == @window(width).has(duration)
 
-  if @unrounded is not none { return @window(width).has(duration) }
-
-  center = Int(width) * @stretch
-  (Int(duration) * nominal - center).abs() * 100 <= center * @margins.tolerance
+  match @ratio {
+    :rounded(clock) => {
+      center = Int(width) * clock
+      (Int(duration) * nominal - center).abs() * 100 <= center * @margins.tolerance
+    }
+    :unrounded(clock) => u64(duration) * clock.width == u64(width) * clock.duration
+  }
 }
 
-// Returns how long a width lasts at this clock.
+// Returns about how long a width lasts at this clock.
 pub fn SenderClock.duration_of(self, width: u32) -> Int {
-  (Int(width) * @stretch + nominal / 2) / nominal
+  (Int(width) * @ratio.in_millionths() + nominal / 2) / nominal
 }
 
 pub proof fn windows_are_apart(clock: SenderClock, a: u32, b: u32, duration: u32) {
@@ -278,12 +291,12 @@ pub fn SenderClock.set_by(edit self, width: u32, duration: u32) {
   }
 
   @weight = 0
-  @unrounded = none
+  @ratio = :rounded(nominal)
   @follow(width, duration)
   if @margins.tolerance == 0
       and not @accepts(width, duration)
       and @margins.widest_window(width).has(duration) {
-    @unrounded = Fraction { duration, width }
+    @ratio = :unrounded(Fraction { duration, width })
   }
 }
 
@@ -297,11 +310,14 @@ pub fn SenderClock.follow(edit self, width: u32, duration: u32) {
 
   if @is_fixed { return }
 
+  // An unrounded clock has no tolerance, so every pulse that it accepts already agrees with it.
+  :rounded(clock) = @ratio else return
+
   total = Int(@weight) + width
-  average = (@stretch * @weight + nominal * Int(duration) + total / 2) / total
-  @stretch = average.clamp(@margins.fastest(), @margins.slowest())
+  average = (clock * @weight + nominal * Int(duration) + total / 2) / total
+  @ratio = :rounded(average.clamp(@margins.fastest(), @margins.slowest()))
   @weight = u32(min(total, @memory))
 }
 
 // Returns how long the sender's durations are, as a multiple of the code's widths.
-pub fn SenderClock.ratio(self) -> F64 { F64(@stretch) / F64(nominal) }
+pub fn SenderClock.as_multiple(self) -> F64 { F64(@ratio.in_millionths()) / F64(nominal) }

@@ -91,7 +91,7 @@ fn Reader.into_frame(take self, pulses: Pulses) -> Frame {
   Frame {
     start: pulses.index_of(@start),
     end: pulses.index_of(@at + 1),
-    clock: @clock.ratio(),
+    clock: @clock.as_multiple(),
     deviation: @mean_deviation(),
     bits: @bits,
   }

@@ -197,6 +197,10 @@ test "jitter just under a quarter of the tolerance doesn't lose a slow sender's 
 test "with no tolerance, a clock that's no round number is read like any other" {
   expect receive_both_ways(Description { ..sony(), tolerance: 0 }, [2800, 700, 1400]) == "1"
 
+  // It's still reported to the nearest millionth.
+  expect Code(Description { ..sony(), tolerance: 0 }).decode([2800, 700, 1400]) is [:frame(frame)]
+    and frame.clock == 1.166_667
+
   // This is 00 at a clock of 16/15, and 11 at 0.8.
   widths = PulseWidths { zero: 600, one: 800, after_zero: 600, after_one: 800 }
   description = Description { name: "close", scheme: :pulse_width(widths), tolerance: 0 }
