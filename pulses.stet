@@ -6,7 +6,8 @@
 
 pub module
 
-part src/code, src/encode, src/readings, src/reader, src/edges, src/attempts, src/decode
+part src/code, src/encode, src/readings, src/reader, src/edges
+part src/timings, src/clock_search, src/first_pulse, src/attempts, src/decode
 part src/rank, src/listener, src/arbiter, src/lineup, src/receiver, src/text, src/waveform
 part proofs/reading, proofs/clean, proofs/steady, proofs/tolerance
 
