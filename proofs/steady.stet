@@ -32,6 +32,16 @@ spec fn Attempt.is_frame_of(self, sent: [Bool]) -> Bool {
   @failure is none and @reader.bits == sent
 }
 
+// Whether nothing in this evidence departs from a pace.
+spec fn Evidence.keeps_to(self, pace: Int) -> Bool {
+  match self {
+    :run(run) =>
+      run.time.shortest * 100 == run.width * pace and run.time.longest == run.time.shortest
+    :second_is_misfit => false
+    :nothing => true
+  }
+}
+
 // A frame's first width is that of a move from the starting place.
 proof fn first_width_is_a_move(code: Code, sent: [Bool]) {
   require sent.size <= 1 << 48, code.allows_bit_count(sent.size)

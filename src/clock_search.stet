@@ -2,8 +2,7 @@
 
 part of pulses
 
-// How far into a frame to look for its clock. Two glitches blur four pulses at most. The four after
-// the first have as many highs as lows, so they keep time even if highs are lengthened.
+// How many of a frame's pulses are searched for a sharp one. Two glitches blur four at most.
 const searched_pulses = 5
 
 // The search stops at any low that could be a gap, since the next frame may have another clock.

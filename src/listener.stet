@@ -126,8 +126,11 @@ fn Listener.is_sealed(self) -> Bool {
 // may have looked at the pulse after it, and the last pulse is still going on.
 fn Listener.has_passed(self, stop: Int) -> Bool { stop + 2 < @line.pulses.durations.size }
 
-// Returns the furthest offset that's looked at to find a lead-in, or the clocks to try.
-fn Listener.opening_reach(self) -> Size { max(@code.lead_in_size, searched_pulses) - 1 }
+// Returns the furthest offset that's looked at to find a lead-in, to find the clocks to try, or to
+// judge the first pulse.
+fn Listener.opening_reach(self) -> Size {
+  max(max(@code.lead_in_size, searched_pulses) - 1, judging_pulses)
+}
 
 // Returns where a frame at the next high stops, at the clock that gets furthest.
 fn Listener.furthest_stop(self) -> Size {
