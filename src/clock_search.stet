@@ -5,6 +5,20 @@ part of pulses
 // How many of a frame's pulses are searched for a sharp one. Two glitches blur four at most.
 const searched_pulses = 5
 
+// Returns the clocks that the first sharp pulse could set. If none is near enough, it returns those
+// that the first pulse could, wherever its edges are.
+fn Code.blurred_references(self, pulses: Pulses, start: Size) -> List<Reference> {
+  require start < pulses.durations.size
+
+  if @first_sharp_offset(pulses, start) is some(offset) {
+    return @references_for(offset, @places_at(offset), pulses.durations[start + offset])
+  }
+
+  var references = @references_at_limits(pulses, start)
+  @add_references_across(pulses.span(start), edit references)
+  references
+}
+
 // The search stops at any low that could be a gap, since the next frame may have another clock.
 fn Code.first_sharp_offset(self, pulses: Pulses, start: Size) -> Size? {
   for offset in 0..min(searched_pulses, pulses.durations.size - start) {
@@ -15,11 +29,20 @@ fn Code.first_sharp_offset(self, pulses: Pulses, start: Size) -> Size? {
   none
 }
 
-// Returns the ways in which a frame's first pulse could set the clock, if no sharp one does.
-fn Code.blurred_references(self, pulses: Pulses, start: Size) -> List<Reference> {
+// Returns every place that a reader could be at, this far into a frame.
+fn Code.places_at(self, offset: Size) -> List<Place> {
+  var places: List<Place> = [@starting_place()]
+  for earlier in 0..offset {
+    places = places.flat_map(place => @moves(earlier, place).map(move => move.next))
+  }
+
+  places
+}
+
+// Returns the clocks that a blurred pulse gives as merged, and with its edges at their limits.
+fn Code.references_at_limits(self, pulses: Pulses, start: Size) -> List<Reference> {
   require start < pulses.durations.size
 
-  // It's tried as merged, and with its edges at their limits.
   (merged, span) = (pulses.durations[start], pulses.span(start))
   var durations: List<u32> = [merged]
   for from in [pulses.edge(start).earliest, pulses.edge(start).latest] {
@@ -28,9 +51,11 @@ fn Code.blurred_references(self, pulses: Pulses, start: Size) -> List<Reference>
     }
   }
 
-  var references = durations.flat_map(each => @references_for(0, [@starting_place()], each))
+  durations.flat_map(each => @references_for(0, [@starting_place()], each))
+}
 
-  // The sender's clock can be far from all of those, so it's tried in between as well.
+// Adds clocks in steps across a first pulse's span, since the sender's can be far from its limits.
+fn Code.add_references_across(self, span: Window, edit references: List<Reference>) {
   for move in @moves(0, @starting_place()) {
     for duration in @margins.steps_across(move.width, span) {
       // Each clock that's tried can find the frame ambiguous, so none is tried without need.
@@ -38,8 +63,6 @@ fn Code.blurred_references(self, pulses: Pulses, start: Size) -> List<Reference>
       references.push_unique(Reference { width: move.width, duration })
     }
   }
-
-  references
 }
 
 // Returns true if glitches leave a frame more clocks than can be tried. With no tolerance, each

@@ -25,22 +25,13 @@ fn Code.other_timings(self, pulses: Pulses, start: Size) -> List<Timing> {
   timings
 }
 
-// Returns each way in which a frame's first sharp pulse could set the clock.
+// Returns each way in which a frame's first pulses could set the clock.
 fn Code.references(self, pulses: Pulses, start: Size) -> List<Reference> {
   require start < pulses.durations.size
   claim if pulses.is_sharp(start) { @names_the_pace(result, pulses.durations[start]) }
 
-  if pulses.is_sharp(start) {
-    return @references_for(0, [@starting_place()], pulses.durations[start])
-  }
-
-  offset = @first_sharp_offset(pulses, start) else return @blurred_references(pulses, start)
-  var places: List<Place> = [@starting_place()]
-  for earlier in 0..offset {
-    places = places.flat_map(place => @moves(earlier, place).map(move => move.next))
-  }
-
-  @references_for(offset, places, pulses.durations[start + offset])
+  if not pulses.is_sharp(start) { return @blurred_references(pulses, start) }
+  @references_for(0, [@starting_place()], pulses.durations[start])
 }
 
 // Returns each way in which a frame's pulse at this offset could set the clock.
