@@ -1,4 +1,4 @@
-// Reads a frame from each clock that it could have begun at, and picks the winner.
+// Reads a frame or its lead-in from each clock that it could have begun at, and picks the winner.
 
 part of pulses
 
@@ -37,6 +37,8 @@ fn Code.read_at(self, pulses: Pulses, start: Size) -> Attempt {
 
   // An edge that's ambiguous at one clock isn't settled by another, which may be the wrong one.
   if best.failure is some(:ambiguous) { return best }
+
+  // A clock that can't be tried might give other bits. That's no matter to a lead-in alone.
   if @is_clock_open(pulses, start) { return @ambiguous_at(pulses, start) }
 
   // The code's own clock may have read a frame and still be the wrong one, so the rest are tried.
@@ -69,15 +71,11 @@ fn Code.read_at(self, pulses: Pulses, start: Size) -> Attempt {
       }
     }
 
-    if timing is :from_pulse(reference) and reference.duration == reference.width {
-      prove every pace: Int {
-        if @finds_pace(timing, pace) { pace == 100 }
-      }
-
-      continue
+    prove every pace: Int {
+      if timing.is_own_clock_again() and @finds_pace(timing, pace) { pace == 100 }
     }
 
-    if @guesses_first_pulse(pulses, start, timing) { continue }
+    if not @counts_for(:reading_frame, pulses, start, timing) { continue }
 
     other = @attempt(pulses, start, timing)
     if other.failure is some(:ambiguous) { return other }
@@ -89,6 +87,31 @@ fn Code.read_at(self, pulses: Pulses, start: Size) -> Attempt {
   }
 
   best
+}
+
+// Returns true if some clock reads a lead-in at `start`.
+fn Code.any_clock_reads_lead_in(self, pulses: Pulses, start: Size) -> Bool {
+  proved require start < pulses.durations.size
+  claim every bits: List<Bool> {
+    if @is_clean_and_stands_out(pulses, start, bits) { result }
+  }
+
+  @reads_lead_in(pulses, start, :from_widths) or @other_timings(pulses, start).any(timing => {
+    @reads_lead_in(pulses, start, timing) and @counts_for(:finding_lead_in, pulses, start, timing)
+  })
+}
+
+// Returns where a frame at `start` stops, at the clock that gets furthest.
+fn Code.furthest_stop(self, pulses: Pulses, start: Size) -> Size {
+  proved require start < pulses.durations.size and start % 2 == 0
+
+  var stop = @attempt(pulses, start, :from_widths).reader.at
+  for timing in @other_timings(pulses, start) {
+    if not @counts_for(:waiting, pulses, start, timing) { continue }
+    stop = max(stop, @attempt(pulses, start, timing).reader.at)
+  }
+
+  stop
 }
 
 fn Code.ambiguous_at(self, pulses: Pulses, start: Size) -> Attempt {
@@ -131,4 +154,31 @@ fn Code.attempt(self, pulses: Pulses, start: Size, timing: Timing) -> Attempt {
 
   failure = reader.read_frame(self, pulses)
   Attempt { reader, failure }
+}
+
+// Returns true if this one clock reads a lead-in at `start`.
+fn Code.reads_lead_in(self, pulses: Pulses, start: Size, timing: Timing) -> Bool {
+  proved require start <= pulses.durations.size
+  claim every bits: List<Bool> {
+    if timing is :from_widths and @is_clean_and_stands_out(pulses, start, bits) { result }
+  }
+
+  var reader = Reader(self, pulses, start, timing)
+  for offset in 0..@lead_in_size {
+    invariant reader.has_read(self, pulses)
+      and reader.start == start
+      and reader.at == start + offset
+    invariant every bits: List<Bool> {
+      if timing is :from_widths and @is_clean_and_stands_out(pulses, start, bits) {
+        reader.is_reading(self, pulses, bits, 100)
+      }
+    }
+
+    proof steady_frame_goes_on(reader, self, pulses)
+
+    // Only a lead-in's last pulse can begin a bit, so no earlier one is both good and a failure.
+    if reader.read_pulse(self, pulses) is some(failure) { return failure.is_at_good_pulse() }
+  }
+
+  true
 }

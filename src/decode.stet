@@ -176,36 +176,7 @@ fn Code.has_lead_in_at(self, pulses: Pulses, start: Size) -> Bool {
   }
 
   @has_pulse_unlike_bits(pulses, start, start + @lead_in_size)
-    and (@reads_lead_in(pulses, start, :from_widths)
-      or @other_timings(pulses, start).any(timing => {
-        @reads_lead_in(pulses, start, timing) and not @guesses_first_pulse(pulses, start, timing)
-      }))
-}
-
-fn Code.reads_lead_in(self, pulses: Pulses, start: Size, timing: Timing) -> Bool {
-  proved require start <= pulses.durations.size
-  claim every bits: List<Bool> {
-    if timing is :from_widths and @is_clean_and_stands_out(pulses, start, bits) { result }
-  }
-
-  var reader = Reader(self, pulses, start, timing)
-  for offset in 0..@lead_in_size {
-    invariant reader.has_read(self, pulses)
-      and reader.start == start
-      and reader.at == start + offset
-    invariant every bits: List<Bool> {
-      if timing is :from_widths and @is_clean_and_stands_out(pulses, start, bits) {
-        reader.is_reading(self, pulses, bits, 100)
-      }
-    }
-
-    proof steady_frame_goes_on(reader, self, pulses)
-
-    // Only a lead-in's last pulse can begin a bit, so no earlier one is both good and a failure.
-    if reader.read_pulse(self, pulses) is some(failure) { return failure.is_at_good_pulse() }
-  }
-
-  true
+    and @any_clock_reads_lead_in(pulses, start)
 }
 
 fn Code.has_pulse_unlike_bits(self, pulses: Pulses, start: Int, end: Int) -> Bool {

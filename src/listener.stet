@@ -83,7 +83,9 @@ fn Listener.read_on(edit self, edit found: Deque<Candidate>, has_ended: Bool) {
     if @broken is some(broken) {
       // This high may have to begin a whole clean frame, to outweigh the broken one.
       needs_frame = broken.cause is :ambiguous and @at - @code.lead_in_size < broken.start
-      if needs_frame and not is_sealed and not @has_passed(@furthest_stop()) { return @put_off() }
+      if needs_frame and not is_sealed and not @has_passed(@code.furthest_stop(@line.pulses, @at)) {
+        return @put_off()
+      }
 
       if @code.picks_up_at(@line.pulses, @at, broken.start, broken.at, broken.cause) {
         @broken = none
@@ -93,7 +95,12 @@ fn Listener.read_on(edit self, edit found: Deque<Candidate>, has_ended: Bool) {
     } else {
       // Any other outcome is that of the clock that got furthest.
       attempt = @code.read_at(@line.pulses, @at)
-      stop = if attempt.failure is some(:ambiguous) { @furthest_stop() } else { attempt.reader.at }
+      stop = if attempt.failure is some(:ambiguous) {
+        @code.furthest_stop(@line.pulses, @at)
+      } else {
+        attempt.reader.at
+      }
+
       if not is_sealed and not @has_passed(stop) { return @put_off() }
 
       is_unfinished = not has_ended and attempt.is_misfit_at(size - 1)
@@ -130,18 +137,6 @@ fn Listener.has_passed(self, stop: Int) -> Bool { stop + 2 < @line.pulses.durati
 // judge the first pulse.
 fn Listener.opening_reach(self) -> Size {
   max(max(@code.lead_in_size, searched_pulses) - 1, judging_pulses)
-}
-
-// Returns where a frame at the next high stops, at the clock that gets furthest.
-fn Listener.furthest_stop(self) -> Size {
-  require @at < @line.pulses.durations.size
-
-  var stop = @code.attempt(@line.pulses, @at, :from_widths).reader.at
-  for timing in @code.other_timings(@line.pulses, @at) {
-    stop = max(stop, @code.attempt(@line.pulses, @at, timing).reader.at)
-  }
-
-  stop
 }
 
 // Waits until the frame has twice the pulses, so that reading it again and again takes linear time.

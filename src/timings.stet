@@ -1,4 +1,4 @@
-// Lists the clocks that a frame could have begun at.
+// Lists the clocks that a frame could have begun at, and says which of them count for what.
 
 part of pulses
 
@@ -13,6 +13,38 @@ type Timing =
 
   // This stays at the code's widths, since heavy jitter can lead the others astray.
   | fixed
+
+// What clocks are tried for. Each purpose tries `:from_widths`, which often settles it, and then
+// those of `other_timings` that count for it.
+type Purpose = reading_frame | finding_lead_in | waiting
+
+// Returns true if what's read at this clock counts for this purpose.
+inline fn Code.counts_for(
+  self,
+  purpose: Purpose,
+  pulses: Pulses,
+  start: Size,
+  timing: Timing,
+) -> Bool {
+  proved require start < pulses.durations.size
+
+  match purpose {
+    // A pulse of just its width would start a frame at the code's own clock a second time.
+    :reading_frame =>
+      not timing.is_own_clock_again() and not @guesses_first_pulse(pulses, start, timing)
+
+    // That clock does count here. It gives the first pulse another weight than `:from_widths` does,
+    // so now and then it alone reads a lead-in, whose frame then gets a fault.
+    :finding_lead_in => not @guesses_first_pulse(pulses, start, timing)
+
+    // A listener has to wait for all that either of those could look at, so it leaves none out.
+    :waiting => true
+  }
+}
+
+fn Timing.is_own_clock_again(self) -> Bool {
+  self is :from_pulse(reference) and reference.duration == reference.width
+}
 
 // Returns the clocks to try besides `:from_widths`. With no drift, that one is already fixed.
 fn Code.other_timings(self, pulses: Pulses, start: Size) -> List<Timing> {
