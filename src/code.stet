@@ -26,7 +26,8 @@ pub data Description {
   // How many bits a frame may have. If this is empty, it may have one or more, with no limit.
   bit_counts: List<Size> = [],
 
-  // How far a duration may be from its width, at the sender's current clock.
+  // How far a duration may be from its width, either as it's given here or at the sender's current
+  // clock. A sender that's off these widths is promised only a quarter of this in jitter.
   tolerance: Percent = 25,
 
   // How far the sender's clock may be from the widths given here.

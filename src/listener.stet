@@ -93,8 +93,10 @@ fn Listener.read_on(edit self, edit found: Deque<Candidate>, has_ended: Bool) {
         @at += 2
       }
     } else {
-      // Any other outcome is that of the clock that got furthest.
       attempt = @code.read_at(@line.pulses, @at)
+
+      // An ambiguous fault may be located before some clock's reader stopped. Any other outcome is
+      // that of the clock that got furthest.
       stop = if attempt.failure is some(:ambiguous) {
         @code.furthest_stop(@line.pulses, @at)
       } else {

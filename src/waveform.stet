@@ -47,7 +47,7 @@ pub spec fn Code.is_safe_gap(self, width: Int) -> Bool {
     and too_short * 100 * 400 < width * (100 - @margins.drift) * (400 - @margins.tolerance)
 }
 
-// The same, of pulses whose edges no glitch has blurred.
+// Whether a clean frame of these bits begins at `start`, and no glitch has blurred its edges.
 spec fn Code.is_sharp_and_clean_at(self, pulses: Pulses, start: Int, bits: [Bool]) -> Bool {
   @is_clean_at(pulses.durations, start, bits)
     and every at in start..start + @waveform(bits).size { pulses.is_sharp(at) }

@@ -1,6 +1,7 @@
 // Gives a receiver millions of durations, one at a time. Work that grew faster than the signal
-// would keep this from finishing. With a number as its argument, it runs just the noise, at that
-// size, so that its memory can be measured.
+// would keep this from finishing. A number as its argument sets how many durations each signal has,
+// so that memory can be measured. It then leaves out the last two signals, whose long frames do
+// take memory.
 
 import pulses { Code, Description, GapWidths, PulseWidths, Receiver, Report, Transitions }
 import random
