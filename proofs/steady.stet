@@ -35,8 +35,7 @@ spec fn Attempt.is_frame_of(self, sent: [Bool]) -> Bool {
 // Whether nothing in this evidence departs from a pace.
 spec fn Evidence.keeps_to(self, pace: Int) -> Bool {
   match self {
-    :run(run) =>
-      run.time.shortest * 100 == run.width * pace and run.time.longest == run.time.shortest
+    :run(run) => run.width >= 0 and run.time.is_at_pace(run.width, pace)
     :second_is_misfit => false
     :nothing => true
   }

@@ -125,8 +125,23 @@ pub fn Margins.shortest_promised(self, width: u32) -> Int {
 // The widths of some pulses in a row, and how long they may have lasted, which give a clock.
 pub data Run { width: Int, time: Window }
 
+// Whether this is just the one duration that's `pace` percent of a width.
+pub spec fn Window.is_at_pace(self, width: Int, pace: Int) -> Bool {
+  @shortest * 100 == width * pace and @longest == @shortest
+}
+
 // Returns true if a pulse could be within tolerance of its width, at the clock that a run keeps.
 pub fn Margins.agrees_with(self, run: Run, width: u32, span: Window) -> Bool {
+  // A steady sender's pulse always could.
+  claim every pace: Int {
+    if pace >= 0
+        and run.width >= 0
+        and run.time.is_at_pace(run.width, pace)
+        and span.is_at_pace(width, pace) {
+      result
+    }
+  }
+
   i128(width) * run.time.shortest * (100 - @tolerance) <= i128(span.longest) * run.width * 100
     and i128(span.shortest) * run.width * 100 <= i128(width) * run.time.longest * (100 + @tolerance)
 }
@@ -311,12 +326,12 @@ pub fn SenderClock.follow(edit self, width: u32, duration: u32) {
   if @is_fixed { return }
 
   // An unrounded clock has no tolerance, so every pulse that it accepts already agrees with it.
-  :rounded(clock) = @ratio else return
-
-  total = Int(@weight) + width
-  average = (clock * @weight + nominal * Int(duration) + total / 2) / total
-  @ratio = :rounded(average.clamp(@margins.fastest(), @margins.slowest()))
-  @weight = u32(min(total, @memory))
+  if edit @ratio is :rounded(clock) {
+    total = Int(@weight) + width
+    average = (clock * @weight + nominal * Int(duration) + total / 2) / total
+    clock = average.clamp(@margins.fastest(), @margins.slowest())
+    @weight = u32(min(total, @memory))
+  }
 }
 
 // Returns how long the sender's durations are, as a multiple of the code's widths.

@@ -91,6 +91,7 @@ pub type Code {
 }
   claim @lead_in_size <= @opening.size
   claim @most_bits == @bit_counts.max()
+  claim @filter.shortest_gap == @margins.widest_window(@gap).shortest
 
   // With no opening, every frame still starts on a high.
   claim if @opening.is_empty() { not @alphabet.can_start_at(:low) and not @bit_counts.has(0) }
@@ -183,7 +184,7 @@ fn Code.is_overrun_by(self, move: Move, count: Size) -> Bool {
 }
 
 // Returns true if a low of this duration ends a frame.
-fn Code.is_gap(self, low: Int) -> Bool { low >= @margins.widest_window(@gap).shortest }
+fn Code.is_gap(self, low: Int) -> Bool { low >= @filter.shortest_gap }
 
 fn Code.starting_place(self) -> Place { Place { level: :high, carried: @opening.first() else 0 } }
 

@@ -40,6 +40,14 @@ fn Code.guesses_first_pulse(self, pulses: Pulses, start: Size, timing: Timing) -
   (width, span) = (reader.last_width, pulses.span(start))
   if Margins { ..@margins, drift: 0 }.widest_window(width).overlaps(span) { return false }
 
+  prove every sent: List<Bool> {
+    every pace: Int {
+      if @is_plainly_steady_at(pulses, start, sent, pace) and @finds_pace(timing, pace) {
+        reader.is_reading(self, pulses, sent, pace) and span.is_at_pace(width, pace)
+      }
+    }
+  }
+
   match reader.read_evidence(self, pulses) {
     :run(run) => not @margins.agrees_with(run, width, span)
 
