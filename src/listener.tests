@@ -1,5 +1,6 @@
 import random
-import ../tests/samples { nec, rc5, send, sony, without_end }
+import ../tests/readings { without_end }
+import ../tests/samples { nec, rc5, send, sony }
 import ../tests/signals { draw_code, draw_signal }
 
 // Returns what a listener has found once it has heard these durations.

@@ -4,7 +4,8 @@ import pulses { Code, Description, GapWidths, PulseWidths }
 import random
 import ./generated { Message, Recipe, draw_confusable, draw_description, draw_message }
 import ./model
-import ./samples { fob, nec, rc5, receive, receive_both_ways, samples, send, sony, tag }
+import ./readings { decoded, decoded_both_ways }
+import ./samples { fob, nec, rc5, samples, send, sony, tag }
 
 type Clock = Int where 80 <= it <= 120
 
@@ -24,7 +25,7 @@ fn jittered(capture: [u32], percent: F64, seed: u64) -> List<u32> {
 test "jitter of 10% doesn't change the bits" (message: Message, seed: u64) {
   text = pulses.format_bits(message)
   for description in samples() {
-    expect receive(description, jittered(send(description, text), 10.0, seed)) == text
+    expect decoded(description, jittered(send(description, text), 10.0, seed)) == text
   }
 }
 
@@ -36,7 +37,7 @@ test "a lead-in sets the clock, anywhere in the allowed drift" (
   text = pulses.format_bits(message)
   for description in [nec(), sony(), tag()] {
     capture = scaled(send(description, text), _ => F64(clock))
-    expect receive(description, jittered(capture, 10.0, seed)) == text
+    expect decoded(description, jittered(capture, 10.0, seed)) == text
   }
 }
 
@@ -48,7 +49,7 @@ test "with no lead-in, the clock is found from the bits" (
   text = pulses.format_bits(message)
   for description in [fob(), rc5()] {
     capture = scaled(send(description, text), _ => F64(clock))
-    expect receive(description, jittered(capture, 6.0, seed)) == text
+    expect decoded(description, jittered(capture, 6.0, seed)) == text
   }
 }
 
@@ -60,10 +61,10 @@ test "a clock that slides across the whole drift is followed" (seed: u64, slows:
     clean = send(description, text)
     (from, to) = if slows { (85.0, 140.0) } else { (115.0, 65.0) }
     capture = scaled(clean, index => from + (to - from) * F64(index) / F64(clean.size))
-    expect receive(description, jittered(capture, 8.0, seed)) == text
+    expect decoded(description, jittered(capture, 8.0, seed)) == text
 
     // A clock that stood still would lose the frame.
-    expect receive(Description { ..sample, drift: 0 }, capture).starts_with("misfit")
+    expect decoded(Description { ..sample, drift: 0 }, capture).starts_with("misfit")
   }
 }
 
@@ -71,7 +72,7 @@ test "a slide can be lost in a run of bits that are much shorter than the code's
   capture = List.filled_by(401, at => u32(600 - at / 2))
   widths = GapWidths { pulse: 500, zero: 500, one: 1500 }
   description = Description { name: "uneven", scheme: :gap_width(widths), tolerance: 10 }
-  expect receive(description, capture) == "0".repeat(200)
+  expect decoded(description, capture) == "0".repeat(200)
 
   longer = Description { ..description, scheme: :gap_width(GapWidths { ..widths, one: 6000 }) }
   expect Code(longer).decode(capture) is [:fault(fault)]
@@ -87,7 +88,7 @@ test "a receiver that lengthens highs at the cost of lows is read" (message: Mes
       duration = if index % 2 == 0 { duration + 100 } else { duration - 100 }
     }
 
-    expect receive(description, capture) == text
+    expect decoded(description, capture) == text
   }
 }
 
@@ -103,37 +104,37 @@ test "the clock isn't followed past the allowed drift" {
   capture = scaled(clean, index => 100.0 + F64(index) / 10.0)
 
   // A fifth for the drift, and then a quarter for the tolerance, is half as long again.
-  expect receive(sony(), capture) == "misfit at 501"
+  expect decoded(sony(), capture) == "misfit at 501"
 }
 
 test "a sudden change of clock is a fault, unless it stays within tolerance of the widths" {
   for (after, expected) in [(115.0, "0000"), (125.0, "0000"), (126.0, "misfit at 6")] {
     capture = scaled(send(sony(), "0000"), index => if index < 6 { 85.0 } else { after })
-    expect receive(sony(), capture) == expected
+    expect decoded(sony(), capture) == expected
   }
 }
 
 test "a lead-in can set a clock that's further off than the tolerance" {
   description = Description { ..nec(), drift: 50 }
   clock = each(60.0, 150.0)
-  expect receive(description, scaled(send(description, "0110"), _ => clock)) == "0110"
+  expect decoded(description, scaled(send(description, "0110"), _ => clock)) == "0110"
 }
 
 test "a first pulse that two clocks could explain isn't guessed at" {
   // This is either a half bit that's 35% too long, or two that are 33% too short.
-  expect receive(rc5(), [1200, 1000, 1000]) == "misfit at 0"
+  expect decoded(rc5(), [1200, 1000, 1000]) == "misfit at 0"
 }
 
 test "a steady clock that's further off than the tolerance is found from a short first pulse" {
   widths = PulseWidths { zero: 200, one: 1200, after_zero: 400, after_one: 600 }
   description = Description { name: "short", scheme: :pulse_width(widths), tolerance: 10 }
-  expect receive(description, [240, 480, 240, 480, 240, 480, 240, 480, 240, 480, 240]) == "000000"
+  expect decoded(description, [240, 480, 240, 480, 240, 480, 240, 480, 240, 480, 240]) == "000000"
 }
 
 test "with no tolerance, a gap that's rounded below the fastest clock is too short" {
   description = Description { ..sony(), tolerance: 0, drift: 25, gap: 3335 }
-  expect receive(description, [1800, 450, 450, 2501]) == "cut off at 3"
-  expect receive(description, [1800, 450, 450, 2502]) == "0"
+  expect decoded(description, [1800, 450, 450, 2501]) == "cut off at 3"
+  expect decoded(description, [1800, 450, 450, 2502]) == "0"
 }
 
 // A zero's high at a clock of 1.2 is the same as a one's.
@@ -143,25 +144,25 @@ fn overlapping(after_one: pulses.Width) -> Description {
 }
 
 test "the rest of a frame settles which of two clocks its first pulse had" {
-  expect receive(overlapping(500), [600, 600, 720]) == "01"
-  expect receive(overlapping(500), [600, 501, 500]) == "10"
+  expect decoded(overlapping(500), [600, 600, 720]) == "01"
+  expect decoded(overlapping(500), [600, 501, 500]) == "10"
 }
 
 test "a fault is located at the clock that reads the most" {
-  expect receive(overlapping(500), [600, 600, 720, 600, 2000]) == "misfit at 4"
+  expect decoded(overlapping(500), [600, 600, 720, 600, 2000]) == "misfit at 4"
 }
 
 test "pulses that spell two messages at two clocks are a fault, unless they're clean" {
-  expect receive(overlapping(600), [600, 600, 600]) == "11"
-  expect receive(overlapping(600), [600, 600, 601]) == "ambiguous at 0"
+  expect decoded(overlapping(600), [600, 600, 600]) == "11"
+  expect decoded(overlapping(600), [600, 600, 601]) == "ambiguous at 0"
   expect Code(overlapping(600)).decode([550, 550, 550]) is [:fault(fault)]
     and "{fault}" == "duration 0 could be read in two ways, after 0 bits"
 }
 
 test "with a wide drift, slow half bits can be fast whole ones" {
   description = Description { ..rc5(), tolerance: 19, drift: 30 }
-  expect receive(description, List.filled(13, u32(1200))) == "ambiguous at 0"
-  expect receive(description, List.filled(13, u32(1150))) == "111111"
+  expect decoded(description, List.filled(13, u32(1200))) == "ambiguous at 0"
+  expect decoded(description, List.filled(13, u32(1150))) == "111111"
 }
 
 test "a slow sender's bits aren't changed by a first pulse that jitters toward the code's clock" {
@@ -174,11 +175,11 @@ test "a slow sender's bits aren't changed by a first pulse that jitters toward t
   }
 
   // This is 0000 at a clock of 1.15, with 3% of jitter. At the code's own clock it's 1111.
-  expect receive(close, [224, 224, 1184, 1150, 1150, 1150, 1150, 1150, 1150]) == "ambiguous at 0"
+  expect decoded(close, [224, 224, 1184, 1150, 1150, 1150, 1150, 1150, 1150]) == "ambiguous at 0"
 
   // This is 11 at a clock of 1.25, with a first pulse that's 8% too long.
   wide = Description { ..rc5(), tolerance: 33, drift: 25 }
-  expect receive(wide, [1195, 1111, 1111, 1111, 1111]) == "ambiguous at 0"
+  expect decoded(wide, [1195, 1111, 1111, 1111, 1111]) == "ambiguous at 0"
 }
 
 test "jitter just under a quarter of the tolerance doesn't change a slow sender's bits" {
@@ -186,16 +187,16 @@ test "jitter just under a quarter of the tolerance doesn't change a slow sender'
   description = Description { name: "close", scheme: :pulse_width(widths), tolerance: 15 }
 
   // This is 0000 at a clock of 1.2, and 1111 at about 0.86.
-  expect receive_both_ways(description, [620, 600, 600, 600, 600, 600, 600, 13_440])
+  expect decoded_both_ways(description, [620, 600, 600, 600, 600, 600, 600, 13_440])
     == "ambiguous at 0"
 }
 
 test "jitter just under a quarter of the tolerance doesn't lose a slow sender's frame" {
-  expect receive_both_ways(rc5(), [1132, 1067, 1067, 1067, 1067, 17_069]) == "11"
+  expect decoded_both_ways(rc5(), [1132, 1067, 1067, 1067, 1067, 17_069]) == "11"
 }
 
 test "with no tolerance, a clock that's no round number is read like any other" {
-  expect receive_both_ways(Description { ..sony(), tolerance: 0 }, [2800, 700, 1400]) == "1"
+  expect decoded_both_ways(Description { ..sony(), tolerance: 0 }, [2800, 700, 1400]) == "1"
 
   // It's still reported to the nearest millionth.
   expect Code(Description { ..sony(), tolerance: 0 }).decode([2800, 700, 1400]) is [:frame(frame)]
@@ -204,7 +205,7 @@ test "with no tolerance, a clock that's no round number is read like any other" 
   // This is 00 at a clock of 16/15, and 11 at 0.8.
   widths = PulseWidths { zero: 600, one: 800, after_zero: 600, after_one: 800 }
   description = Description { name: "close", scheme: :pulse_width(widths), tolerance: 0 }
-  expect receive_both_ways(description, [640, 640, 640]) == "ambiguous at 0"
+  expect decoded_both_ways(description, [640, 640, 640]) == "ambiguous at 0"
 }
 
 // Returns true if a capture's first pulse sets an allowed clock under which the rest could be these

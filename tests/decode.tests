@@ -1,6 +1,7 @@
-import pulses { Code, Description, Fault, GapWidths, Misfit, Window }
+import pulses { Code, Description, GapWidths, Misfit, Window }
 import ./generated { Message, Recipe }
-import ./samples { bits, fob, nec, rc5, receive, samples, send, sony, tag }
+import ./readings { decoded }
+import ./samples { bits, fob, nec, rc5, samples, send, sony, tag }
 
 test "clean frames decode to the bits that were sent" (recipe: Recipe, messages: List<Message>) {
   code = recipe.code() else return
@@ -20,8 +21,8 @@ test "every short message survives, with or without its gap" {
       for number in 0..1 << size {
         text = number.to_radix(2, size)
         capture = send(description, text)
-        expect receive(description, capture) == text
-        expect receive(description, capture[..capture.size - 1]) == text
+        expect decoded(description, capture) == text
+        expect decoded(description, capture[..capture.size - 1]) == text
       }
     }
   }
@@ -31,7 +32,7 @@ test "the longest and shortest widths work" {
   longest = 1 << 27
   extremes = GapWidths { pulse: longest, zero: 1, one: longest }
   description = Description { name: "extremes", scheme: :gap_width(extremes) }
-  expect receive(description, send(description, "0110")) == "0110"
+  expect decoded(description, send(description, "0110")) == "0110"
 }
 
 test "a frame of no bits is read if the code allows it" {
@@ -44,15 +45,15 @@ test "a frame of no bits is read if the code allows it" {
 test "a key fob's repeats are read by taking its sync for a last bit and a gap" {
   description = Description { ..fob(), gap: 10_850, bit_counts: [3] }
   repeat: List<u32> = [1050, 350, 1050, 350, 350, 10_850]
-  expect receive(description, repeat + repeat) == "110, 110"
+  expect decoded(description, repeat + repeat) == "110, 110"
 }
 
 test "an empty capture has no readings" { expect Code(nec()).decode([]).is_empty() }
 
 test "a duration is accepted up to the edge of its tolerance" {
-  expect receive(sony(), [2400, 600, each(450, 750)]) == "0"
-  expect receive(sony(), [2400, 600, each(900, 1500)]) == "1"
-  expect receive(sony(), [2400, 600, each(449, 751, 899, 1501)]) == "misfit at 2"
+  expect decoded(sony(), [2400, 600, each(450, 750)]) == "0"
+  expect decoded(sony(), [2400, 600, each(900, 1500)]) == "1"
+  expect decoded(sony(), [2400, 600, each(449, 751, 899, 1501)]) == "misfit at 2"
 }
 
 test "a fault says where it is, what was there and what was expected" {
@@ -67,34 +68,34 @@ test "a fault says where it is, what was there and what was expected" {
 }
 
 test "a low that's too long for a bit and too short for a gap is a fault" {
-  expect receive(sony(), [2400, 600, 600, 8639, 600]) == "misfit at 3"
-  expect receive(sony(), [2400, 600, 600, 8640]) == "0"
+  expect decoded(sony(), [2400, 600, 600, 8639, 600]) == "misfit at 3"
+  expect decoded(sony(), [2400, 600, 600, 8640]) == "0"
 }
 
 test "a pulse-width low has to suit the bit that it follows" {
-  expect receive(fob(), [350, 350, 350]) == "misfit at 1"
+  expect decoded(fob(), [350, 350, 350]) == "misfit at 1"
 }
 
 test "a mid-bit frame can't skip the transition in the middle of a bit" {
-  expect receive(rc5(), [889, 1778, 889]) == "misfit at 1"
+  expect decoded(rc5(), [889, 1778, 889]) == "misfit at 1"
 }
 
 test "pulses with no lead-in are reported once for each burst" {
-  expect receive(nec(), [560, 560, 560, 20_000, 9000, 2250, 560])
+  expect decoded(nec(), [560, 560, 560, 20_000, 9000, 2250, 560])
     == "no lead-in at 0, no lead-in at 5"
 }
 
 test "a capture that stops inside a frame is cut off" {
-  expect receive(nec(), [9000]) == "cut off at 1"
-  expect receive(nec(), [9000, 4500]) == "cut off at 1"
-  expect receive(nec(), [9000, 4500, 560, 1690, 560, each(300, 560, 5000)]) == "cut off at 5"
+  expect decoded(nec(), [9000]) == "cut off at 1"
+  expect decoded(nec(), [9000, 4500]) == "cut off at 1"
+  expect decoded(nec(), [9000, 4500, 560, 1690, 560, each(300, 560, 5000)]) == "cut off at 5"
 }
 
 test "a frame with the wrong number of bits is a fault" {
   description = Description { ..sony(), bit_counts: [2] }
   capture = send(sony(), "1") + send(sony(), "10") + send(sony(), "101")
-  expect receive(description, capture) == "wrong count at 3, 10, wrong count at 16"
-  expect receive(nec(), [9000, 4500, 560]) == "wrong count at 3"
+  expect decoded(description, capture) == "wrong count at 3, 10, wrong count at 16"
+  expect decoded(nec(), [9000, 4500, 560]) == "wrong count at 3"
 }
 
 test "each kind of fault has a message" {

@@ -1,29 +1,30 @@
 // How a capture begins and ends.
 
-import pulses { Code, Description, Fault, Frame, PulseWidths, Reading }
+import pulses { Code, Description, PulseWidths }
 import random { Rng }
 import ./generated { draw_description, draw_message }
 import ./model
-import ./samples { nec, receive, send, sony }
+import ./readings { decoded, moved }
+import ./samples { nec, send, sony }
 
 test "a glitch in the quiet that ends a capture doesn't cost the frame" {
-  expect receive(nec(), [9000, 4500, 560, 1690, 560, 560, 560, 3000, 40]) == "10"
+  expect decoded(nec(), [9000, 4500, 560, 1690, 560, 560, 560, 3000, 40]) == "10"
 }
 
 test "a capture that ends on a low is cut off, however brief the low" {
-  expect receive(nec(), [9000, 4500, 560, 1690, 560, each(1, 100)]) == "cut off at 5"
+  expect decoded(nec(), [9000, 4500, 560, 1690, 560, each(1, 100)]) == "cut off at 5"
 }
 
 test "a brief low at either end isn't added to a high that's out of tolerance" {
   description = Description { ..sony(), lead_in: [], drift: 0 }
-  expect receive(description, [600, 600, 800, 100]) == "misfit at 2"
-  expect receive(description, [0, 100, 800, 600, 600]) == "misfit at 2"
+  expect decoded(description, [600, 600, 800, 100]) == "misfit at 2"
+  expect decoded(description, [0, 100, 800, 600, 600]) == "misfit at 2"
 }
 
 test "clean pulses are read from a capture that begins just before them" {
   widths = PulseWidths { zero: 500, one: 600, after_zero: 500, after_one: 500 }
   description = Description { name: "close", scheme: :pulse_width(widths), tolerance: 5 }
-  expect receive(description, [0, 100] + send(description, "0110")) == "0110"
+  expect decoded(description, [0, 100] + send(description, "0110")) == "0110"
 }
 
 // Draws a duration that's as likely to be a glitch as not.
@@ -50,14 +51,6 @@ fn draw_capture(edit rng: Rng, description: Description) -> List<u32> {
   capture
 }
 
-fn moved(reading: Reading, offset: Size) -> Reading {
-  match reading {
-    :frame(frame) => :frame(Frame { ..frame, start: frame.start + offset, end: frame.end + offset })
-    :fault(fault) =>
-      :fault(Fault { ..fault, start: fault.start + offset, index: fault.index + offset })
-  }
-}
-
 // Returns where each frame starts, and its bits.
 fn frames_in(code: Code, capture: [u32]) -> List<(Size, List<Bool>)> {
   code.decode(capture).filter_map(reading => {
@@ -73,7 +66,7 @@ test "the quiet that a capture begins with changes only its positions" (seed: u6
     code = Code(description)
     capture = draw_capture(edit rng, description)
     quiet: List<u32> = [0, draw_brief(edit rng, description)]
-    expect code.decode(quiet + capture) == code.decode(capture).map(reading => moved(reading, 2))
+    expect code.decode(quiet + capture) == code.decode(capture).map(reading => moved(reading, 0))
   }
 }
 

@@ -4,7 +4,8 @@ import pulses { Code, Description, PulseWidths }
 import random
 import ./generated { Message, draw_confusable, draw_description, draw_message }
 import ./model
-import ./samples { nec, rc5, receive_both_ways, samples, send, sony }
+import ./readings { decoded_both_ways }
+import ./samples { nec, rc5, samples, send, sony }
 
 fn plain() -> Description {
   widths = PulseWidths { zero: 500, one: 1500, after_zero: 500, after_one: 500 }
@@ -14,7 +15,7 @@ fn plain() -> Description {
 test "a first pulse that was clipped isn't read as a bit" {
   description = Description { ..plain(), bit_counts: [4] }
   capture: List<u32> = [740, 500, 500, 500, 1500, 500, 1500, 16_000]
-  expect receive_both_ways(description, capture) == "misfit at 0"
+  expect decoded_both_ways(description, capture) == "misfit at 0"
   expect Code(description).decode(capture) is [:fault(fault)]
     and "{fault}"
       == "duration 0 is out of tolerance, after 0 bits: a high of 740, "
@@ -23,17 +24,17 @@ test "a first pulse that was clipped isn't read as a bit" {
 
 test "a bad first pulse isn't blamed on a later one" {
   capture: List<u32> = [2300] + send(rc5(), "1111111111110")[1..]
-  expect receive_both_ways(rc5(), capture) == "misfit at 0"
+  expect decoded_both_ways(rc5(), capture) == "misfit at 0"
 }
 
 test "a first pulse that's far from the clock of the rest isn't a lead-in" {
-  expect receive_both_ways(sony(), [1440, 600, 600, 600, 1200, 14_400]) == "no lead-in at 0"
-  expect receive_both_ways(nec(), [11_880, 4500, 560, 1690, 560, 560, 560]) == "no lead-in at 0"
+  expect decoded_both_ways(sony(), [1440, 600, 600, 600, 1200, 14_400]) == "no lead-in at 0"
+  expect decoded_both_ways(nec(), [11_880, 4500, 560, 1690, 560, 560, 560]) == "no lead-in at 0"
 }
 
 test "a first pulse that's near the clock of the rest is read, however far from the code's" {
-  expect receive_both_ways(nec(), [11_880, 5400, 672, 2028, 672, 672, 672]) == "10"
-  expect receive_both_ways(sony(), [1728, 480, 960, 480, 480, 11_520]) == "10"
+  expect decoded_both_ways(nec(), [11_880, 5400, 672, 2028, 672, 672, 672]) == "10"
+  expect decoded_both_ways(sony(), [1728, 480, 960, 480, 480, 11_520]) == "10"
 }
 
 test "under any code, a frame's first pulse is within tolerance at a clock that it didn't set" (
@@ -89,21 +90,21 @@ test "if only a frame's first pulse is out of tolerance, the fault is there" (re
 
 test "the clock that judges a first pulse is that of the next four together" {
   // The lows are at a clock of 1, and the highs at 1.2.
-  expect receive_both_ways(plain(), [687, 500, 600, 500, 600, 500, 500]) == "0000"
-  expect receive_both_ways(plain(), [688, 500, 600, 500, 600, 700, 700]) == "misfit at 0"
+  expect decoded_both_ways(plain(), [687, 500, 600, 500, 600, 500, 500]) == "0000"
+  expect decoded_both_ways(plain(), [688, 500, 600, 500, 600, 700, 700]) == "misfit at 0"
 }
 
 test "a frame of one pulse has no others to judge it" {
-  expect receive_both_ways(plain(), each([740], [740, 16_000])) == "0"
+  expect decoded_both_ways(plain(), each([740], [740, 16_000])) == "0"
 }
 
 test "if the first two pulses disagree, the second is blamed only if no frame has such a low" {
   description = Description { ..plain(), tolerance: 10 }
-  expect receive_both_ways(description, [600, each(359, 661), 600, 600, 600]) == "misfit at 1"
-  expect receive_both_ways(description, [600, each(360, 500), 600, 600, 600]) == "misfit at 0"
+  expect decoded_both_ways(description, [600, each(359, 661), 600, 600, 600]) == "misfit at 1"
+  expect decoded_both_ways(description, [600, each(360, 500), 600, 600, 600]) == "misfit at 0"
 }
 
 test "a blurred pulse has any length that its glitches allow, in judging the first" {
-  expect receive_both_ways(plain(), [625, 50, 60, 450, 500, 500, 500]) == "000"
-  expect receive_both_ways(plain(), [700, 10, 10, 490, 500, 500, 500]) == "misfit at 0"
+  expect decoded_both_ways(plain(), [625, 50, 60, 450, 500, 500, 500]) == "000"
+  expect decoded_both_ways(plain(), [700, 10, 10, 490, 500, 500, 500]) == "misfit at 0"
 }

@@ -4,7 +4,8 @@ import ./generated {
   Message, draw_bit_like_lead_in, draw_confusable, draw_description, draw_message,
 }
 import ./model
-import ./samples { nec, rc5, receive, receive_both_ways, samples, send, sony }
+import ./readings { decoded, decoded_both_ways }
+import ./samples { nec, rc5, samples, send, sony }
 import ./tolerance { shaken }
 
 // A blip and then quiet. Without it, a glitch at the very start of a frame would be the low that
@@ -30,7 +31,7 @@ test "a glitch anywhere in a frame doesn't change its bits" {
     for index in 0..clean.size {
       for percent in 0..=100 {
         capture = with_glitch(clean, index, percent, 40)
-        expect receive(description, capture + clean) == "1100101, 1100101"
+        expect decoded(description, capture + clean) == "1100101, 1100101"
       }
     }
   }
@@ -41,7 +42,7 @@ test "a glitch in the middle of every pulse doesn't change the bits" (message: M
   for description in samples() {
     var capture = send(description, text)
     for index in reverse 0..capture.size { capture = with_glitch(capture, index, 50, 60) }
-    expect receive(description, capture) == text
+    expect decoded(description, capture) == text
   }
 }
 
@@ -58,29 +59,29 @@ test "positions refer to the capture as it was given" {
 }
 
 test "by default a glitch is up to a third of the shortest pulse that's accepted" {
-  expect receive(sony(), [2400, 600, 540, 120, 540]) == "1"
-  expect receive(sony(), [2400, 600, 540, 121, 540]) == "misfit at 3"
+  expect decoded(sony(), [2400, 600, 540, 120, 540]) == "1"
+  expect decoded(sony(), [2400, 600, 540, 121, 540]) == "misfit at 3"
 }
 
 test "a run of noise isn't merged into a bit" {
   noise = List.filled(11, u32(55))
-  expect receive(sony(), [2400, 600, 300] + noise + [300]) == "misfit at 2"
+  expect decoded(sony(), [2400, 600, 300] + noise + [300]) == "misfit at 2"
 }
 
 test "a real pulse that's cut into glitches isn't merged away" {
   // Without that pulse, two zeros would read as a one.
   capture = with_glitch(send(nec(), "00"), 4, 50, 10)
-  expect receive(Description { ..nec(), glitch: 300 }, capture) == "misfit at 4"
+  expect decoded(Description { ..nec(), glitch: 300 }, capture) == "misfit at 4"
 }
 
 test "raising the longest glitch can lose a frame that the default reads" {
   capture: List<u32> = [2400, 600, 290, 20, 290, 600, 1200, 14_400]
-  expect receive_both_ways(sony(), capture) == "01"
-  expect receive_both_ways(Description { ..sony(), glitch: 300 }, capture) == "misfit at 2"
+  expect decoded_both_ways(sony(), capture) == "01"
+  expect decoded_both_ways(Description { ..sony(), glitch: 300 }, capture) == "misfit at 2"
 }
 
 test "merging can be turned off" {
-  expect receive(Description { ..sony(), glitch: 0 }, [2400, 600, 600, 1, 599]) == "misfit at 3"
+  expect decoded(Description { ..sony(), glitch: 0 }, [2400, 600, 600, 1, 599]) == "misfit at 3"
 }
 
 test "a pulse that would be accepted can't be a glitch" {
@@ -92,20 +93,20 @@ test "a glitch near an edge doesn't turn a one into a zero" {
   widths = GapWidths { pulse: 600, zero: 600, one: 800 }
   description = Description { name: "close", scheme: :gap_width(widths), tolerance: 10 }
   capture: List<u32> = [600, 91, 144, 565, 600, 600, 600, 600, 600, 800, 600, 800, 600, 800, 600]
-  expect receive(description, capture) == "100111"
+  expect decoded(description, capture) == "100111"
 }
 
 test "a glitch near the first pulse's edge doesn't cost the frame" {
   scheme = pulses.Scheme.mid_bit(Transitions { half_bit: 600, one: :falling })
   capture: List<u32> = [441, 120, 39, 600, 1200, 600, 600, 600, 600, 1200, 600, 600, 600]
-  expect receive(Description { name: "mid-bit", scheme }, capture) == "011100"
+  expect decoded(Description { name: "mid-bit", scheme }, capture) == "011100"
 }
 
 test "a glitch that could belong to either of two bits is a fault" {
   widths = PulseWidths { zero: 600, one: 800, after_zero: 800, after_one: 600 }
   description = Description { name: "close", scheme: :pulse_width(widths), tolerance: 10, drift: 0 }
   capture = with_glitch(send(description, "000"), 3, 15, 100)
-  expect receive(description, capture + send(description, "1")) == "ambiguous at 2, 1"
+  expect decoded(description, capture + send(description, "1")) == "ambiguous at 2, 1"
 }
 
 test "a blurred pulse isn't taken as clean, if another clock gives it another bit" {
@@ -113,7 +114,7 @@ test "a blurred pulse isn't taken as clean, if another clock gives it another bi
   description = Description { name: "close", scheme: :pulse_width(widths), tolerance: 0, drift: 4 }
 
   // This is a one at a clock of 0.97, but it spans an exact zero.
-  expect receive(description, [335, 60, 1157, 21_728]) == "ambiguous at 0"
+  expect decoded(description, [335, 60, 1157, 21_728]) == "ambiguous at 0"
 }
 
 test "an edge that's ambiguous at the sender's clock isn't settled by another clock" {
@@ -126,40 +127,40 @@ test "an edge that's ambiguous at the sender's clock isn't settled by another cl
   }
 
   // These are ones, which would all be zeros at a clock of 0.76.
-  expect receive(description, [600, 1224, 600, 1212, 618, 109, 4, 19_276]) == "ambiguous at 4"
+  expect decoded(description, [600, 1224, 600, 1212, 618, 109, 4, 19_276]) == "ambiguous at 4"
 }
 
 test "if a frame's first pulse is blurred, a later one sets the clock" {
   description = Description { ..sony(), tolerance: 0 }
 
   // The first pulse is 2640, and has a glitch on each side of its end.
-  expect receive(description, [2570, 30, 40, 10, 50, 600, 660, 660, 1320]) == "01"
+  expect decoded(description, [2570, 30, 40, 10, 50, 600, 660, 660, 1320]) == "01"
 }
 
 test "glitches in every pulse don't change a fast sender's bits, or lose its frame" {
   description = Description { ..rc5(), tolerance: 15 }
-  expect receive_both_ways(description, [712, 712, 1423, 11_380]) == "10"
+  expect decoded_both_ways(description, [712, 712, 1423, 11_380]) == "10"
 
   capture: List<u32> = each(
     [532, 20, 160, 150, 200, 362, 200, 200, 1023, 11_380],
     [332, 190, 190, 110, 40, 342, 30, 190, 1423, 11_380],
   )
 
-  read = receive_both_ways(description, capture)
+  read = decoded_both_ways(description, capture)
   expect read == "10" or (read.starts_with("ambiguous") and not read.contains(","))
 }
 
 test "the widest bounce on every edge doesn't cost a frame that's on the code's clock" {
   capture = lull + send(rc5(), "1111").flat_map(width => [178, 178, width - 356])
-  expect receive_both_ways(rc5(), capture) == "1111"
+  expect decoded_both_ways(rc5(), capture) == "1111"
 }
 
 test "with no tolerance, a frame with no sharp pulse is ambiguous, unless its clock is fixed" {
   description = Description { ..sony(), tolerance: 0 }
   capture: List<u32> = [2400, 10, 10, 580, 10, 10, 1180, 14_400]
-  expect receive_both_ways(description, capture) == "ambiguous at 0"
-  expect receive_both_ways(Description { ..description, drift: 0 }, capture) == "1"
-  expect receive_both_ways(Description { ..description, tolerance: 1 }, capture) == "1"
+  expect decoded_both_ways(description, capture) == "ambiguous at 0"
+  expect decoded_both_ways(Description { ..description, drift: 0 }, capture) == "1"
+  expect decoded_both_ways(Description { ..description, tolerance: 1 }, capture) == "1"
 }
 
 test "a frame's clock isn't taken from the next one's, past a gap that's blurred" {
@@ -167,21 +168,21 @@ test "a frame's clock isn't taken from the next one's, past a gap that's blurred
 
   // The first frame is at a clock of 1.2, and the second is at 0.8.
   capture: List<u32> = [1340, 50, 50, 20, 20, 700, 480, 480, 480]
-  expect receive_both_ways(description, capture) == "ambiguous at 1"
+  expect decoded_both_ways(description, capture) == "ambiguous at 1"
 }
 
 test "decoding picks up after a gap that a glitch seems to shorten" {
   description = Description { ..sony(), lead_in: [], tolerance: 0, drift: 0 }
   broken = with_glitch_at([5000, 14_400], 1, 50, 100)
-  expect receive(description, broken + send(description, "01")) == "misfit at 0, 01"
+  expect decoded(description, broken + send(description, "01")) == "misfit at 0, 01"
 }
 
 test "a low that a glitch could make either a gap or a bit's is a fault" {
   description = Description { ..sony(), gap: 1501 }
-  expect receive(description, [2400, 600, 600, 700, 110, 110, 500]) == "ambiguous at 3"
+  expect decoded(description, [2400, 600, 600, 700, 110, 110, 500]) == "ambiguous at 3"
 
   // That holds for a capture's last low too, so a whole gap is never said to be cut off.
-  expect receive_both_ways(description, [2400, 600, 600, 110, 110, 700]) == "ambiguous at 3"
+  expect decoded_both_ways(description, [2400, 600, 600, 110, 110, 700]) == "ambiguous at 3"
 }
 
 test "a blurred pulse that fits nowhere is a misfit" {
@@ -193,8 +194,8 @@ test "a blurred pulse that fits nowhere is a misfit" {
 
 test "the time in a glitch isn't given to both of its neighbors" {
   description = Description { ..sony(), drift: 0 }
-  expect receive(description, [2400, 600, 350, 100, 100, 350, 600]) == "00"
-  expect receive(description, [2400, 600, 350, 100, 100, 349, 600]) == "misfit at 3"
+  expect decoded(description, [2400, 600, 350, 100, 100, 350, 600]) == "00"
+  expect decoded(description, [2400, 600, 350, 100, 100, 349, 600]) == "misfit at 3"
 }
 
 // Returns true if other bits, whose pulses first differ at `index`, explain the two pulses beside
@@ -362,8 +363,8 @@ test "under any code, glitches never change a bit of a frame that's within toler
 }
 
 test "the shortest pulse is noise if a glitch leaves only glitches of it" {
-  expect receive(sony(), [1920, 480, 120, 120, 120]) == "misfit at 2"
-  expect receive(sony(), [1920, 480, 121, 120, 119]) == "0"
+  expect decoded(sony(), [1920, 480, 120, 120, 120]) == "misfit at 2"
+  expect decoded(sony(), [1920, 480, 121, 120, 119]) == "0"
 }
 
 test "a sliding clock is followed through a bounce on every edge" (seed: u64, slows: Bool) {
@@ -406,7 +407,7 @@ test "a glitch doesn't make a second lead-in of the first one's end" {
   }
 
   capture = with_glitch_at(send(description, "011"), 4, 600, 100)
-  expect receive(Description { ..description, bit_counts: [2] }, capture) == "wrong count at 9"
+  expect decoded(Description { ..description, bit_counts: [2] }, capture) == "wrong count at 9"
 }
 
 test "a glitch doesn't make a gap of a low in the lead-in" {
@@ -420,7 +421,7 @@ test "a glitch doesn't make a gap of a low in the lead-in" {
   }
 
   capture = with_glitch_at(send(description, "01"), 2, 120, 120)
-  expect receive(description, capture) == "ambiguous at 1"
+  expect decoded(description, capture) == "ambiguous at 1"
 }
 
 test "a lead-in that a glitch makes ambiguous isn't found again, two pulses late" {
@@ -434,7 +435,7 @@ test "a lead-in that a glitch makes ambiguous isn't found again, two pulses late
   }
 
   capture = with_glitch_at(with_glitch_at(send(description, "011"), 4, 530, 50), 2, 20, 20)
-  expect receive(description, capture) == "ambiguous at 1"
+  expect decoded(description, capture) == "ambiguous at 1"
 }
 
 // Sends a frame with bouncing edges to a code that has its shortest gap. There has to be one
@@ -463,8 +464,8 @@ test "under any code with its shortest gap, glitches never end a frame early" (s
 test "a glitch doesn't hide a lead-in whose sender started over" {
   description = Description { ..sony(), lead_in: [2400, 600, 2400, 600] }
   capture: List<u32> = [2400, 600] + send(description, "01")
-  expect receive(description, capture) == "misfit at 4, 01"
-  expect receive(description, with_glitch_at(capture, 4, 5, 5)) == "misfit at 4, 01"
+  expect decoded(description, capture) == "misfit at 4, 01"
+  expect decoded(description, with_glitch_at(capture, 4, 5, 5)) == "misfit at 4, 01"
 }
 
 test "under any code, glitches cost a frame no more when it cuts in than when it's alone" (
@@ -501,7 +502,7 @@ test "an ambiguous frame isn't reported twice" {
   }
 
   capture = with_glitch_at(send(description, "010"), 5, 1509, 246)
-  expect receive(description, capture) == "ambiguous at 6"
+  expect decoded(description, capture) == "ambiguous at 6"
 }
 
 test "the rest of an ambiguous frame isn't read as another message" {
@@ -515,7 +516,7 @@ test "the rest of an ambiguous frame isn't read as another message" {
   }
 
   capture = with_glitch_at(send(description, "011"), 0, 852, 100)
-  expect receive(description, capture) == "ambiguous at 1"
+  expect decoded(description, capture) == "ambiguous at 1"
 }
 
 test "under a code whose lead-in is nearly its bits, glitches never make a second reading" (

@@ -1,11 +1,11 @@
 // When a receiver returns its readings, and what it makes of a low that's still going on.
 
 import pulses { Code, Description, GapWidths, Receiver, Report }
-import random { Rng }
+import random
 import ./alone
 import ./mixing { start_of }
-import ./receiver { codes_of, shown }
-import ./samples { nec, repeat, sony, without_end }
+import ./readings { shown, without_end }
+import ./samples { codes_of, nec, repeat, sony }
 import ./signals { draw_codes, draw_signal }
 
 test "a frame comes as soon as the line is said to have been low for a gap" {

@@ -4,8 +4,8 @@ import pulses { Code, Description, PulseWidths }
 import random { Rng }
 import ./generated { draw_description, draw_message }
 import ./model
-import ./receiver { codes_of, shown }
-import ./samples { nec, rc5, receive, repeat, send, sony }
+import ./readings { decoded, shown }
+import ./samples { codes_of, nec, rc5, repeat, send, sony }
 import ./signals { draw_codes, draw_signal }
 
 fn sony_every(period: u32?) -> Description { Description { ..sony(), period } }
@@ -66,8 +66,8 @@ test "a rest that might not be read as a gap gives way to the code's gap" {
   expect send(sony_every(5400 + 11_519), "10").last() == 11_519
 
   // These lows are the shortest that are within tolerance of 11,518 and of 11,519.
-  expect receive(sony(), [2400, 600, 1200, 600, 600, 8639]) == "cut off at 5"
-  expect receive(sony(), [2400, 600, 1200, 600, 600, 8640]) == "10"
+  expect decoded(sony(), [2400, 600, 1200, 600, 600, 8639]) == "cut off at 5"
+  expect decoded(sony(), [2400, 600, 1200, 600, 600, 8640]) == "10"
 }
 
 test "Sony's longest frame keeps to its period only if the code has a shorter gap" {
@@ -76,7 +76,7 @@ test "Sony's longest frame keeps to its period only if the code has a shorter ga
   description = Description { ..sony_every(45_000), gap }
   frame = send(description, ones)
   expect frame.sum() == length
-  expect receive(description, frame + frame) == "{ones}, {ones}"
+  expect decoded(description, frame + frame) == "{ones}, {ones}"
 }
 
 fn gap_of(description: Description) -> u32 {
@@ -103,7 +103,7 @@ test "under any code and period, joined frames are the model's, and are read as 
     })
 
     expect signal.map(duration => Int(duration)) == expected
-    expect receive(description, signal) == messages.map(pulses.format_bits).join(", ")
+    expect decoded(description, signal) == messages.map(pulses.format_bits).join(", ")
   }
 }
 
@@ -120,8 +120,8 @@ test "under any code, a period loses no frame to jitter or a fast clock" (seed: 
     periodic = draw_periodic(edit rng, message)
     plain = Description { ..periodic, period: none }
     for (pace, jitter) in [(100, plain.tolerance), (100 - plain.drift, plain.tolerance / 4)] {
-      expect receive(periodic, hurried(periodic, message, pace, jitter))
-        == receive(plain, hurried(plain, message, pace, jitter))
+      expect decoded(periodic, hurried(periodic, message, pace, jitter))
+        == decoded(plain, hurried(plain, message, pace, jitter))
     }
   }
 }

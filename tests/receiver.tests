@@ -1,25 +1,12 @@
 // A receiver that listens under several codes.
 
-import pulses { Code, Description, Fault, Receiver, Report, Source }
-import random { Rng }
+import pulses { Code, Description, Receiver, Report, Source }
+import random
 import ./alone
 import ./mixing { start_of }
-import ./samples { bits, fob, jvc, nec, rc5, repeat, send, sony, summary }
+import ./readings { shown }
+import ./samples { bits, codes_of, fob, jvc, nec, rc5, repeat, send, sony }
 import ./signals { draw_codes, draw_signal }
-
-pub fn codes_of(descriptions: [Description]) -> List<Code> { descriptions.map(each => Code(each)) }
-
-pub fn shown(reports: [Report]) -> Text {
-  lines = reports.map(report => {
-    names = report.sources.map(source => source.name).join(" and ")
-    match report.reading {
-      :frame(frame) => "{names}: '{summary(report.reading)}' from {frame.start} to {frame.end}"
-      :fault(fault) => "{names}: {summary(report.reading)} from {fault.start}"
-    }
-  })
-
-  lines.join(", ")
-}
 
 fn received(descriptions: [Description], capture: [u32]) -> Text {
   shown(pulses.receive(codes_of(descriptions), capture))

@@ -4,12 +4,13 @@ import pulses { Code, Description, Transitions }
 import random
 import ./generated { Message, Recipe, draw_description, draw_message }
 import ./model
-import ./samples { fob, nec, rc5, receive, samples, send, sony, tag }
+import ./readings { decoded }
+import ./samples { fob, nec, rc5, samples, send, sony, tag }
 
 test "a frame that's interrupted by the next one's lead-in doesn't cost that frame" {
-  expect receive(nec(), send(nec(), "111")[..6] + send(nec(), "010")) == "misfit at 6, 010"
-  expect receive(sony(), send(sony(), "111")[..6] + send(sony(), "010")) == "misfit at 6, 010"
-  expect receive(tag(), send(tag(), "111")[..4] + send(tag(), "010")) == "misfit at 4, 010"
+  expect decoded(nec(), send(nec(), "111")[..6] + send(nec(), "010")) == "misfit at 6, 010"
+  expect decoded(sony(), send(sony(), "111")[..6] + send(sony(), "010")) == "misfit at 6, 010"
+  expect decoded(tag(), send(tag(), "111")[..4] + send(tag(), "010")) == "misfit at 4, 010"
 }
 
 // Sends 20-bit Sony frames that lose each low in turn, between each pair of bits. Returns the share
@@ -45,47 +46,47 @@ test "a lost low can make a lead-in, and so a shorter message with no gap before
 }
 
 test "a lead-in is found after noise, with no gap before it" {
-  expect receive(nec(), [700, 300, 9000, 900, 200, 400] + send(nec(), "10"))
+  expect decoded(nec(), [700, 300, 9000, 900, 200, 400] + send(nec(), "10"))
     == "no lead-in at 0, 10"
 }
 
 test "a lead-in is found even if its first pulse was taken for a bit" {
   description = Description { ..sony(), lead_in: [600, 3000, 600, 600] }
   capture = send(description, "111")[..6] + send(description, "01")
-  expect receive(description, capture) == "misfit at 7, 01"
+  expect decoded(description, capture) == "misfit at 7, 01"
 }
 
 test "a lead-in that bits could spell counts only after a gap" {
   description = Description { ..sony(), lead_in: [1200, 600] }
   var broken = send(description, "0110")
   broken[2] = 5000
-  expect receive(description, broken + send(description, "01")) == "misfit at 2, 01"
+  expect decoded(description, broken + send(description, "01")) == "misfit at 2, 01"
 }
 
 test "bits that jitter or drift still don't pass for a lead-in" {
   description = Description { ..sony(), lead_in: [1200, 600] }
-  expect receive(description, [1200, 600, 5000, 600, each(1000, 1201, 1400), 600, 600])
+  expect decoded(description, [1200, 600, 5000, 600, each(1000, 1201, 1400), 600, 600])
     == "misfit at 2"
 }
 
 test "a lead-in stands out once it's longer than the slowest bit" {
   description = Description { ..sony(), lead_in: [1800, 600] }
-  expect receive(description, [5000, 600, 1800, 600, 600]) == "no lead-in at 0"
-  expect receive(description, [5000, 600, 1801, 600, 600]) == "no lead-in at 0, 0"
+  expect decoded(description, [5000, 600, 1800, 600, 600]) == "no lead-in at 0"
+  expect decoded(description, [5000, 600, 1801, 600, 600]) == "no lead-in at 0, 0"
 }
 
 test "a lead-in is found however many of its pulses were taken for bits" {
   lead_in: List<pulses.Width> = List.filled(2 * each(1..=6), pulses.Width(600)) + [600, 3000]
   description = Description { ..sony(), lead_in }
   broken = send(description, "111")[..lead_in.size + 4]
-  expect receive(description, broken + send(description, "01"))
+  expect decoded(description, broken + send(description, "01"))
     == "misfit at {broken.size + lead_in.size - 1}, 01"
 }
 
 test "a lead-in can be picked up at, at a clock that its frame then isn't tried at" {
   // The exact first pulse sets a clock that follows the second far enough to accept the third.
   description = Description { ..sony(), lead_in: [100, 3000, 5000, 600], drift: 30 }
-  expect receive(description, [9000, 600, 100, 3600, 7350, 720, 720])
+  expect decoded(description, [9000, 600, 100, 3600, 7350, 720, 720])
     == "no lead-in at 0, no lead-in at 4"
 }
 
@@ -95,17 +96,17 @@ test "a lead-in that ends the capture is found" {
   expect Code(repeat).decode(capture) is [:fault(_), :frame(frame)]
     and (frame.start, frame.end, frame.bits.size) == (2, 5, 0)
 
-  expect receive(Description { ..repeat, bit_counts: [8] }, capture)
+  expect decoded(Description { ..repeat, bit_counts: [8] }, capture)
     == "no lead-in at 0, wrong count at 5"
 
-  expect receive(repeat, capture[..each(3, 4)]) == "no lead-in at 0"
+  expect decoded(repeat, capture[..each(3, 4)]) == "no lead-in at 0"
 }
 
 test "a lead-in is found even if it began inside the broken frame's own" {
   // The second frame's 1600 passes for the first one's 1400, and its 1400 for a bit.
   description = Description { ..sony(), lead_in: [1600, 600, 1400, 600], bit_counts: [4], drift: 0 }
   capture: List<u32> = [1600, 600] + send(description, "0110")
-  expect receive(description, capture) == "wrong count at 12, 0110"
+  expect decoded(description, capture) == "wrong count at 12, 0110"
 }
 
 // Two frames' pulses may together spell a valid frame that begins before the second one does.
@@ -129,9 +130,9 @@ test "of two valid lead-ins that overlap, the first is taken" {
   }
 
   capture: List<u32> = [600, 1000, 600, 1000] + send(description, "000101")
-  expect receive(description, capture) == "misfit at 4, 1000101"
+  expect decoded(description, capture) == "misfit at 4, 1000101"
   expect ends_with_sooner_frame(description, capture, 4)
-  expect receive(Description { ..description, bit_counts: [6] }, capture)
+  expect decoded(Description { ..description, bit_counts: [6] }, capture)
     == "misfit at 4, wrong count at 13, 000101"
 }
 
@@ -168,13 +169,13 @@ test "a code with no lead-in picks up after the next gap" {
   for description in [fob(), rc5()] {
     var broken = send(description, "110101")
     broken[2] = 5000
-    expect receive(description, broken + send(description, "01")) == "misfit at 2, 01"
+    expect decoded(description, broken + send(description, "01")) == "misfit at 2, 01"
   }
 }
 
 test "a stray pulse before a gap is a misfit, even at the end of a capture" {
-  expect receive(nec(), [9000, 50_000]) == "no lead-in at 1"
-  expect receive(nec(), [9000, 50_000] + send(nec(), "1")) == "no lead-in at 1, 1"
+  expect decoded(nec(), [9000, 50_000]) == "no lead-in at 1"
+  expect decoded(nec(), [9000, 50_000] + send(nec(), "1")) == "no lead-in at 1, 1"
 }
 
 test "any one duration that's out of tolerance is located, and costs only its own frame" {
@@ -185,7 +186,7 @@ test "any one duration that's out of tolerance is located, and costs only its ow
       var broken = copy frame
       broken[index] = if frame[index] == 4500 { 200 } else { 3700 }
       kind = if index < description.lead_in.size { "no lead-in" } else { "misfit" }
-      expect receive(description, before + broken + send(description, "011"))
+      expect decoded(description, before + broken + send(description, "011"))
         == "10, {kind} at {before.size + index}, 011"
     }
   }

@@ -1,6 +1,6 @@
-// Real codes, in microseconds, and helpers that the tests share.
+// Real codes, in microseconds, and short ways to send with them.
 
-import pulses { Code, Description, Frame, GapWidths, PulseWidths, Reading, Transitions }
+import pulses { Code, Description, GapWidths, PulseWidths, Transitions }
 
 pub fn nec() -> Description {
   Description {
@@ -60,34 +60,4 @@ pub fn send(description: Description, text: Str) -> List<u32> {
 
 pub fn samples() -> List<Description> { [nec(), sony(), rc5(), fob(), tag()] }
 
-// Decodes a capture, and writes each frame as its bits and each fault as its kind and index.
-pub fn receive(description: Description, capture: [u32]) -> Text {
-  Code(description).decode(capture).map(summary).join(", ")
-}
-
-// The same, where a receiver with that one code has to agree.
-pub fn receive_both_ways(description: Description, capture: [u32]) -> Text {
-  code = Code(description)
-  expect pulses.receive([code], capture).map(report => without_end(report.reading))
-    == code.decode(capture).map(without_end)
-
-  receive(description, capture)
-}
-
-// A receiver's frames end where their gaps begin, and a capture's include them.
-pub fn without_end(reading: Reading) -> Reading {
-  if reading is :frame(frame) { :frame(Frame { ..frame, end: 0 }) } else { reading }
-}
-
-pub fn summary(reading: Reading) -> Text {
-  match reading {
-    :frame(frame) => pulses.format_bits(frame.bits)
-    :fault(fault) => match fault.reason {
-      :no_lead_in(_) => "no lead-in at {fault.index}"
-      :out_of_tolerance(_) => "misfit at {fault.index}"
-      :cut_off => "cut off at {fault.index}"
-      :wrong_bit_count => "wrong count at {fault.index}"
-      :ambiguous => "ambiguous at {fault.index}"
-    }
-  }
-}
+pub fn codes_of(descriptions: [Description]) -> List<Code> { descriptions.map(each => Code(each)) }

@@ -5,7 +5,8 @@ import pulses { Code, Description, Reading }
 import random { Rng }
 import ./generated { draw_confusable, draw_description, draw_message }
 import ./model
-import ./samples { bits, nec, receive, samples, sony }
+import ./readings { decoded }
+import ./samples { bits, nec, samples, sony }
 
 test "a frame that's within tolerance is read at a clock of 1, if no other clock reads it" {
   expect Code(sony()).decode([2550, 450, 750, 450, 1350]) is [:frame(frame)]
@@ -17,7 +18,7 @@ test "a frame that's within tolerance is read at a clock of 1, if no other clock
 
 test "a frame that's within tolerance is ambiguous, if another clock reads it as other bits" {
   // This is a zero at the code's widths, and a one at a clock of 0.8.
-  expect receive(sony(), [1940, 460, 730]) == "ambiguous at 0"
+  expect decoded(sony(), [1940, 460, 730]) == "ambiguous at 0"
 }
 
 test "a fault is located at the code's own widths, if they read the most" {
@@ -28,7 +29,7 @@ test "a fault is located at the code's own widths, if they read the most" {
 }
 
 test "a lead-in that's within tolerance is found with no gap before it" {
-  expect receive(sony(), [2400, 600, 600, 600, 2950, 460, 1200]) == "misfit at 4, 1"
+  expect decoded(sony(), [2400, 600, 600, 600, 2950, 460, 1200]) == "misfit at 4, 1"
 }
 
 // Puts each duration anywhere within tolerance of its width, and half of them at a limit.

@@ -4,7 +4,8 @@ import pulses { Code, Description, Receiver, Report }
 import random
 import ./generated { draw_description, draw_message }
 import ./model
-import ./samples { bits, rc5, receive_both_ways, samples, send, sony, tag }
+import ./readings { decoded_both_ways }
+import ./samples { bits, rc5, samples, send, sony, tag }
 import ./tolerance { shaken }
 
 test "a frame ends at the duration that begins one bit too many, and the next is read" {
@@ -12,7 +13,7 @@ test "a frame ends at the duration that begins one bit too many, and the next is
   capture: List<u32> =
     [2400, 600, 1200, 600, 600, 600, 1200, 600, 600, 14_400] + [2400, 600, 600, 600, 1200, 14_400]
 
-  expect receive_both_ways(description, capture) == "wrong count at 6, 01"
+  expect decoded_both_ways(description, capture) == "wrong count at 6, 01"
   expect Code(description).decode(capture) is [:fault(fault), :frame(frame)]
     and fault.bits_so_far == bits("10")
     and "{fault}" == "the frame is too long: duration 6 begins another bit, after 2 bits"
@@ -21,7 +22,7 @@ test "a frame ends at the duration that begins one bit too many, and the next is
 
 test "any other wrong count is a fault at the frame's end" {
   description = Description { ..sony(), bit_counts: each([2], [0, 2]) }
-  expect receive_both_ways(description, [2400, 600, 1200, 14_400]) == "wrong count at 3"
+  expect decoded_both_ways(description, [2400, 600, 1200, 14_400]) == "wrong count at 3"
   expect Code(description).decode([2400, 600, 1200, 14_400]) is [:fault(fault)]
     and "{fault}" == "the code has no frame of 1 bit, but one ends at duration 3"
 }
@@ -66,13 +67,13 @@ test "under any code, a frame that's within tolerance is read no further than it
 test "a bit too many isn't called out of tolerance, if it fits at some clock that's tried" {
   // The last high is out of tolerance at the sender's clock, but not at the code's own.
   description = Description { ..sony(), bit_counts: [1] }
-  expect receive_both_ways(description, [2040, 510, 510, 510, 750]) == "wrong count at 4"
-  expect receive_both_ways(description, [2040, 510, 510, 510, 751]) == "misfit at 4"
+  expect decoded_both_ways(description, [2040, 510, 510, 510, 750]) == "wrong count at 4"
+  expect decoded_both_ways(description, [2040, 510, 510, 510, 751]) == "misfit at 4"
 }
 
 test "a lead-in is picked up at, even if it runs into a bit too many" {
   description = Description { ..tag(), bit_counts: [0] }
-  expect receive_both_ways(description, [5000, 400] + send(tag(), "0"))
+  expect decoded_both_ways(description, [5000, 400] + send(tag(), "0"))
     == "no lead-in at 0, wrong count at 3"
 }
 
@@ -104,7 +105,7 @@ test "a frame that's too long for one of a receiver's codes is left to one that 
 
 test "a mid-bit frame that's too long at one clock can be a shorter frame at another" {
   capture: List<u32> = [2880, 600, 600, 6400]
-  expect receive_both_ways(tag(), capture) == "ambiguous at 0"
+  expect decoded_both_ways(tag(), capture) == "ambiguous at 0"
   expect Code(Description { ..tag(), bit_counts: [1] }).decode(capture) is [:frame(frame)]
     and (frame.bits, frame.clock) == (bits("1"), 1.2)
 

@@ -1,10 +1,11 @@
 // A 0 inside a capture, which is no time at all.
 
-import pulses { Code, Description, Fault, Frame, Reading }
+import pulses { Code, Description }
 import random { Rng }
 import ./generated { draw_description, draw_message }
 import ./model
-import ./samples { bits, receive, sony }
+import ./readings { decoded, moved }
+import ./samples { bits, sony }
 
 test "a 0 doesn't make a bit of a duration that's out of tolerance" {
   high: List<u32> = each([700, 0, 100], [100, 0, 700])
@@ -22,9 +23,9 @@ test "a frame with a 0 inside it keeps its place in the capture" {
 
 test "a brief duration that only a 0 parts from a pulse is part of that pulse" {
   description = Description { ..sony(), tolerance: 10 }
-  expect receive(description, [2400, 600, 600, 0, 60, 540, 1200]) == "01"
-  expect receive(description, [2400, 600, 600, 0, 61, 539, 1200]) == "misfit at 2"
-  expect receive(description, [2400, 600, 539, 61, 0, 600, 1200]) == "misfit at 2"
+  expect decoded(description, [2400, 600, 600, 0, 60, 540, 1200]) == "01"
+  expect decoded(description, [2400, 600, 600, 0, 61, 539, 1200]) == "misfit at 2"
+  expect decoded(description, [2400, 600, 539, 61, 0, 600, 1200]) == "misfit at 2"
 }
 
 // Draws a stretch of two frames. Some durations are too long, and some have glitches or zeros
@@ -44,23 +45,6 @@ fn draw_capture(edit rng: Rng, description: Description) -> List<u32> {
 
   capture.truncate(1 + rng.below(capture.size))
   capture
-}
-
-// Returns a reading as it would be with two more durations before `index`.
-fn moved(reading: Reading, index: Size) -> Reading {
-  match reading {
-    :frame(frame) =>
-      :frame(Frame { ..frame, start: shifted(frame.start, index), end: shifted(frame.end, index) })
-    :fault(fault) => :fault(Fault {
-      ..fault,
-      start: shifted(fault.start, index),
-      index: shifted(fault.index, index),
-    })
-  }
-}
-
-fn shifted(position: Size, index: Size) -> Size {
-  if position < index { position } else { position + 2 }
 }
 
 test "under any code, splitting any duration with a 0 changes nothing but positions" (seed: u64) {
