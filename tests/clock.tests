@@ -6,26 +6,18 @@ import ./generated { Message, Recipe, draw_confusable, draw_description, draw_me
 import ./model
 import ./readings { decoded, decoded_both_ways }
 import ./samples { fob, nec, rc5, samples, send, sony, tag }
+import ./senders {
+  at_changing_clock, at_clock, draw_ends_and_clock, jittered, light_jitter, one_percent,
+}
 
 type Clock = Int where 80 <= it <= 120
 
-// Scales each duration by a percentage that depends on its index.
-fn scaled(capture: [u32], percent_at: fn(Int) -> F64) -> List<u32> {
-  List.filled_by(capture.size, index => {
-    u32((F64(capture[index]) * percent_at(index) / 100.0).round().to_int() else panic("too long"))
-  })
-}
-
-fn jittered(capture: [u32], percent: F64, seed: u64) -> List<u32> {
-  var rng = random.new(seed)
-  offsets = capture.map(_ => percent * (2.0 * rng.float() - 1.0))
-  scaled(capture, index => 100.0 + offsets[index])
-}
-
 test "jitter of 10% doesn't change the bits" (message: Message, seed: u64) {
+  var rng = random.new(seed)
   text = pulses.format_bits(message)
   for description in samples() {
-    expect decoded(description, jittered(send(description, text), 10.0, seed)) == text
+    capture = jittered(send(description, text), 100, 10 * one_percent, :evenly, edit rng)
+    expect decoded(description, capture) == text
   }
 }
 
@@ -34,10 +26,11 @@ test "a lead-in sets the clock, anywhere in the allowed drift" (
   clock: Clock,
   seed: u64,
 ) {
+  var rng = random.new(seed)
   text = pulses.format_bits(message)
   for description in [nec(), sony(), tag()] {
-    capture = scaled(send(description, text), _ => F64(clock))
-    expect decoded(description, jittered(capture, 10.0, seed)) == text
+    capture = jittered(send(description, text), clock, 10 * one_percent, :evenly, edit rng)
+    expect decoded(description, capture) == text
   }
 }
 
@@ -46,10 +39,11 @@ test "with no lead-in, the clock is found from the bits" (
   clock: Clock,
   seed: u64,
 ) {
+  var rng = random.new(seed)
   text = pulses.format_bits(message)
   for description in [fob(), rc5()] {
-    capture = scaled(send(description, text), _ => F64(clock))
-    expect decoded(description, jittered(capture, 6.0, seed)) == text
+    capture = jittered(send(description, text), clock, 6 * one_percent, :evenly, edit rng)
+    expect decoded(description, capture) == text
   }
 }
 
@@ -60,8 +54,8 @@ test "a clock that slides across the whole drift is followed" (seed: u64, slows:
     description = Description { ..sample, drift: 40 }
     clean = send(description, text)
     (from, to) = if slows { (85.0, 140.0) } else { (115.0, 65.0) }
-    capture = scaled(clean, index => from + (to - from) * F64(index) / F64(clean.size))
-    expect decoded(description, jittered(capture, 8.0, seed)) == text
+    capture = at_changing_clock(clean, index => from + (to - from) * F64(index) / F64(clean.size))
+    expect decoded(description, jittered(capture, 100, 8 * one_percent, :evenly, edit rng)) == text
 
     // A clock that stood still would lose the frame.
     expect decoded(Description { ..sample, drift: 0 }, capture).starts_with("misfit")
@@ -93,7 +87,7 @@ test "a receiver that lengthens highs at the cost of lows is read" (message: Mes
 }
 
 test "a frame reports its sender's clock" {
-  capture = scaled(send(nec(), "10110010"), _ => 110.0) + send(nec(), "1")
+  capture = at_clock(send(nec(), "10110010"), 110) + send(nec(), "1")
   [:frame(slow), :frame(exact)] = Code(nec()).decode(capture) else panic("expected two frames")
   expect 1.09 < slow.clock <= 1.1
   expect exact.clock == 1.0
@@ -101,7 +95,7 @@ test "a frame reports its sender's clock" {
 
 test "the clock isn't followed past the allowed drift" {
   clean = send(sony(), "0".repeat(600))
-  capture = scaled(clean, index => 100.0 + F64(index) / 10.0)
+  capture = at_changing_clock(clean, index => 100.0 + F64(index) / 10.0)
 
   // A fifth for the drift, and then a quarter for the tolerance, is half as long again.
   expect decoded(sony(), capture) == "misfit at 501"
@@ -109,15 +103,15 @@ test "the clock isn't followed past the allowed drift" {
 
 test "a sudden change of clock is a fault, unless it stays within tolerance of the widths" {
   for (after, expected) in [(115.0, "0000"), (125.0, "0000"), (126.0, "misfit at 6")] {
-    capture = scaled(send(sony(), "0000"), index => if index < 6 { 85.0 } else { after })
+    capture = at_changing_clock(send(sony(), "0000"), index => if index < 6 { 85.0 } else { after })
     expect decoded(sony(), capture) == expected
   }
 }
 
 test "a lead-in can set a clock that's further off than the tolerance" {
   description = Description { ..nec(), drift: 50 }
-  clock = each(60.0, 150.0)
-  expect decoded(description, scaled(send(description, "0110"), _ => clock)) == "0110"
+  clock = each(60, 150)
+  expect decoded(description, at_clock(send(description, "0110"), clock)) == "0110"
 }
 
 test "a first pulse that two clocks could explain isn't guessed at" {
@@ -244,18 +238,10 @@ test "under any code, any steady clock inside the drift is read, with light jitt
   for _ in 0..100 {
     description = draw_description(edit rng)
     message = draw_message(edit rng)
-    drift = description.drift
-    for offset in [-drift, drift, rng.below(2 * drift + 1) - drift] {
-      clean = Code(description).encode(message)
-      steady = clean.map(width => u32((Int(width) * (100 + offset)).ceil_div(100)))
-
-      // Each pulse is off by a quarter of the tolerance, one way or the other.
-      signs = steady.map(_ => 2 * rng.below(2) - 1)
-      shaky = List.filled_by(steady.size, at => {
-        u32(Int(steady[at]) + signs[at] * steady[at] * description.tolerance / 400)
-      })
-
-      for capture in [steady, shaky] {
+    clean = Code(description).encode(message)
+    for clock in draw_ends_and_clock(edit rng, description) {
+      shaky = jittered(clean, clock, light_jitter(description), :at_limits, edit rng)
+      for capture in [at_clock(clean, clock), shaky] {
         match Code(description).decode(capture) {
           [:frame(frame)] =>
             expect frame.bits == message or is_clean(description, capture, frame.bits)
@@ -281,11 +267,8 @@ test "under a code whose widths pass for each other, no clock with light jitter 
     code = Code(description)
     for clock in 100 - description.drift..=100 + description.drift {
       message = draw_message(edit rng)
-      capture = code.encode(message).map(width => {
-        steady = Int(width) * clock / 100
-        u32(steady + (2 * rng.below(2) - 1) * steady * description.tolerance / 400)
-      })
-
+      capture =
+        jittered(code.encode(message), clock, light_jitter(description), :at_limits, edit rng)
       match code.decode(capture) {
         [:frame(frame)] =>
           expect frame.bits == message or is_clean(description, capture, frame.bits)

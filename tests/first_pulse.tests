@@ -6,6 +6,7 @@ import ./generated { Message, draw_confusable, draw_description, draw_message }
 import ./model
 import ./readings { decoded_both_ways }
 import ./samples { nec, rc5, samples, send, sony }
+import ./senders { draw_clock, jittered, one_percent }
 
 fn plain() -> Description {
   widths = PulseWidths { zero: 500, one: 1500, after_zero: 500, after_one: 500 }
@@ -44,12 +45,10 @@ test "under any code, a frame's first pulse is within tolerance at a clock that 
   for _ in 0..30 {
     for description in samples() + [draw_description(edit rng), draw_confusable(edit rng)] {
       code = Code(description)
-      clock = 100 - description.drift + rng.below(2 * description.drift + 1)
-      jitter = rng.below(description.tolerance + 1)
-      var frame = code.encode(draw_message(edit rng)).map(width => {
-        u32(Int(width) * clock * (100 - jitter + rng.below(2 * jitter + 1)) / 10_000)
-      })
-
+      clock = draw_clock(edit rng, description)
+      jitter = rng.below(description.tolerance + 1) * one_percent
+      clean = code.encode(draw_message(edit rng))
+      var frame = jittered(clean, clock, jitter, :half_at_limits, edit rng)
       frame[0] = u32(Int(frame[0]) * (45 + rng.below(130)) / 100)
 
       // The frame may also cut in on a broken one, with no gap before it.

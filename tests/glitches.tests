@@ -6,7 +6,9 @@ import ./generated {
 import ./model
 import ./readings { decoded, decoded_both_ways }
 import ./samples { nec, rc5, samples, send, sony }
-import ./tolerance { shaken }
+import ./senders {
+  at_changing_clock, at_clock, draw_clock, draw_ends_and_clock, jittered, light_jitter, shaken,
+}
 
 // A blip and then quiet. Without it, a glitch at the very start of a frame would be the low that
 // its capture begins with.
@@ -263,8 +265,7 @@ fn try_single_glitches(seed: u64, codes: Int) -> F64 {
     description = draw_description(edit rng)
     code = Code(description)
     message = draw_message(edit rng)
-    clock = 100 - description.drift + rng.below(2 * description.drift + 1)
-    steady = code.encode(message).map(width => u32((Int(width) * clock).ceil_div(100)))
+    steady = at_clock(code.encode(message), draw_clock(edit rng, description))
 
     // tests/clock.tests covers the frames that are ambiguous even with no glitch.
     if not (code.decode(steady) is [:frame(plain)] and plain.bits == message) { continue }
@@ -329,13 +330,9 @@ test "under any code, jitter, drift and many glitches together never change a bi
     description = draw_description(edit rng)
     code = Code(description)
     message = draw_message(edit rng)
-    clock = 100 - description.drift + rng.below(2 * description.drift + 1)
-    jitter = description.tolerance  // This is in quarters of a percent.
-    capture = code.encode(message).map(width => {
-      steady = (Int(width) * clock).ceil_div(100)
-      u32(steady + steady * (rng.below(2 * jitter + 1) - jitter) / 400)
-    })
-
+    clock = draw_clock(edit rng, description)
+    capture =
+      jittered(code.encode(message), clock, light_jitter(description), :half_at_limits, edit rng)
     if not (code.decode(capture) is [:frame(plain)] and plain.bits == message) { continue }
 
     match code.decode(lull + with_bounces(capture, model.glitch_limit(description), edit rng)) {
@@ -373,12 +370,11 @@ test "a sliding clock is followed through a bounce on every edge" (seed: u64, sl
   for sample in samples() {
     description = Description { ..sample, tolerance: 15, drift: 30 }
     clean = send(description, text)
-    var capture = List<u32>()
-    for index, width in clean {
-      slide = 300 * index / clean.size
-      duration = u32(Int(width) * (if slows { 1000 + slide } else { 1000 - slide }) / 1000)
-      capture += with_glitch_at([duration], 0, draw_sliver(edit rng, 40), 1 + rng.below(40))
-    }
+    slide = if slows { 30.0 } else { -30.0 }
+    slid = at_changing_clock(clean, index => 100.0 + slide * F64(index) / F64(clean.size))
+    capture = slid.flat_map(duration => {
+      with_glitch_at([duration], 0, draw_sliver(edit rng, 40), 1 + rng.below(40))
+    })
 
     [:frame(frame)] = Code(description).decode(capture) else panic("expected a frame")
     expect pulses.format_bits(frame.bits) == text
@@ -388,7 +384,7 @@ test "a sliding clock is followed through a bounce on every edge" (seed: u64, sl
 
 test "a lead-in with no gap before it is found through a glitch on either edge" {
   description = Description { ..nec(), tolerance: 1 }
-  slow = send(description, "010").map(width => width * 11 / 10)
+  slow = at_clock(send(description, "010"), 110)
   index = each(0, 1)
   room = Int(slow[index]) - 140
   offset = each(1, room / 100, room * 99 / 100, room - 1)
@@ -445,8 +441,7 @@ fn try_shortest_gap(description: Description, edit rng: Rng) {
   message = draw_message(edit rng)
 
   // The slowest sender's lows come nearest to the gap. The quiet after its frame is long.
-  clean = Code(description).encode(message)
-  capture = clean.map(width => u32(Int(width) * (100 + description.drift) / 100))
+  capture = at_clock(Code(description).encode(message), 100 + description.drift)
   if not (code.decode(capture) is [:frame(plain)] and plain.bits == message) { return }
 
   match code.decode(lull + with_bounces(capture, model.glitch_limit(description), edit rng)) {
@@ -576,15 +571,9 @@ test "under any code at any allowed clock, no promised jitter and glitches give 
 
     if rng.below(4) == 0 { description.gap = model.shortest_gap(description) }
     message = draw_message(edit rng)
-    drift = description.drift
-    clock = 100 + [-drift, drift, rng.below(2 * drift + 1) - drift][rng.below(3)]
-    frame = Code(description).encode(message).map(width => {
-      // This is in quarters of a percent, and is rounded toward the sender's clock.
-      jitter = (rng.below(3) - 1) * description.tolerance
-      scaled = Int(width) * clock * (400 + jitter)
-      u32(if jitter > 0 { scaled / 40_000 } else { scaled.ceil_div(40_000) })
-    })
-
+    clock = draw_ends_and_clock(edit rng, description)[rng.below(3)]
+    clean = Code(description).encode(message)
+    frame = jittered(clean, clock, light_jitter(description), :at_limits_or_none, edit rng)
     capture = with_wide_blurs(description, frame, edit rng)
     match Code(description).decode(capture) {
       [:frame(found)] => {

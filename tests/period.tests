@@ -6,6 +6,7 @@ import ./generated { draw_description, draw_message }
 import ./model
 import ./readings { decoded, shown }
 import ./samples { codes_of, nec, rc5, repeat, send, sony }
+import ./senders { duration_at, one_percent }
 import ./signals { draw_codes, draw_signal }
 
 fn sony_every(period: u32?) -> Description { Description { ..sony(), period } }
@@ -110,7 +111,7 @@ test "under any code and period, joined frames are the model's, and are read as 
 // Sends a message twice at this percentage of its widths, less this many percent of jitter.
 fn hurried(description: Description, message: [Bool], pace: Int, jitter: Int) -> List<u32> {
   widths = Code(description).encode(message)
-  (widths + widths).map(width => u32((Int(width) * pace * (100 - jitter)).ceil_div(10_000)))
+  (widths + widths).map(width => duration_at(width, pace, -jitter * one_percent))
 }
 
 test "under any code, a period loses no frame to jitter or a fast clock" (seed: u64) {

@@ -3,6 +3,7 @@ import random { Rng }
 import ./generated { Message, Recipe, draw_bit_like_lead_in, draw_description, draw_message }
 import ./model
 import ./samples { fob, nec, rc5, repeat, samples, send, sony }
+import ./senders { jittered, one_percent }
 
 fn ranked(descriptions: [Description], capture: [u32]) -> List<Fit> {
   pulses.rank(descriptions.map(description => Code(description)), capture)
@@ -104,7 +105,7 @@ test "a fit's numbers are those of the frames that were sent, whole or broken" (
     var capture = List<u32>(), matched = 0, faults = 0, total_deviation = 0.0
     for _ in 0..4 {
       clean = Code(description).encode(draw_message(edit rng))
-      var frame = clean.map(width => u32(Int(width) * (92 + rng.below(17)) / 100))
+      var frame = jittered(clean, 100, 8 * one_percent, :half_at_limits, edit rng)
       is_broken = rng.below(2) == 0
       good = if is_broken { rng.below(frame.size - 1) } else { frame.size - 1 }
       if is_broken {

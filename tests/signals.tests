@@ -5,6 +5,7 @@ import random { Rng }
 import ./generated { draw_bit_like_lead_in, draw_confusable, draw_description, draw_message }
 import ./model
 import ./samples { samples }
+import ./senders { at_clock, draw_clock }
 
 // Draws a code of any of the kinds that the other tests use, sometimes with a short gap or with few
 // bit counts.
@@ -45,20 +46,14 @@ fn draw_frame(edit rng: Rng, description: Description) -> List<u32> {
     else => {}
   }
 
-  pace = if rng.below(2) == 0 {
-    100
-  } else {
-    100 - description.drift + rng.below(2 * description.drift + 1)
-  }
-
+  clock = if rng.below(2) == 0 { 100 } else { draw_clock(edit rng, description) }
   rarity = [1000, 12, 3][rng.below(3)]
   var frame = List<u32>()
-  for width in widths {
-    duration = Int(width) * pace / 100
+  for duration in at_clock(widths, clock) {
     if rng.below(rarity) == 0 {
       frame.append(draw_damage(edit rng, duration, model.glitch_limit(description)))
     } else {
-      frame.push(u32(duration))
+      frame.push(duration)
     }
   }
 

@@ -2,11 +2,12 @@
 // jitter.
 
 import pulses { Code, Description, Reading }
-import random { Rng }
+import random
 import ./generated { draw_confusable, draw_description, draw_message }
 import ./model
 import ./readings { decoded }
 import ./samples { bits, nec, samples, sony }
+import ./senders { shaken }
 
 test "a frame that's within tolerance is read at a clock of 1, if no other clock reads it" {
   expect Code(sony()).decode([2550, 450, 750, 450, 1350]) is [:frame(frame)]
@@ -30,14 +31,6 @@ test "a fault is located at the code's own widths, if they read the most" {
 
 test "a lead-in that's within tolerance is found with no gap before it" {
   expect decoded(sony(), [2400, 600, 600, 600, 2950, 460, 1200]) == "misfit at 4, 1"
-}
-
-// Puts each duration anywhere within tolerance of its width, and half of them at a limit.
-pub fn shaken(description: Description, message: [Bool], edit rng: Rng) -> List<u32> {
-  Code(description).encode(message).map(width => {
-    most = Int(width) * description.tolerance / 100
-    u32(Int(width) + (rng.below(4 * most + 1) - 2 * most).clamp(-most, most))
-  })
 }
 
 // Returns true if a reading is the message that was sent from `start` to the capture's end. It may

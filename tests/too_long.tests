@@ -6,7 +6,7 @@ import ./generated { draw_description, draw_message }
 import ./model
 import ./readings { decoded_both_ways }
 import ./samples { bits, rc5, samples, send, sony, tag }
-import ./tolerance { shaken }
+import ./senders { shaken }
 
 test "a frame ends at the duration that begins one bit too many, and the next is read" {
   description = Description { ..sony(), bit_counts: [2] }
