@@ -4,7 +4,7 @@ import pulses { Code, Description, GapWidths, PulseWidths }
 import random
 import ./generated { Message, Recipe, draw_confusable, draw_description, draw_message }
 import ./model
-import ./readings { decoded, decoded_both_ways }
+import ./readings { decoded, decoded_both_ways, is_clean_frame, is_message_or_ambiguous }
 import ./samples { fob, nec, rc5, samples, send, sony, tag }
 import ./senders {
   at_changing_clock, at_clock, draw_ends_and_clock, jittered, light_jitter, one_percent,
@@ -223,11 +223,6 @@ fn could_spell(description: Description, capture: [u32], bits: [Bool]) -> Bool {
   true
 }
 
-// Returns true if a capture is exactly the pulses of these bits, and then a low.
-fn is_clean(description: Description, capture: [u32], bits: [Bool]) -> Bool {
-  model.waveform(description, bits) == capture[..capture.size - 1].map(duration => Int(duration))
-}
-
 test "under any code, any steady clock inside the drift is read, with light jitter or none" (
   seed: u64,
 ) {
@@ -242,16 +237,12 @@ test "under any code, any steady clock inside the drift is read, with light jitt
     for clock in draw_ends_and_clock(edit rng, description) {
       shaky = jittered(clean, clock, light_jitter(description), :at_limits, edit rng)
       for capture in [at_clock(clean, clock), shaky] {
-        match Code(description).decode(capture) {
-          [:frame(frame)] =>
-            expect frame.bits == message or is_clean(description, capture, frame.bits)
-          [:fault(fault)] => {
-            expect fault.reason == :ambiguous
-            expect rivals.any(
-              rival => rival != message and could_spell(description, capture, rival)
-            )
-          }
-          else => panic("expected one reading")
+        readings = Code(description).decode(capture)
+        expect is_message_or_ambiguous(readings, message)
+          or is_clean_frame(readings, description, capture)
+
+        if readings is [:fault(_)] {
+          expect rivals.any(rival => rival != message and could_spell(description, capture, rival))
         }
       }
     }
@@ -269,12 +260,9 @@ test "under a code whose widths pass for each other, no clock with light jitter 
       message = draw_message(edit rng)
       capture =
         jittered(code.encode(message), clock, light_jitter(description), :at_limits, edit rng)
-      match code.decode(capture) {
-        [:frame(frame)] =>
-          expect frame.bits == message or is_clean(description, capture, frame.bits)
-        [:fault(fault)] => expect fault.reason == :ambiguous
-        else => panic("expected one reading")
-      }
+      readings = code.decode(capture)
+      expect is_message_or_ambiguous(readings, message)
+        or is_clean_frame(readings, description, capture)
     }
   }
 }
@@ -292,9 +280,8 @@ test "under any code with no tolerance, any fraction that's an allowed clock is 
   fastest = (unit * (100 - description.drift)).ceil_div(100)
   for sent in fastest..=unit * (100 + description.drift) / 100 by 7 {
     capture = widths.map(width => u32(width / unit * sent)) + [u32.max_value()]
-    expect code.decode(capture) is [reading] and match reading {
-      :frame(frame) => frame.bits == message or is_clean(description, capture, frame.bits)
-      :fault(fault) => fault.reason == :ambiguous
-    }
+    readings = code.decode(capture)
+    expect is_message_or_ambiguous(readings, message)
+      or is_clean_frame(readings, description, capture)
   }
 }

@@ -4,7 +4,9 @@ import ./generated {
   Message, draw_bit_like_lead_in, draw_confusable, draw_description, draw_message,
 }
 import ./model
-import ./readings { decoded, decoded_both_ways }
+import ./readings {
+  decoded, decoded_both_ways, is_clean_frame, is_message, is_message_or_ambiguous,
+}
 import ./samples { nec, rc5, samples, send, sony }
 import ./senders {
   at_changing_clock, at_clock, draw_clock, draw_ends_and_clock, jittered, light_jitter, shaken,
@@ -242,14 +244,12 @@ test "under any code at a fixed clock, one glitch is merged unless other bits ex
         early = with_glitch_at(clean, at, clean[at] - burst, limit)
         late = with_glitch_at(clean, at + 1, sliver, limit)
         for (capture, shortest, longest) in [(early, -burst, 0), (late, 0, burst)] {
-          match Code(description).decode(capture) {
-            [:frame(frame)] => expect frame.bits == message
-            [:fault(fault)] => {
-              expect fault.reason == :ambiguous and at <= fault.index <= at + 3
-              index = min(fault.index, at + 1)
-              expect has_rival(description, clean, at, Window { shortest, longest }, index)
-            }
-            else => panic("expected one reading")
+          readings = Code(description).decode(capture)
+          expect is_message_or_ambiguous(readings, message)
+          if readings is [:fault(fault)] {
+            expect at <= fault.index <= at + 3
+            index = min(fault.index, at + 1)
+            expect has_rival(description, clean, at, Window { shortest, longest }, index)
           }
         }
       }
@@ -268,7 +268,7 @@ fn try_single_glitches(seed: u64, codes: Int) -> F64 {
     steady = at_clock(code.encode(message), draw_clock(edit rng, description))
 
     // tests/clock.tests covers the frames that are ambiguous even with no glitch.
-    if not (code.decode(steady) is [:frame(plain)] and plain.bits == message) { continue }
+    if not is_message(code.decode(steady), message) { continue }
 
     limit = model.glitch_limit(description)
     for index, width in steady {
@@ -280,20 +280,15 @@ fn try_single_glitches(seed: u64, codes: Int) -> F64 {
         room - draw_sliver(edit rng, limit),
       ] {
         total += 1
+        readings = code.decode(lull + with_glitch_at(steady, index, offset, glitch))
         is_all_noise = max(offset, room - offset) <= limit
-        match code.decode(lull + with_glitch_at(steady, index, offset, glitch)) {
-          [:frame(frame)] => expect frame.bits == message and not is_all_noise
-          [:fault(fault)] => {
-            expect if is_all_noise {
-              fault.index == lull.size + index
-            } else {
-              fault.reason == :ambiguous
-            }
-
-            refused += 1
-          }
-          else => panic("expected one reading")
+        if is_all_noise {
+          expect readings is [:fault(fault)] and fault.index == lull.size + index
+        } else {
+          expect is_message_or_ambiguous(readings, message)
         }
+
+        if readings is [:fault(_)] { refused += 1 }
       }
     }
   }
@@ -333,13 +328,10 @@ test "under any code, jitter, drift and many glitches together never change a bi
     clock = draw_clock(edit rng, description)
     capture =
       jittered(code.encode(message), clock, light_jitter(description), :half_at_limits, edit rng)
-    if not (code.decode(capture) is [:frame(plain)] and plain.bits == message) { continue }
+    if not is_message(code.decode(capture), message) { continue }
 
-    match code.decode(lull + with_bounces(capture, model.glitch_limit(description), edit rng)) {
-      [:frame(frame)] => expect frame.bits == message
-      [:fault(fault)] => expect fault.reason == :ambiguous
-      else => panic("expected one reading")
-    }
+    bouncing = with_bounces(capture, model.glitch_limit(description), edit rng)
+    expect is_message_or_ambiguous(code.decode(lull + bouncing), message)
   }
 }
 
@@ -350,11 +342,7 @@ test "under any code, glitches never change a bit of a frame that's within toler
       message = draw_message(edit rng)
       sent = shaken(description, message, edit rng)
       capture = lull + with_bounces(sent, model.glitch_limit(description), edit rng)
-      match Code(description).decode(capture) {
-        [:frame(frame)] => expect frame.bits == message
-        [:fault(fault)] => expect fault.reason == :ambiguous
-        else => panic("expected one reading")
-      }
+      expect is_message_or_ambiguous(Code(description).decode(capture), message)
     }
   }
 }
@@ -442,13 +430,10 @@ fn try_shortest_gap(description: Description, edit rng: Rng) {
 
   // The slowest sender's lows come nearest to the gap. The quiet after its frame is long.
   capture = at_clock(Code(description).encode(message), 100 + description.drift)
-  if not (code.decode(capture) is [:frame(plain)] and plain.bits == message) { return }
+  if not is_message(code.decode(capture), message) { return }
 
-  match code.decode(lull + with_bounces(capture, model.glitch_limit(description), edit rng)) {
-    [:frame(frame)] => expect frame.bits == message
-    [:fault(fault)] => expect fault.reason == :ambiguous
-    else => panic("expected one reading")
-  }
+  bouncing = with_bounces(capture, model.glitch_limit(description), edit rng)
+  expect is_message_or_ambiguous(code.decode(lull + bouncing), message)
 }
 
 test "under any code with its shortest gap, glitches never end a frame early" (seed: u64) {
@@ -575,14 +560,8 @@ test "under any code at any allowed clock, no promised jitter and glitches give 
     clean = Code(description).encode(message)
     frame = jittered(clean, clock, light_jitter(description), :at_limits_or_none, edit rng)
     capture = with_wide_blurs(description, frame, edit rng)
-    match Code(description).decode(capture) {
-      [:frame(found)] => {
-        is_exact = capture[lull.size..capture.size - 1].map(duration => Int(duration))
-          == model.waveform(description, found.bits)
-        expect found.bits == message or is_exact
-      }
-      [:fault(fault)] => expect fault.reason == :ambiguous
-      else => panic("expected one reading")
-    }
+    readings = Code(description).decode(capture)
+    expect is_message_or_ambiguous(readings, message)
+      or is_clean_frame(readings, description, capture[lull.size..])
   }
 }

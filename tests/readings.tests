@@ -1,6 +1,7 @@
-// Writes readings as text, and changes their positions so that they can be compared.
+// Writes readings as text, judges them, and changes their positions so that they can be compared.
 
 import pulses { Code, Description, Fault, Frame, Reading, Report }
+import ./model
 
 // Decodes a capture, and writes each frame as its bits and each fault as its kind and index.
 pub fn decoded(description: Description, capture: [u32]) -> Text {
@@ -44,6 +45,23 @@ pub fn shown(reports: [Report]) -> Text {
   })
 
   lines.join(", ")
+}
+
+// Returns true if the only reading is a frame of this message.
+pub fn is_message(readings: [Reading], message: [Bool]) -> Bool {
+  readings is [:frame(frame)] and frame.bits == message
+}
+
+pub fn is_message_or_ambiguous(readings: [Reading], message: [Bool]) -> Bool {
+  is_message(readings, message) or readings is [:fault(Fault { reason: :ambiguous, .. })]
+}
+
+// Returns true if the only reading is a frame, and the capture is exactly its pulses and then a
+// low. Such pulses are read as they are, whatever a sender at another clock meant by them.
+pub fn is_clean_frame(readings: [Reading], description: Description, capture: [u32]) -> Bool {
+  readings is [:frame(frame)]
+    and model.waveform(description, frame.bits)
+      == capture[..capture.size - 1].map(duration => Int(duration))
 }
 
 // Returns a reading as it would be with two more durations before `index`.
