@@ -1,5 +1,6 @@
 import pulses { Code, Description, GapWidths, Misfit, Window }
 import ./generated { Message, Recipe }
+import ./model
 import ./readings { decoded }
 import ./samples { bits, fob, nec, rc5, samples, send, sony, tag }
 
@@ -110,4 +111,49 @@ test "each kind of fault has a message" {
     "the capture is cut off at duration 1, after 0 bits",
     "the code has no frame of 0 bits, but one ends at duration 3",
   ]
+}
+
+type Percent = Int where 30 <= it <= 330
+type Damage = scale(u8, Percent) | drop_pair(u8) | swap(u8, u8)
+
+fn damage(edit capture: List<u32>, damage: Damage) {
+  match damage {
+    :scale(pick, percent) => {
+      edit duration = capture[Int(pick) % capture.size]
+      duration = u32(max(min(Int(duration) * percent / 100, 1 << 30), 1))
+    }
+    :drop_pair(pick) => if capture.size > 2 {
+      at = Int(pick) % (capture.size - 1)
+      capture.remove_range(at, at + 2)
+    }
+    :swap(a, b) => capture.swap(Int(a) % capture.size, Int(b) % capture.size)
+  }
+}
+
+test "whatever is damaged, a frame's bits are those that its durations spell" (
+  recipe: Recipe,
+  messages: (Message, Message),
+  damages: List<Damage>,
+) {
+  description = Description { ..recipe.description(), glitch: 0 }
+  code = Code(description) catch _ { return }
+  var capture = code.encode(messages.0) + code.encode(messages.1)
+  for each in damages { damage(edit capture, each) }
+
+  for reading in code.decode(capture) {
+    match reading {
+      :frame(frame) => {
+        widths = model.waveform(description, frame.bits)
+        expect frame.end - frame.start == widths.size + 1
+        for offset, width in widths {
+          expect model.is_near(description, width, capture[frame.start + offset])
+        }
+      }
+      :fault(fault) => if fault.reason is :no_lead_in(misfit) | :out_of_tolerance(misfit) {
+        expect misfit.duration == capture[fault.index]
+        expect (misfit.level is :high) == (fault.index % 2 == 0)
+        expect not misfit.expected.any(window => window.has(misfit.duration))
+      }
+    }
+  }
 }

@@ -1,4 +1,6 @@
 import pulses { Code, Description, WrongBitCount }
+import ./generated { Message, Recipe }
+import ./model
 import ./samples { bits, fob, nec, rc5, send, sony, tag }
 
 test "a pulse-width frame puts its bits in the highs" {
@@ -47,4 +49,10 @@ test "bits are read from text and written back" (message: List<Bool>) {
   expect pulses.parse_bits(pulses.format_bits(message)) == message
   expect pulses.parse_bits("10 0") == [true, false, false]
   expect pulses.parse_bits("102") is none
+}
+
+test "a frame is sent as its description says" (recipe: Recipe, message: Message) {
+  code = recipe.code() else return
+  durations = code.encode(message).map(duration => Int(duration))
+  expect durations[..durations.size - 1] == model.waveform(recipe.description(), message)
 }
