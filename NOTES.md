@@ -45,8 +45,7 @@ None.
 - Pulses that are two messages at two of those clocks are an `:ambiguous` fault, unless they're exactly
   clean. A code that allows this isn't refused.
 - If no clock reads a frame, the fault is from the one that got furthest, or the first that did. At
-  the same duration, a bit too many comes before a misfit. A mid-bit frame that's too long at one clock
-  may have fewer bits at another, and then gets that one's frame or later fault.
+  the same duration, a bit too many comes before a misfit.
 
 ### Where frames begin and end
 - A frame that runs straight into the next lead-in is a fault, and the next is read.
@@ -60,8 +59,8 @@ None.
 - Of two valid lead-ins that overlap, the first is taken, and the second only if that frame breaks. If
   the second could be the first one's end and its bits, it mustn't be blurred, and after an
   `:ambiguous` fault its whole frame has to be clean.
-- Pulses after a gap that don't begin with the lead-in get one fault. After any fault, nothing more is
-  reported until the next valid lead-in or gap.
+- Pulses after a gap that don't begin with the lead-in get one fault. After any fault, nothing is
+  reported of the pulses that are passed over.
 
 ### Glitches and zeros
 - A 0's neighbors are joined before glitches are judged, so it blurs no edge. The joined duration is

@@ -67,6 +67,12 @@ test "a lead-in with no gap before it is found through a glitch on either edge" 
     and frame.bits == [false, true, false]
 }
 
+test "a glitch on a fast sender's lead-in can hide a frame that cuts in" {
+  (broken, rest): (List<u32>, List<u32>) = ([1920, 480, 960, 480], [480, 960, 480, 480, 11_520])
+  expect decoded(sony(), broken + [1920] + rest) == "misfit at 4, 10"
+  expect decoded(sony(), broken + [110, 20, 1790] + rest) == "misfit at 4"
+}
+
 test "a glitch doesn't make a second lead-in of the first one's end" {
   description = Description {
     name: "overlapping",

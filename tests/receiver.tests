@@ -93,6 +93,12 @@ test "a spike in a gap can cost the next code its frame, unless both codes merge
     == "Sony: '1' from 0 to 3, fob: '10' from 6 to 9"
 }
 
+test "a glitch just before a frame can be another code's fault" {
+  capture: List<u32> = [2400, 600, 1200, 20_000, 10, 150, 2400, 600, 600, 20_000]
+  expect received([sony(), rc5()], capture)
+    == "Sony: '1' from 0 to 3, RC-5: misfit at 4 from 4, Sony: '0' from 6 to 9"
+}
+
 test "a code that's given twice can't be told from itself" {
   expect received([sony(), sony()], send(sony(), "1")) == "Sony and Sony: ambiguous at 0 from 0"
 }
