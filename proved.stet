@@ -33,9 +33,9 @@ pub fn send_with_and_without(
   periodic = Code(Description { ..description, period }) catch _ { return proof_only(false) }
   after = periodic.encode(bits) catch _ { return proof_only(false) }
 
+  // The two codes have the same opening and bits, which are all that's written before the last low.
   proof pulses.period_is_not_written(plain, periodic, bits)
   prove after[..after.size - 1] == before[..before.size - 1]
-  prove before.sum() == before[..before.size - 1].sum() + before[before.size - 1]
   proof_only(
     after[..after.size - 1] == before[..before.size - 1]
       and (before.sum() > period or after.sum() == period)
