@@ -308,6 +308,19 @@ pub fn SenderClock.set_by(edit self, width: u32, duration: u32) {
   @weight = 0
   @ratio = :rounded(nominal)
   @follow(width, duration)
+
+  // A whole percentage needs no rounding.
+  prove every pace: Int {
+    if @margins.allows(pace) and duration * 100 == width * pace {
+      @ratio is :rounded(clock) and clock * 100 == pace * nominal and @accepts(width, duration)
+    }
+  } by {
+    if duration * 100 == width * pace {
+      prove nominal * duration == width * (pace * (nominal / 100))
+      prove (nominal * duration + width / 2) / width == pace * (nominal / 100)
+    }
+  }
+
   if @margins.tolerance == 0
       and not @accepts(width, duration)
       and @margins.widest_window(width).has(duration) {
