@@ -314,11 +314,6 @@ pub fn SenderClock.set_by(edit self, width: u32, duration: u32) {
     if @margins.allows(pace) and duration * 100 == width * pace {
       @ratio is :rounded(clock) and clock * 100 == pace * nominal and @accepts(width, duration)
     }
-  } by {
-    if duration * 100 == width * pace {
-      prove nominal * duration == width * (pace * (nominal / 100))
-      prove (nominal * duration + width / 2) / width == pace * (nominal / 100)
-    }
   }
 
   if @margins.tolerance == 0
